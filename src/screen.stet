@@ -1,0 +1,71 @@
+// Positions on the screen, and the outlines of the things that can be clicked there.
+
+// Coordinates may be negative, as on a second monitor to the left of the first.
+pub data Point { x: i32, y: i32 }
+
+// Desktops test each axis separately, so a distance is the larger of the two and not the diagonal.
+pub fn Point.distance_to(self, other: Point) -> Size {
+  max((Int(@x) - other.x).abs(), (Int(@y) - other.y).abs())
+}
+
+// A rectangle. All four of its edges are inside it.
+pub data Outline { left: i32, top: i32, right: i32, bottom: i32 }
+
+pub fn Outline.contains(self, point: Point) -> Bool {
+  @left <= point.x <= @right and @top <= point.y <= @bottom
+}
+
+// A target's position in its screen's `names`. It stays the same when the target moves.
+pub type TargetId = Size
+
+// A target, where it was at some moment.
+pub data Target { id: TargetId, outline: Outline }
+
+pub type Screen {
+  pub readonly names: List<Text> = [],
+  ids: Map<Text, TargetId> = Map(),
+  shown: List<Target> = [],  // Later targets lie on top of earlier ones.
+}
+
+// Shows a new target, or moves one that's already shown. Either way it goes on top.
+pub fn Screen.show(edit self, name: Str, outline: Outline) {
+  id = @ids.get_or_insert(name, @names.size)
+  if id == @names.size { @names.push(name) }
+  @hide(id)
+  @shown.push(Target { id, outline })
+}
+
+pub fn Screen.hide(edit self, id: TargetId) { @shown.retain(target => target.id != id) }
+
+// Returns none unless the target is being shown.
+pub fn Screen.find(self, name: Str) -> TargetId? {
+  id = try @ids.get(name)
+  if @shown.any(target => target.id == id) { id } else { none }
+}
+
+// Returns the topmost target at a point. A target that's being dragged stays under the pointer, so
+// pass it as `ignoring` to see what it would be dropped on.
+pub fn Screen.target_at(self, point: Point, ignoring: TargetId? = none) -> Target? {
+  @shown.last_where(target => target.outline.contains(point) and ignoring != target.id)
+}
+
+test "distance is measured along the longer axis" {
+  expect Point { x: -3, y: 10 }.distance_to(Point { x: 2, y: 6 }) == 5
+  expect Point { x: 2, y: 0 }.distance_to(Point { x: 0, y: 7 }) == 7
+}
+
+test "the target that was shown last is on top" {
+  var screen = Screen {}
+  square = Outline { left: 0, top: 0, right: 9, bottom: 9 }
+  corner = Point { x: 9, y: 9 }
+  for name in ["a", "b", "a"] { screen.show(name, square) }
+  expect screen.names == ["a", "b"]
+  expect screen.target_at(corner)?.id == 0
+  expect screen.target_at(corner, ignoring: 0)?.id == 1
+  expect screen.target_at(Point { x: 10, y: 9 }) is none
+
+  screen.hide(0)
+  expect screen.target_at(corner)?.id == 1
+  expect screen.find("a") is none
+  expect screen.find("b") == 1
+}
