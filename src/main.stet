@@ -2,9 +2,9 @@
 import cli
 import io
 import system
-import ./log_lines
+import ./pointer_log { PointerLog }
 
-// Checks each line of a pointer log.
+// Counts the button presses in a pointer log.
 data Options { log: cli.FileOrDash }
 
 Options is cli.Cli { log as "LOG" }
@@ -13,18 +13,21 @@ fn complain(exit_code: u8, message: Str) -> u8 {
   io.report(exit_code, "meant: {system.unquoted_line(message)}")
 }
 
+fn read_log(file: cli.FileOrDash) -> PointerLog {
+  var reader = pointer_log.Reader.new()
+  io.reader_or_stdin(file.path()).each_line(line => reader.add_line(line))
+  reader.finish()
+}
+
 fn main() -> u8 {
   options = cli.read<Options>("meant") catch e { return cli.report(e) }
-  var line_number = 0
-  io.reader_or_stdin(options.log.path()).each_line(line => {
-    line_number += 1
-    _ = log_lines.parse(line)
-  }) catch e {
+  log = read_log(options.log) catch e {
     return match e {
-      log_lines.BadLine(bad) => complain(1, "line {line_number}: {bad.reason}")
+      pointer_log.BadLog(bad) => complain(1, bad.message)
       io.Error(reason) => complain(2, "{reason}")
     }
   }
 
+  Console.print(log.presses.size.with_noun("press", "presses"))
   0
 }

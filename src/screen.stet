@@ -27,6 +27,8 @@ pub type Screen {
   shown: List<Target> = [],  // Later targets lie on top of earlier ones.
 }
 
+pub fn Screen.new() -> Screen { Screen {} }
+
 // Shows a new target, or moves one that's already shown. Either way it goes on top.
 pub fn Screen.show(edit self, name: Str, outline: Outline) {
   id = @ids.get_or_insert(name, @names.size)
@@ -55,7 +57,7 @@ test "distance is measured along the longer axis" {
 }
 
 test "the target that was shown last is on top" {
-  var screen = Screen {}
+  var screen = Screen.new()
   square = Outline { left: 0, top: 0, right: 9, bottom: 9 }
   corner = Point { x: 9, y: 9 }
   for name in ["a", "b", "a"] { screen.show(name, square) }

@@ -1,0 +1,40 @@
+// What a pointer log comes down to: its button presses, and the practice tasks around them.
+import ./log_lines { Button, Gesture }
+import ./screen { Point, Target, TargetId }
+
+pub data Intention {
+  gesture: Gesture,
+  target: TargetId?,       // This is none for a place outside every outline.
+  onto: TargetId? = none,  // A drag has to end on this target, if there is one.
+}
+
+// Something that he was asked to do in practice. Its line tells it from a task that asks the same.
+pub data Task { line: Int, intention: Intention }
+
+// How the pointer came to a press.
+pub data Approach {
+  started_at: Size,
+  roam: Size,  // This is the farthest that it got from where a button was last released.
+}
+
+// One button, from going down to coming up. Times are milliseconds, and distances are pixels.
+pub data Press {
+  line: Int,
+  button: Button,
+  approach: Approach,
+  down_at: Size,
+  up_at: Size,
+  from: Point,
+  to: Point,
+  reach: Size,            // This is the farthest that the pointer got from `from` while held.
+  target: Target?,        // This was under `from`.
+  dropped_on: TargetId?,  // This was under `to`, apart from `target`.
+  task: Task?,
+}
+
+pub fn Press.target_id(self) -> TargetId? { @target?.id }
+
+pub fn Press.held_for(self) -> Int { @up_at - @down_at }
+
+// Says whether the button came up outside the outline that it went down in.
+pub fn Press.slid_off(self) -> Bool { @target is some(target) and not target.outline.contains(@to) }
