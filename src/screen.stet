@@ -15,6 +15,17 @@ pub fn Outline.contains(self, point: Point) -> Bool {
   @left <= point.x <= @right and @top <= point.y <= @bottom
 }
 
+pub fn Outline.encloses(self, inner: Outline) -> Bool {
+  @left <= inner.left and inner.right <= @right and @top <= inner.top and inner.bottom <= @bottom
+}
+
+// This is 0 for a point inside.
+pub fn Outline.distance_to(self, point: Point) -> Size {
+  across = max(Int(@left) - point.x, Int(point.x) - @right)
+  down = max(Int(@top) - point.y, Int(point.y) - @bottom)
+  max(max(across, down), 0)
+}
+
 // A target's position in its screen's `names`. It stays the same when the target moves.
 pub type TargetId = Size
 
@@ -54,6 +65,12 @@ pub fn Screen.target_at(self, point: Point, ignoring: TargetId? = none) -> Targe
 test "distance is measured along the longer axis" {
   expect Point { x: -3, y: 10 }.distance_to(Point { x: 2, y: 6 }) == 5
   expect Point { x: 2, y: 0 }.distance_to(Point { x: 0, y: 7 }) == 7
+}
+
+test "an outline's distance is to its nearest edge" {
+  outline = Outline { left: 0, top: 10, right: 9, bottom: 19 }
+  (x, y, distance) = each((5, 15, 0), (-2, 15, 2), (12, 15, 3), (5, 6, 4), (10, 24, 5))
+  expect outline.distance_to(Point { x: i32(x), y: i32(y) }) == distance
 }
 
 test "the target that was shown last is on top" {

@@ -1,0 +1,203 @@
+// Guesses which presses go together, and what they were meant to do.
+import ./attempts { Attempt }
+import ./desktop { Effect }
+import ./hand { Hand }
+import ./log_lines { Gesture }
+import ./pointer_log { PointerLog }
+import ./presses { Intention, Press }
+import ./screen { Target, TargetId }
+
+// A button that goes down again this soon after it came up wasn't pressed on purpose.
+const bounce_ms = 50
+
+// After a longer pause or a wider excursion than these, he's moved on to something else.
+const retry_window_ms = 2000
+const retry_roam = 100
+
+// The part that a press seems to play in its attempt.
+pub type Role =
+  | first
+  | stray       // It went down while another button was held.
+  | bounce      // The finger shook the button down again.
+  | second      // It's the second half of a double-click, whether or not that worked.
+  | correction  // It follows a near miss.
+  | put_back    // It undoes an accidental drag.
+  | retry       // It follows a slip, or a double-click that didn't work.
+
+pub data Grouping {
+  attempts: List<Attempt>,
+  roles: List<Role>,  // There's one for each press.
+}
+
+// The guesses depend on what he saw happen under the log's own settings. They're made once, so no
+// other settings can change what he's taken to have meant.
+pub fn group(log: PointerLog, hand: Hand) -> Grouping {
+  effects = desktop.replay(log.presses, log.settings)
+  clues = Clues {
+    presses: log.presses,
+    hand,
+    delay: log.settings.double_click_delay,
+    aims: find_aims(log.presses, hand),
+    double_clicked: find_double_clicked(log.presses, effects),
+    effects,
+  }
+
+  roles = clues.roles()
+  grouped = attempts.group(
+    log.presses,
+    i => roles[i] != :first,
+    (start, end) => clues.intention(roles, start, end),
+  )
+
+  Grouping { attempts: grouped, roles }
+}
+
+type Clues {
+  presses: [Press],
+  hand: Hand,
+  delay: Size,
+  effects: List<Effect>,
+  aims: List<Target?>,
+  double_clicked: Set<TargetId>,
+}
+
+// Returns the target that each press seems aimed at. Only a later press shows what a miss was aimed
+// at, so this works backward.
+fn find_aims(presses: [Press], hand: Hand) -> List<Target?> {
+  var aims = presses.map(press => press.target)
+  for i in reverse 1..presses.size {
+    target = aims[i] else continue
+    earlier = presses[i - 1]
+    if could_follow_up(earlier, presses[i]) and is_near_miss(earlier, target, hand) {
+      aims[i - 1] = target
+    }
+  }
+
+  aims
+}
+
+// A press on a neighboring target isn't a miss, but one on the window behind the target may be.
+fn is_near_miss(press: Press, target: Target, hand: Hand) -> Bool {
+  if press.target is some(hit) and not hit.outline.encloses(target.outline) { return false }
+  hand.meant_to_stay(press) and 0 < target.outline.distance_to(press.from) <= hand.slip
+}
+
+// Returns the targets that he's asked to double-click in practice, or does double-click outside it.
+fn find_double_clicked(presses: [Press], effects: [Effect]) -> Set<TargetId> {
+  var targets = Set<TargetId>()
+  for i, press in presses {
+    if press.task is some(task) {
+      if task.intention is Intention { gesture: :double_click, target: some(id), .. } {
+        targets.add(id)
+      }
+    } else if effects[i] == :double_start and not is_bounce(press, presses[i + 1]) {
+      if press.target_id() is some(id) { targets.add(id) }
+    }
+  }
+
+  targets
+}
+
+fn could_follow_up(earlier: Press, later: Press) -> Bool {
+  earlier.button == :left
+    and later.button == :left
+    and earlier.task == later.task
+    and later.down_at - earlier.up_at <= retry_window_ms
+    and later.approach.roam <= retry_roam
+}
+
+fn is_bounce(earlier: Press, later: Press) -> Bool { later.down_at - earlier.up_at < bounce_ms }
+
+fn Clues.roles(self) -> List<Role> {
+  var roles = List<Role>(), previous: Size = 0, held_until: Size = 0
+  for i, press in @presses {
+    role: Role = if i == 0 or press.task != @presses[i - 1].task {
+      :first
+    } else if press.down_at < held_until {
+      :stray
+    } else {
+      @role_after(previous, roles[previous], i)
+    }
+
+    roles.push(role)
+    held_until = max(held_until, press.up_at)
+
+    // A brush against another button doesn't interrupt what the left one is doing.
+    if role != :stray or press.button == :left { previous = i }
+  }
+
+  roles
+}
+
+fn Clues.role_after(self, previous: Size, previous_role: Role, i: Size) -> Role {
+  earlier = @presses[previous]
+  later = @presses[i]
+  if not could_follow_up(earlier, later) or @aim(previous) != @aim(i) { return :first }
+  if is_bounce(earlier, later) { return :bounce }
+  if @effects[previous] == :double_start { return :second }
+  if earlier.target_id() != @aim(previous) { return :correction }
+  if previous_role != :put_back and @puts_back(previous, i) { return :put_back }
+  if not @hand.meant_to_stay(later) { return :first }
+  if previous_role == :put_back { return :retry }
+  if @effects[previous] == :double_end or not @hand.meant_to_stay(earlier) { return :first }
+  if previous_role == :second { return :retry }
+  if @seems_a_pair(earlier, later) { return :second }
+  if @effects[previous] == :drag or earlier.slid_off() { :retry } else { :first }
+}
+
+fn Clues.aim(self, i: Size) -> TargetId? { @aims[i]?.id }
+
+// Says whether press i returns a target to where a brief drag took it from.
+fn Clues.puts_back(self, previous: Size, i: Size) -> Bool {
+  earlier = @presses[previous]
+  later = @presses[i]
+  moved = earlier.from.distance_to(earlier.to)
+
+  // He may take hold of it by a different part, so add up the two movements.
+  left_over = max(
+    (Int(earlier.to.x) - earlier.from.x + later.to.x - later.from.x).abs(),
+    (Int(earlier.to.y) - earlier.from.y + later.to.y - later.from.y).abs(),
+  )
+
+  @effects[previous] == :drag
+    and @effects[i] == :drag
+    and earlier.target is not none
+    and @hand.is_brief(earlier)
+    and not @hand.meant_to_stay(later)
+    and 2 * left_over < moved
+}
+
+// Two slow clicks might each be meant, as on a "next page" button. Taking them for a double-click
+// would hide the harm of a longer delay, so do that only on a target that he does double-click.
+fn Clues.seems_a_pair(self, earlier: Press, later: Press) -> Bool {
+  if earlier.from.distance_to(later.from) > 2 * @hand.slip { return false }
+  interval = later.down_at - earlier.down_at
+  interval <= @delay
+    or (interval <= @hand.pace and later.target_id() is some(id) and @double_clicked.has(id))
+}
+
+fn Clues.intention(self, roles: [Role], start: Size, end: Size) -> Intention {
+  var gesture = Gesture.other_button, target = @aim(start)
+  for i in start..end {
+    press = @presses[i]
+    if press.button != :left { continue }
+
+    if not @hand.meant_to_stay(press) and not is_undone(roles[i..end]) {
+      return Intention { gesture: :drag, target: @aim(i) }
+    }
+
+    if gesture == :other_button {
+      gesture = :click
+      target = @aim(i)
+    }
+
+    if roles[i] == :second { gesture = :double_click }
+  }
+
+  Intention { gesture, target }
+}
+
+// Says whether the first of these presses puts a target back, or has its own drag put back.
+fn is_undone(roles: [Role]) -> Bool {
+  roles[0] == :put_back or roles[1..].first_where(role => role != :stray) is some(:put_back)
+}
