@@ -20,3 +20,48 @@ pub fn Hand.is_brief(self, press: Press) -> Bool { press.held_for() <= @hold }
 pub fn Hand.meant_to_stay(self, press: Press) -> Bool {
   press.reach <= @slip and (@is_brief(press) or press.from.distance_to(press.to) <= still_distance)
 }
+
+// Widens the typical limits to fit his practice, but not so far that a drag he completed there
+// would pass for a slip.
+pub fn learn(presses: [Press]) -> Hand {
+  var slips = List<Int>(), holds = List<Int>(), paces = List<Int>(), drags = List<Press>()
+  for run in presses.chunks_by(press => press.task) {
+    task = run[0].task else continue
+    tries = run.filter(press => press.button == :left)
+    if task.intention.gesture == :drag {
+      completed = tries.filter(press => press.goes_where_meant(task.intention))
+      if completed.max_by(press => press.reach) is some(longest) { drags.push(longest) }
+      continue
+    }
+
+    // Later presses may be corrections, such as dragging an icon back.
+    [first, ..] = tries else continue
+    slips.push(first.reach)
+    holds.push(first.held_for())
+    if task.intention.gesture == :double_click and tries.get(1) is some(second) {
+      paces.push(second.down_at - first.down_at)
+    }
+  }
+
+  var hand = Hand {
+    slip: widened(typical.slip, slips),
+    hold: widened(typical.hold, holds),
+    pace: widened(typical.pace, paces),
+  }
+
+  for drag in drags {
+    if hand.is_brief(drag) and still_distance < drag.reach <= hand.slip {
+      hand.slip = drag.reach - 1
+    }
+  }
+
+  hand
+}
+
+// Allows half as much again as the upper quartile. A short practice won't show his worst, and one
+// wild press shouldn't set the limit.
+fn widened(limit: Size, samples: [Int]) -> Size {
+  if samples.is_empty() { return limit }
+  quartile = samples.sorted()[(samples.size - 1) * 3 / 4]
+  max(limit, quartile + quartile / 2)
+}

@@ -38,3 +38,8 @@ pub fn Press.held_for(self) -> Int { @up_at - @down_at }
 
 // Says whether the button came up outside the outline that it went down in.
 pub fn Press.slid_off(self) -> Bool { @target is some(target) and not target.outline.contains(@to) }
+
+// Says whether a press begins on the intended target, and ends on the destination if there is one.
+pub fn Press.goes_where_meant(self, intention: Intention) -> Bool {
+  @target_id() == intention.target and (intention.onto is none or @dropped_on == intention.onto)
+}
