@@ -1,0 +1,88 @@
+// Judges each attempt under given settings, by whether the desktop would do what was meant.
+import ./attempts { Attempt }
+import ./desktop { Effect, Settings }
+import ./presses { Press }
+
+pub table Outcome | points: u8 | words: Str {
+  first_time      | 3          | "works first time"
+  on_retry        | 2          | "needs a retry"
+  failed          | 0          | "doesn't work"
+}
+
+// Says whether press i of an attempt does what the attempt was for.
+fn does_what_was_meant(presses: [Press], effects: [Effect], attempt: Attempt, i: Int) -> Bool {
+  press = presses[i]
+  press.goes_where_meant(attempt.intention) and match attempt.intention.gesture {
+    :click => effects[i] == :click and not press.slid_off()
+    :double_click => effects[i] == :double_start and i + 1 < attempt.end
+    :drag => effects[i] == :drag
+    :other_button => effects[i] == :other_button
+  }
+}
+
+// What follows the press that works doesn't count, since he'd have had no reason to go on.
+fn outcome(presses: [Press], effects: [Effect], attempt: Attempt) -> Outcome {
+  require attempt.end <= presses.size, effects.size == presses.size
+  claim (result == :failed) == every i in attempt.start..attempt.end {
+    not does_what_was_meant(presses, effects, attempt, i)
+  }
+
+  for i in attempt.start..attempt.end {
+    if does_what_was_meant(presses, effects, attempt, i) {
+      return if i == attempt.start { :first_time } else { :on_retry }
+    }
+  }
+
+  :failed
+}
+
+pub fn outcomes(presses: [Press], attempts: [Attempt], settings: Settings) -> List<Outcome> {
+  claim result.size == attempts.size
+
+  effects = desktop.replay(presses, settings)
+  attempts.map(attempt => outcome(presses, effects, attempt))
+}
+
+pub fn score(outcomes: [Outcome]) -> Int { outcomes.sum(outcome => Int(outcome.points)) }
+
+// What a change of settings does. Each list has positions of attempts, in order.
+pub data Changes {
+  helped: List<Int> = [],
+  blocked: List<Int> = [],        // These worked, and no longer would.
+  slowed: List<Int> = [],         // These worked first time, and would need a retry.
+  still_failing: List<Int> = [],  // These work under neither.
+}
+
+pub fn Changes.harmed(self) -> Int { @blocked.size + @slowed.size }
+
+pub fn compare(before: [Outcome], after: [Outcome]) -> Changes {
+  require before.size == after.size
+
+  claim every i in 0..before.size {
+    result.blocked.has(i) == (before[i] != :failed and after[i] == :failed)
+  }
+
+  // No attempt is left not working, or made any worse, without being listed.
+  claim every i in 0..before.size {
+    if after[i] == :failed or after[i].points < before[i].points {
+      result.blocked.has(i) or result.slowed.has(i) or result.still_failing.has(i)
+    }
+  }
+
+  claim result.helped.size
+    == range_list(0, before.size).count(i => after[i].points > before[i].points)
+  claim result.harmed() == range_list(0, before.size).count(i => after[i].points < before[i].points)
+
+  var changes = Changes {}
+  for i in 0..before.size {
+    match (before[i], after[i]) {
+      (:first_time, :first_time) | (:on_retry, :on_retry) => {}
+      (:failed, :failed) => changes.still_failing.push(i)
+      (_, :failed) => changes.blocked.push(i)
+      (:first_time, :on_retry) => changes.slowed.push(i)
+      (:failed, _) | (:on_retry, :first_time) => changes.helped.push(i)
+    }
+  }
+
+  changes
+}

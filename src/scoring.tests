@@ -1,0 +1,54 @@
+import ./guess
+import ./hand
+import ./samples { press, read }
+
+fn judged(events: [Str], drag_distance: Size = 4, delay: Size = 500) -> List<Outcome> {
+  log = read(events)
+  settings = Settings { ..log.settings, drag_distance, double_click_delay: delay }
+  outcomes(log.presses, guess.group(log, hand.typical).attempts, settings)
+}
+
+test "a longer drag distance saves a slip, and blocks a nudge" {
+  slip = "{press(0, 120, slip: 8)}\n{press(1500, 120)}"
+  nudge = press(9000, 320, slip: 9, held: 900)
+  expect judged([slip, nudge], drag_distance: 7) == [:on_retry, :first_time]
+  expect judged([slip, nudge], drag_distance: 8) == [:first_time, :first_time]
+  expect judged([slip, nudge], drag_distance: 9) == [:first_time, :failed]
+}
+
+test "a longer delay saves a slow double-click, and blocks two separate clicks" {
+  events = [
+    "0 ask double-click mail",
+    press(0, 120),
+    press(700, 120),
+    "5000 ask click bin",
+    press(5000, 520),
+    "5500 ask click bin",
+    press(5800, 520),
+  ].join("\n")
+  expect judged([events], delay: 699) == [:failed, :first_time, :first_time]
+  expect judged([events], delay: 700) == [:first_time, :first_time, :first_time]
+  expect judged([events], delay: 800) == [:first_time, :failed, :failed]
+}
+
+test "a double-click can't borrow the next attempt's press" {
+  expect judged(["0 ask double-click mail", press(0, 120), "100 ask click mail", press(200, 120)])
+    == [:failed, :failed]
+}
+
+test "a gesture has to begin and end in the right place" {
+  expect judged(["0 ask click mail", press(0, 320)]) == [:failed]
+  expect judged(["0 ask click mail", press(0, 138, slip: 2)]) == [:failed]
+  expect judged(["0 ask click mail", press(0, 120, button: "right")]) == [:failed]
+  expect judged(["0 ask drag photo bin", press(0, 320, slip: 100), press(900, 320, slip: 200)])
+    == [:on_retry]
+  expect judged([press(0, 120, slip: 50, button: "right")]) == [:first_time]
+}
+
+test "each pair of outcomes goes in the right list" {
+  before = Outcome.all.flat_map(each => List.filled(3, each))
+  after = List.filled_by(9, i => Outcome.all[i % 3])
+  expect compare(before, after)
+    == Changes { helped: [3, 6, 7], blocked: [2, 5], slowed: [1], still_failing: [8] }
+  expect score(after) == 15
+}
