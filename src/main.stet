@@ -3,15 +3,14 @@ import cli
 import io
 import system
 import ./pointer_log { PointerLog }
+import ./report
+import ./session { Session }
 
-// Counts the button presses in a pointer log.
-data Options { log: cli.FileOrDash }
+// Finds the mouse settings that suit a shaky hand. LOG is a pointer log, or - for standard input.
+type Command =
+  | attempts(log: cli.FileOrDash)  // list what each group of presses was meant to do
 
-Options is cli.Cli { log as "LOG" }
-
-fn complain(exit_code: u8, message: Str) -> u8 {
-  io.report(exit_code, "meant: {system.unquoted_line(message)}")
-}
+Command is cli.Cli
 
 fn read_log(file: cli.FileOrDash) -> PointerLog {
   var reader = pointer_log.Reader.new()
@@ -19,15 +18,26 @@ fn read_log(file: cli.FileOrDash) -> PointerLog {
   reader.finish()
 }
 
+fn run(command: Command) -> Text {
+  match command {
+    :attempts(log) => report.attempts(Session(read_log(log)))
+  }
+}
+
+fn complain(exit_code: u8, message: Str) -> u8 {
+  io.report(exit_code, "meant: {system.unquoted_line(message)}")
+}
+
 fn main() -> u8 {
-  options = cli.read<Options>("meant") catch e { return cli.report(e) }
-  log = read_log(options.log) catch e {
+  command = cli.read<Command>("meant") catch e { return cli.report(e) }
+  output = run(command) catch e {
     return match e {
       pointer_log.BadLog(bad) => complain(1, bad.message)
       io.Error(reason) => complain(2, "{reason}")
     }
   }
 
-  Console.print(log.presses.size.with_noun("press", "presses"))
+  io.with_stdout(add => add(output)) catch e { return complain(3, "the output is incomplete: {e}") }
+
   0
 }

@@ -1,13 +1,41 @@
 // These tests run the real main on a simulated machine.
-import server/scenarios { CommandResult, run_command }
+import server/scenarios { CommandResult, run_command, start_command }
 
-fn with_tool(scene: fn()) { scenarios.run(main, autostart: false, scene) }
+const morning: Str = embed "../examples/morning.log"
+const morning_attempts: Str = embed "../test/morning-attempts.txt"
+
+fn with_tool(scene: fn()) {
+  scenarios.run(main, autostart: false, files: [("morning.log", morning)], scene)
+}
+
+test "attempts lists the example's attempts, from a file or standard input" with scenarios {
+  with_tool(() => {
+    expect run_command("attempts morning.log") == CommandResult { stdout: morning_attempts }
+    expect run_command("attempts -", input: morning) == CommandResult { stdout: morning_attempts }
+  })
+}
 
 test "a log that can't be read or understood is refused" with scenarios {
   with_tool(() => {
-    expect run_command("-", input: "\n1 move 5\n")
-      == CommandResult { exit_code: 1, stderr: "meant: line 2: expected `TIME move X Y`\n" }
-    expect run_command("x")
+    expect run_command("attempts -", input: "{morning}200000 move 5\n")
+      == CommandResult { exit_code: 1, stderr: "meant: line 92: expected `TIME move X Y`\n" }
+    expect run_command("attempts x")
       == CommandResult { exit_code: 2, stderr: "meant: \"x\": no such file or folder\n" }
+  })
+}
+
+test "a target's name can't control the terminal" with scenarios {
+  log = morning.replace("mail", "\x1b[2J")
+  with_tool(() => {
+    listing = run_command("attempts -", input: log).stdout
+    expect listing.contains("click \u{fffd}[2J") and not listing.contains("\x1b")
+  })
+}
+
+test "a reader that goes away ends the tool with 141" with scenarios {
+  with_tool(() => {
+    process = start_command("attempts morning.log")
+    process.close_output()
+    expect process.wait_for_exit(1m) == 141
   })
 }

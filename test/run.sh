@@ -19,10 +19,10 @@ expect_text() {
 }
 
 echo '1 move 5' > bad.log
-expect_exit 1 "$PROGRAM" bad.log
+expect_exit 1 "$PROGRAM" attempts bad.log
 expect_text err 'line 1: expected'
 
-expect_exit 2 "$PROGRAM" missing
+expect_exit 2 "$PROGRAM" attempts missing
 expect_text err 'no such file or folder'
 
 expect_exit 0 "$PROGRAM" --help
