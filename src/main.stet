@@ -2,15 +2,26 @@
 import cli
 import io
 import system
+import ./desktop { Settings }
 import ./pointer_log { PointerLog }
 import ./report
 import ./session { Session }
 
 // Finds the mouse settings that suit a shaky hand. LOG is a pointer log, or - for standard input.
 type Command =
-  | attempts(log: cli.FileOrDash)  // list what each group of presses was meant to do
+  | attempts(log: cli.FileOrDash)       // list what each group of presses was meant to do
+  | replay(log: cli.FileOrDash, Trial)  // show what settings of your choice would do
+
+data Trial {
+  drag_distance: Size?,       // in pixels, if not the log's own
+  double_click_delay: Size?,  // in milliseconds, if not the log's own
+}
 
 Command is cli.Cli
+
+Trial is cli.Cli {
+  drag_distance as "--drag-distance PX", double_click_delay as "--double-click-delay MS"
+}
 
 fn read_log(file: cli.FileOrDash) -> PointerLog {
   var reader = pointer_log.Reader.new()
@@ -21,6 +32,15 @@ fn read_log(file: cli.FileOrDash) -> PointerLog {
 fn run(command: Command) -> Text {
   match command {
     :attempts(log) => report.attempts(Session(read_log(log)))
+    :replay(log, trial) => {
+      session = Session(read_log(log))
+      current = session.log.settings
+      report.replay(session, Settings {
+        ..current,
+        drag_distance: trial.drag_distance else current.drag_distance,
+        double_click_delay: trial.double_click_delay else current.double_click_delay,
+      })
+    }
   }
 }
 

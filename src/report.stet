@@ -1,6 +1,7 @@
 // Puts a session into words for the helper.
 import unicode
 import ./attempts { Attempt }
+import ./desktop { Settings }
 import ./presses { Intention }
 import ./scoring { Outcome }
 import ./screen { TargetId }
@@ -11,17 +12,65 @@ pub fn attempts(session: Session) -> Text {
   hand = session.hand
   limits = "A guessed click moves up to {hand.slip} px in up to {hand.hold} ms. "
     + "A guessed double-click takes up to {hand.pace} ms."
-  everything = List.filled_by(session.attempts.size, i => i)
-  listing = attempt_table(session, everything, session.outcomes(session.log.settings))
+  listing = attempt_table(session, all_positions(session), session.outcomes(session.log.settings))
   "{summary(session)}\n{limits}\n\n{listing}"
+}
+
+// Says what other settings would do to the recorded attempts.
+pub fn replay(session: Session, settings: Settings) -> Text {
+  "{summary(session)}\n\n{comparison(session, settings, "Tried")}"
 }
 
 fn summary(session: Session) -> Text {
   presses = session.log.presses.size.with_noun("press", "presses")
-  total = session.attempts.size
-  known = session.attempts.count(attempt => attempt.source == :practice)
-  "{presses} in {total.with_noun("attempt")}: "
-    + "{known.with_commas()} from practice and {(total - known).with_commas()} guessed."
+  "{presses} in {count_attempts(session, all_positions(session))}."
+}
+
+fn all_positions(session: Session) -> List<Int> { List.filled_by(session.attempts.size, i => i) }
+
+fn count_attempts(session: Session, positions: [Int]) -> Text {
+  total = positions.size.with_noun("attempt")
+  if positions.is_empty() { return total }
+  known = positions.count(position => session.attempts[position].source == :practice)
+  "{total} ({known.with_commas()} from practice, {(positions.size - known).with_commas()} guessed)"
+}
+
+fn comparison(session: Session, settings: Settings, title: Str) -> Text {
+  current = session.log.settings
+  before = session.outcomes(current)
+  after = session.outcomes(settings)
+  changes = scoring.compare(before, after)
+
+  var rows: List<List<Text>> = [
+    ["", "Current", title],
+    ["drag distance", "{current.drag_distance} px", "{settings.drag_distance} px"],
+    ["double-click delay", "{current.double_click_delay} ms", "{settings.double_click_delay} ms"],
+  ]
+  for outcome in Outcome.all {
+    rows.push([
+      outcome.words,
+      before.count(each => each == outcome).with_commas(),
+      after.count(each => each == outcome).with_commas(),
+    ])
+  }
+
+  rows.push(["score", scoring.score(before).with_commas(), scoring.score(after).with_commas()])
+
+  var text = unicode.format_table(rows, [:left, :right, :right])
+  text.add("\nHelps {count_attempts(session, changes.helped)}.\n")
+  text.add("Harms {count_attempts(session, changes.blocked + changes.slowed)}.\n")
+  text.add(section(session, "Deliberate actions that would be blocked", changes.blocked, before))
+  text.add(section(session, "Would now need a retry", changes.slowed, before))
+  text.add(section(session, "Still wouldn't work", changes.still_failing, before))
+  text
+}
+
+fn section(session: Session, heading: Str, positions: [Int], outcomes: [Outcome]) -> Text {
+  if positions.is_empty() {
+    ""
+  } else {
+    "\n{heading}:\n{attempt_table(session, positions, outcomes)}"
+  }
 }
 
 // Has a row for the attempt at each of `positions`.

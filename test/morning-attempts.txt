@@ -1,4 +1,4 @@
-24 presses in 13 attempts: 5 from practice and 8 guessed.
+24 presses in 13 attempts (5 from practice, 8 guessed).
 A guessed click moves up to 12 px in up to 600 ms. A guessed double-click takes up to 930 ms.
 
 Line    Time  Source    Meant                       Now               What happened
