@@ -1,0 +1,59 @@
+import ./samples { press, read }
+
+// Returns the drag distance and the delay, first as recommended and then to harm nothing.
+fn advice_for(events: [Str]) -> ((Int, Int), (Int, Int)) {
+  Advice { recommended, harmless } = advise(Session(read(events)))
+  (
+    (recommended.drag_distance, recommended.double_click_delay),
+    (harmless.drag_distance, harmless.double_click_delay),
+  )
+}
+
+// Writes `count` clicks outside practice, ten seconds apart, that each slip by 10 pixels.
+fn slips(count: Int) -> Text {
+  List.filled_by(count, i => press(10_000 * (i + 1), 120, slip: 10)).join("\n")
+}
+
+test "settings that already work, or have nothing to go on, are kept" {
+  expect advice_for([]) == ((4, 500), (4, 500))
+  expect advice_for([press(0, 120), press(5000, 320, slip: 200)]) == ((4, 500), (4, 500))
+}
+
+test "the smallest change that does the job is chosen" {
+  expect advice_for([slips(1)]) == ((10, 500), (10, 500))
+  expect advice_for(["0 ask double-click mail", press(0, 120), press(710, 120)])
+    == ((4, 750), (4, 750))
+}
+
+test "settings that are too generous are brought down" {
+  expect advice_for(["0 ask drag photo", press(0, 320, slip: 3)]) == ((2, 500), (2, 500))
+  expect advice_for(["0 ask click bin", press(0, 520), "400 ask click bin", press(400, 520)])
+    == ((4, 350), (4, 350))
+}
+
+test "a guessed drag is given up only for a better score" {
+  nudge = press(0, 320, slip: 8, held: 900)
+  expect advice_for([nudge, slips(1)]) == ((4, 500), (4, 500))
+  expect advice_for([nudge, slips(2)]) == ((10, 500), (4, 500))
+}
+
+test "no number of guesses outvotes practice" {
+  expect advice_for(["0 ask drag photo", press(0, 320, slip: 8, held: 900), "900 done", slips(50)])
+    == ((4, 500), (4, 500))
+}
+
+test "a click from practice is never given up, even for a better score in practice" {
+  var events = "0 ask click bin\n{press(0, 520)}\n600 ask click bin\n{press(600, 520)}"
+  for time in 10_000..=50_000 by 10_000 {
+    events.add("\n{time} ask double-click mail\n{press(time, 120)}\n{press(time + 700, 120)}")
+  }
+
+  expect advice_for([events]) == ((4, 500), (4, 500))
+}
+
+test "of settings that score the same, the one that harms fewest is chosen" {
+  // At 10 px, two slips are saved and the nudge is blocked. At 6 px, just one slip is saved.
+  session = Session(read([press(0, 320, slip: 8, held: 900), press(5000, 120, slip: 6), slips(1)]))
+  choices = List.filled_by(2, i => Settings { ..session.log.settings, drag_distance: 10 - 4 * i })
+  expect best(session, choices, :may_harm).drag_distance == 6
+}
