@@ -4,11 +4,13 @@ import io
 import system
 import ./desktop { Settings }
 import ./pointer_log { PointerLog }
+import ./recommend
 import ./report
 import ./session { Session }
 
 // Finds the mouse settings that suit a shaky hand. LOG is a pointer log, or - for standard input.
 type Command =
+  | recommend(log: cli.FileOrDash)      // find the best drag distance and double-click delay
   | attempts(log: cli.FileOrDash)       // list what each group of presses was meant to do
   | replay(log: cli.FileOrDash, Trial)  // show what settings of your choice would do
 
@@ -31,6 +33,10 @@ fn read_log(file: cli.FileOrDash) -> PointerLog {
 
 fn run(command: Command) -> Text {
   match command {
+    :recommend(log) => {
+      session = Session(read_log(log))
+      report.recommendation(session, recommend.advise(session))
+    }
     :attempts(log) => report.attempts(Session(read_log(log)))
     :replay(log, trial) => {
       session = Session(read_log(log))

@@ -5,9 +5,37 @@ import ./samples
 const morning: Str = embed "../examples/morning.log"
 const morning_attempts: Str = embed "../test/morning-attempts.txt"
 const morning_replay: Str = embed "../test/morning-replay.txt"
+const morning_recommend: Str = embed "../test/morning-recommend.txt"
 
 fn with_tool(scene: fn()) {
   scenarios.run(main, autostart: false, files: [("morning.log", morning)], scene)
+}
+
+test "recommend gives the example's settings, and lists the drag that they block" with scenarios {
+  with_tool(() => {
+    expect run_command("recommend morning.log") == CommandResult { stdout: morning_recommend }
+  })
+}
+
+test "recommend says when there's little to go on, or nothing to gain" with scenarios {
+  steady = samples.log_text([samples.press(0, 120)])
+  costly = samples.log_text([
+    samples.press(0, 320, slip: 8, held: 900),
+    samples.press(5000, 120, slip: 10),
+    samples.press(9000, 120, slip: 10),
+  ])
+  with_tool(() => {
+    expect run_command("recommend -", input: samples.desk)
+      == CommandResult { stdout: "The log has no presses, so keep the current settings.\n" }
+    expect run_command("recommend -", input: steady).stdout.starts_with("""
+      1 press in 1 attempt (0 from practice, 1 guessed).
+      There's no practice in this log, so all of this rests on guesses.
+
+      Keep a drag distance of 4 px and a double-click delay of 500 ms.
+      """)
+    expect run_command("recommend -", input: costly).stdout
+      .ends_with("\nTo harm nothing, keep the current settings.\n")
+  })
 }
 
 test "attempts lists the example's attempts, from a file or standard input" with scenarios {

@@ -3,6 +3,7 @@ import unicode
 import ./attempts { Attempt }
 import ./desktop { Settings }
 import ./presses { Intention }
+import ./recommend { Advice }
 import ./scoring { Outcome }
 import ./screen { TargetId }
 import ./session { Session }
@@ -19,6 +20,37 @@ pub fn attempts(session: Session) -> Text {
 // Says what other settings would do to the recorded attempts.
 pub fn replay(session: Session, settings: Settings) -> Text {
   "{summary(session)}\n\n{comparison(session, settings, "Tried")}"
+}
+
+pub fn recommendation(session: Session, advice: Advice) -> Text {
+  if session.attempts.is_empty() {
+    return "The log has no presses, so keep the current settings.\n"
+  }
+
+  var text = "{summary(session)}\n"
+  if not session.attempts.any(attempt => attempt.source == :practice) {
+    text.add("There's no practice in this log, so all of this rests on guesses.\n")
+  }
+
+  verdict = if advice.recommended == session.log.settings { "Keep" } else { "Change to" }
+  text.add("\n{verdict} {describe_settings(advice.recommended)}.\n\n")
+  text.add(comparison(session, advice.recommended, "Recommended"))
+  if advice.harmless != advice.recommended { text.add(harmless_choice(session, advice.harmless)) }
+  text
+}
+
+fn harmless_choice(session: Session, harmless: Settings) -> Text {
+  current = session.log.settings
+  if harmless == current { return "\nTo harm nothing, keep the current settings.\n" }
+
+  helped = scoring.compare(session.outcomes(current), session.outcomes(harmless)).helped
+  "\nTo harm nothing, use {describe_settings(harmless)}.\n"
+    + "That helps {count_attempts(session, helped)}.\n"
+}
+
+fn describe_settings(settings: Settings) -> Text {
+  "a drag distance of {settings.drag_distance} px "
+    + "and a double-click delay of {settings.double_click_delay} ms"
 }
 
 fn summary(session: Session) -> Text {
