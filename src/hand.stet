@@ -5,9 +5,9 @@ import ./presses { Press }
 const still_distance = 3
 
 pub data Hand {
-  slip: Size,  // A click may move this many pixels,
-  hold: Size,  // and last this many milliseconds.
-  pace: Size,  // The presses of a double-click may start this many milliseconds apart.
+  slip: Int,  // A click may move this many pixels,
+  hold: Int,  // and last this many milliseconds.
+  pace: Int,  // The presses of a double-click may start this many milliseconds apart.
 }
 
 // This is assumed wherever practice doesn't show more.
@@ -60,7 +60,7 @@ pub fn learn(presses: [Press]) -> Hand {
 
 // Allows half as much again as the upper quartile. A short practice won't show his worst, and one
 // wild press shouldn't set the limit.
-fn widened(limit: Size, samples: [Int]) -> Size {
+fn widened(limit: Int, samples: [Int]) -> Int {
   if samples.is_empty() { return limit }
   quartile = samples.sorted()[(samples.size - 1) * 3 / 4]
   max(limit, quartile + quartile / 2)

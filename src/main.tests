@@ -96,3 +96,22 @@ test "a reader that goes away ends the tool with 141" with scenarios {
     expect process.wait_for_exit(1m) == 141
   })
 }
+
+test "the largest times, positions and settings are handled" with scenarios {
+  most = 1 << 56
+  log = """
+    drag-distance {most}
+    double-click-delay {most}
+    double-click-distance {most}
+    0 target corner -2147483648 -2147483648 4294967296 1
+    0 ask double-click corner
+    0 down left -2147483648 -2147483648
+    {most} up left 2147483647 2147483647
+    {most} down left 2147483647 -2147483648
+    """
+  command = each("recommend -", "attempts -", "replay - --drag-distance 0")
+  with_tool(() => {
+    run = run_command(command, input: log)
+    expect run.exit_code == 0 and run.stdout.starts_with("2 presses in 1 attempt")
+  })
+}
