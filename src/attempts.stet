@@ -11,7 +11,7 @@ pub spec fn Attempt.owns(self, position: Int) -> Bool { @start <= position < @en
 
 // Says whether an attempt takes a press for what practice knows it to be. A press outside practice
 // can only be guessed at.
-spec fn agrees_with_practice(attempt: Attempt, press: Press) -> Bool {
+pub spec fn agrees_with_practice(attempt: Attempt, press: Press) -> Bool {
   match press.task {
     some(task) => attempt.source == :practice and attempt.intention == task.intention
     none => attempt.source == :guess

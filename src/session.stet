@@ -1,5 +1,5 @@
 // A log, with all that's been worked out from it under its own settings.
-import ./attempts { Attempt }
+import ./attempts { Attempt, agrees_with_practice }
 import ./desktop { Effect, Settings }
 import ./guess { Role }
 import ./hand { Hand }
@@ -15,6 +15,16 @@ pub data Session {
 }
 
 pub fn Session.new(take log: PointerLog) -> Session {
+  // These repeat the grouping's claims for what the reports are really given.
+  claim result.log.presses == (old log).presses
+  claim every i in 0..result.log.presses.size {
+    result.attempts.count(attempt => attempt.owns(i)) == 1
+  }
+
+  claim every attempt in result.attempts {
+    every i in attempt.start..attempt.end { agrees_with_practice(attempt, result.log.presses[i]) }
+  }
+
   learned = hand.learn(log.presses)
   effects = desktop.replay(log.presses, log.settings)
   guess.Grouping { attempts, roles } = guess.group(log, learned)
