@@ -11,6 +11,9 @@
 - **What is the score?** SPEC.md doesn't say. An attempt earns 3 points if it works the first time,
   2 if it works on a retry and none if it never works. So one blocked action costs as much as three
   retries.
+- **Are the limits on guessing right?** The numbers below were chosen by judgment, and not from
+  recordings. A small, quick drag that's taken for a slip counts as helped, and so isn't listed as
+  blocked. `meant attempts` shows each guess, so that the helper can overrule it.
 
 ## Rules that must always hold
 
@@ -21,3 +24,41 @@
 5. Guesses can't outvote practice: the recommended settings never score worse on the practice alone,
    and never block a click or double-click that worked in it.
 6. A log that can't be understood is refused, and no advice is given from a part of it.
+
+## Other rules
+
+Reading and replaying:
+
+- A distance is the larger of the horizontal and the vertical one.
+- A press that passes the drag distance is a drag, even if it comes back.
+- A click that's released outside its target's outline doesn't work.
+- A third quick click starts afresh. A press of another button keeps two clicks apart.
+- The whole log is replayed in order, so a long delay can join clicks from two attempts.
+- Presses after the one that works don't count against an attempt.
+- The settings don't affect the right and middle buttons.
+- A button may come up before it has ever gone down, which is ignored, or still be down when the log
+  ends, which ends its press. Any other unmatched `down` or `up` refuses the log.
+- A press belongs to the task that's open when it goes down. A task with no presses is no attempt.
+- An approach begins when the pointer moves after a release, or after more than 300 ms of rest.
+- A report's times count from the log's first timed line.
+- In choosing the smallest change, 1 px counts as much as 50 ms.
+
+Guessing:
+
+- Guesses are made once, under the log's own settings.
+- A press is meant as a click if it moves at most the slip limit, and either lasts at most the hold
+  limit or ends within 3 px of where it began. Any other left press is meant as a drag.
+- The slip limit is 12 px, the hold limit 600 ms and the double-click pace 900 ms. Practice raises
+  each to one and a half times its upper quartile there, but the slip limit stays below any brief
+  drag of more than 3 px that he completed in practice.
+- A press that goes down while another button is held joins that attempt. If either is the left
+  button, that's the one that was meant.
+- Any other press can join an attempt only within 2 s of the last release, and if the pointer has
+  stayed within 100 px.
+- A press that comes less than 50 ms after a release on the same target is a bounce.
+- A click within the slip limit of the target that he presses next is a miss, unless it's on a
+  neighboring target.
+- A brief drag is an accident if the next press drags the same target more than halfway back.
+- Two clicks that are too slow for the desktop are a failed double-click only if they're within his
+  pace and twice the slip limit, and on a target that he double-clicks, or is asked to, somewhere in
+  the log. Otherwise each was meant.
