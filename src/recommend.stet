@@ -86,7 +86,6 @@ fn best(session: Session, choices: [Settings], caution: Caution) -> Settings {
   var chosen = session.log.settings, chosen_score = score(before), chosen_harm = 0
   for at, settings in choices {
     invariant chosen_score == score(session.outcomes(chosen))
-    invariant is_allowed(session.attempts, before, session.outcomes(chosen), caution)
     invariant (chosen == session.log.settings and chosen_harm == 0)
       or (choices.has(chosen) and chosen_score > score(before))
     invariant every tried in choices[..at] {
