@@ -124,6 +124,11 @@ fn is_allowed(attempts: [Attempt], before: [Outcome], after: [Outcome], caution:
 }
 
 fn practice_score(attempts: [Attempt], outcomes: [Outcome]) -> Int {
+  require outcomes.size == attempts.size
+  claim result == range_list(0, attempts.size).sum(i => {
+    if attempts[i].source == :practice { Int(outcomes[i].points) } else { 0 }
+  })
+
   var total = 0
   for i, attempt in attempts {
     if attempt.source == :practice { total += outcomes[i].points }
