@@ -115,3 +115,229 @@ test "the largest times, positions and settings are handled" with scenarios {
     expect run.exit_code == 0 and run.stdout.starts_with("2 presses in 1 attempt")
   })
 }
+
+const two_icons = """
+  drag-distance 4
+  double-click-delay 500
+  double-click-distance 16
+  0 target mail 100 100 48 48
+  0 target photos 300 100 48 48
+  """
+
+// The first of `events` is on line 6.
+fn expect_output(command: Str, events: [Str], stdout: Str) {
+  with_tool(() => {
+    expect run_command(command, input: "{two_icons}\n{events.join("\n")}\n")
+      == CommandResult { stdout }
+  })
+}
+
+test "recommend cures a slip, though his retry came within the new delay" with scenarios {
+  events = [
+    "0 ask click mail",
+    samples.press(1000, 110, slip: 8),
+    samples.press(1700, 115),
+    "5000 ask double-click photos",
+    samples.press(6000, 310),
+    samples.press(6800, 310),
+  ]
+  expect_output("recommend -", events, """
+    4 presses in 2 attempts (2 from practice, 0 guessed).
+
+    Change to a drag distance of 8 px and a double-click delay of 800 ms.
+
+                        Current  Recommended
+    drag distance          4 px         8 px
+    double-click delay   500 ms       800 ms
+    works first time          0            2
+    needs a retry             1            0
+    doesn't work              1            0
+    score                     2            6
+
+    Helps 2 attempts (2 from practice, 0 guessed).
+    Harms 0 attempts.
+
+    """)
+}
+
+test "replay doesn't call a cured slip blocked" with scenarios {
+  events = [
+    "0 ask click mail",
+    samples.press(1000, 110, slip: 8),
+    samples.press(1700, 115),
+    "5000 ask double-click photos",
+    samples.press(6000, 310),
+    samples.press(6800, 310),
+  ]
+  expect_output("replay - --drag-distance 10 --double-click-delay 800", events, """
+    4 presses in 2 attempts (2 from practice, 0 guessed).
+
+                        Current   Tried
+    drag distance          4 px   10 px
+    double-click delay   500 ms  800 ms
+    works first time          0       2
+    needs a retry             1       0
+    doesn't work              1       0
+    score                     2       6
+
+    Helps 2 attempts (2 from practice, 0 guessed).
+    Harms 0 attempts.
+
+    """)
+}
+
+test "a retry that's cured leaves out the retry after it" with scenarios {
+  events = [
+    samples.press(1000, 110, slip: 9),
+    samples.press(1700, 112, slip: 6),
+    samples.press(2400, 115),
+  ]
+  expect_output("replay - --drag-distance 6 --double-click-delay 800", events, """
+    3 presses in 1 attempt (0 from practice, 1 guessed).
+
+                        Current   Tried
+    drag distance          4 px    6 px
+    double-click delay   500 ms  800 ms
+    works first time          0       0
+    needs a retry             1       1
+    doesn't work              0       0
+    score                     2       2
+
+    Helps 0 attempts.
+    Harms 0 attempts.
+
+    """)
+}
+
+test "a retry that's left out doesn't join the next attempt's click" with scenarios {
+  events = [
+    "0 ask click mail",
+    samples.press(1000, 110, slip: 8),
+    samples.press(1800, 115),
+    "2000 ask click mail",
+    samples.press(2600, 115),
+  ]
+  expect_output("replay - --drag-distance 10 --double-click-delay 900", events, """
+    3 presses in 2 attempts (2 from practice, 0 guessed).
+
+                        Current   Tried
+    drag distance          4 px   10 px
+    double-click delay   500 ms  900 ms
+    works first time          1       2
+    needs a retry             1       0
+    doesn't work              0       0
+    score                     5       6
+
+    Helps 1 attempt (1 from practice, 0 guessed).
+    Harms 0 attempts.
+
+    """)
+}
+
+test "a bounce within 50 ms still spoils a cured slip" with scenarios {
+  events = [
+    "0 ask click mail",
+    samples.press(1000, 110, slip: 8),
+    samples.press(1149, 118, held: 60),
+    "4000 ask click mail",
+    samples.press(5000, 110, slip: 8),
+    samples.press(5150, 118, held: 60),
+  ]
+  expect_output("replay - --drag-distance 10 --double-click-delay 500", events, """
+    4 presses in 2 attempts (2 from practice, 0 guessed).
+
+                        Current   Tried
+    drag distance          4 px   10 px
+    double-click delay   500 ms  500 ms
+    works first time          0       1
+    needs a retry             2       0
+    doesn't work              0       1
+    score                     4       3
+
+    Helps 1 attempt (1 from practice, 0 guessed).
+    Harms 1 attempt (1 from practice, 0 guessed).
+
+    Deliberate actions that would be blocked:
+    Line    Time  Source    Meant       Now            What happened
+       7  0:01.0  practice  click mail  needs a retry  dragged 8 px, bounced
+
+    """)
+}
+
+test "a slip that comes up outside its target still needs its retry" with scenarios {
+  events = ["0 ask click mail", samples.press(1000, 144, slip: 8), samples.press(3000, 140)]
+  expect_output("replay - --drag-distance 10 --double-click-delay 800", events, """
+    2 presses in 1 attempt (1 from practice, 0 guessed).
+
+                        Current   Tried
+    drag distance          4 px   10 px
+    double-click delay   500 ms  800 ms
+    works first time          0       0
+    needs a retry             1       1
+    doesn't work              0       0
+    score                     2       2
+
+    Helps 0 attempts.
+    Harms 0 attempts.
+
+    """)
+}
+
+test "a slip that would finish a double-click still needs its retry" with scenarios {
+  events = [
+    "0 ask click mail",
+    samples.press(1000, 110),
+    "1500 ask click mail",
+    samples.press(1700, 110, slip: 8),
+    samples.press(3500, 115),
+  ]
+  expect_output("replay - --drag-distance 10 --double-click-delay 800", events, """
+    3 presses in 2 attempts (2 from practice, 0 guessed).
+
+                        Current   Tried
+    drag distance          4 px   10 px
+    double-click delay   500 ms  800 ms
+    works first time          1       0
+    needs a retry             1       1
+    doesn't work              0       1
+    score                     5       2
+
+    Helps 0 attempts.
+    Harms 1 attempt (1 from practice, 0 guessed).
+
+    Deliberate actions that would be blocked:
+    Line    Time  Source    Meant       Now               What happened
+       7  0:01.0  practice  click mail  works first time  clicked
+
+    """)
+}
+
+test "two clicks that were each meant are still blocked, beside a guessed slip that's cured"
+    with scenarios {
+  events = [
+    samples.press(1000, 110),
+    samples.press(1700, 110),
+    samples.press(9000, 310, slip: 8),
+    samples.press(9700, 315),
+  ]
+  expect_output("replay - --drag-distance 10 --double-click-delay 800", events, """
+    4 presses in 3 attempts (0 from practice, 3 guessed).
+
+                        Current   Tried
+    drag distance          4 px   10 px
+    double-click delay   500 ms  800 ms
+    works first time          2       1
+    needs a retry             1       0
+    doesn't work              0       2
+    score                     8       3
+
+    Helps 1 attempt (0 from practice, 1 guessed).
+    Harms 2 attempts (0 from practice, 2 guessed).
+
+    Deliberate actions that would be blocked:
+    Line    Time  Source  Meant       Now               What happened
+       6  0:01.0  guess   click mail  works first time  clicked
+       8  0:01.7  guess   click mail  works first time  clicked
+
+    """)
+}
