@@ -9,6 +9,14 @@ pub data Attempt { start: Size, end: Size, intention: Intention, source: Source 
 
 pub spec fn Attempt.owns(self, position: Int) -> Bool { @start <= position < @end }
 
+// Says whether the attempts go through `press_count` presses in order, with no gap or overlap.
+pub spec fn are_in_order(attempts: [Attempt], press_count: Int) -> Bool {
+  (attempts.last()?.end else 0) == press_count and every k, attempt in attempts {
+    attempt.start < attempt.end <= press_count
+      and attempt.start == if k == 0 { 0 } else { attempts[k - 1].end }
+  }
+}
+
 // Says whether an attempt takes a press for what practice knows it to be. A press outside practice
 // can only be guessed at.
 pub spec fn agrees_with_practice(attempt: Attempt, press: Press) -> Bool {
@@ -28,6 +36,7 @@ pub fn group(
   // Every press belongs to exactly one attempt, and no attempt is made up.
   claim every i in 0..presses.size { result.count(attempt => attempt.owns(i)) == 1 }
   claim every attempt in result { attempt.start < attempt.end <= presses.size }
+  claim are_in_order(result, presses.size)
 
   // Whatever is guessed, a press in practice means what was asked.
   claim every attempt in result {

@@ -43,7 +43,7 @@ fn stays_a_click(press: Press, settings: Settings) -> Bool {
   press.button == :left and press.reach <= settings.drag_distance
 }
 
-fn completes_double_click(first: Press, second: Press, settings: Settings) -> Bool {
+pub fn completes_double_click(first: Press, second: Press, settings: Settings) -> Bool {
   second.down_at - first.down_at <= settings.double_click_delay
     and stays_a_click(second, settings)
     and second.target_id() == first.target_id()

@@ -1,5 +1,6 @@
 // Compares the whole path from a log's text to the report with a slow, plain model. The model is
 // written from README.md, and calls none of the program's code.
+import ./desktop { Settings }
 import ./recommend
 import ./report
 import ./samples
@@ -18,23 +19,30 @@ table Place | x: Int {
 }
 
 table Pause | ms: Int {
+  bounce    | 49
+  hasty     | 50
   quick     | 100
   slow      | 500
   long      | 1500
 }
 
-table Slip | px: Int {
-  still    | 0
-  small    | 3
-  shaky    | 8
-  far      | 30
+table Slip     | px: Int | button: Str {
+  still        | 0       | "left"
+  small        | 3       | "left"
+  shaky        | 8       | "left"
+  shakier      | 12      | "left"
+  far          | 30      | "left"
+  wrong_button | 0       | "right"
 }
+
+// Any other drag distance treats the generated slips as one of these does.
+const distances: List<Size> = [1, 4, 8, 12, 30]
 
 // Each push is 100 ms long. One that has `asked` begins a new practice task on mail.
 data Push { asked: Asked?, place: Place, pause: Pause, slip: Slip }
 type Pushes = List<Push> where it.size <= 10
 
-data Timed { task_line: Int, asked: Asked, line: Int, time: Int, x: Int, slip: Int }
+data Timed { task_line: Int, asked: Asked, line: Int, time: Int, x: Int, slip: Int, is_left: Bool }
 
 fn schedule(pushes: [Push]) -> (Text, List<Timed>) {
   var events = List<Text>(), timed = List<Timed>(), time = 0, line = 7
@@ -48,20 +56,22 @@ fn schedule(pushes: [Push]) -> (Text, List<Timed>) {
       line += 1
     }
 
-    events.push(samples.press(time, push.place.x, slip: push.slip.px))
-    timed.push(Timed { task_line, asked, line, time, x: push.place.x, slip: push.slip.px })
+    events.push(samples.press(time, push.place.x, slip: push.slip.px, button: push.slip.button))
+    is_left = push.slip.button == "left"
+    timed.push(Timed { task_line, asked, line, time, x: push.place.x, slip: push.slip.px, is_left })
     line += 2
   }
 
   (samples.log_text([events.join("\n")]), timed)
 }
 
-data Judged { line: Int, asked: Asked, points: Int }
-
-fn judge(timed: [Timed], distance: Int, delay: Int) -> List<Judged> {
+// Returns what each press does, or none if it's nothing that he could have been asked for.
+fn actions(timed: [Timed], distance: Int, delay: Int) -> List<Asked?> {
   var did = List<Asked?>()
   for i, now in timed {
-    if now.slip > distance {
+    if not now.is_left {
+      did.push(none)
+    } else if now.slip > distance {
       did.push(:drag)
     } else if i > 0
         and did[i - 1] == :click
@@ -74,6 +84,35 @@ fn judge(timed: [Timed], distance: Int, delay: Int) -> List<Judged> {
     }
   }
 
+  did
+}
+
+// Returns the presses that he'd still have made under these settings.
+fn remaining(recorded: [Timed], distance: Int, delay: Int) -> List<Timed> {
+  var kept = List<Timed>(), left_out = List<Timed>()
+  for now in recorded {
+    if left_out.has(now) { continue }
+    kept.push(now)
+    is_cured = now.asked == :click
+      and now.slip > 4
+      and now.x + now.slip < 140
+      and actions(kept, distance, delay)[kept.size - 1] == :click
+    if not is_cured { continue }
+
+    later = recorded.filter(
+      each => each.task_line == now.task_line and each.line > now.line and each.is_left
+    )
+    if later.first() is some(next) and next.time - (now.time + 100) >= 50 { left_out.extend(later) }
+  }
+
+  kept
+}
+
+data Judged { line: Int, asked: Asked, points: Int }
+
+fn judge(recorded: [Timed], distance: Int, delay: Int) -> List<Judged> {
+  timed = remaining(recorded, distance, delay)
+  did = actions(timed, distance, delay)
   var judged = List<Judged>()
   for i, now in timed {
     is_first = i == 0 or timed[i - 1].task_line != now.task_line
@@ -118,10 +157,9 @@ test "the advice and its report match the model" (pushes: Pushes) {
   expect blocked(before, after).all(each => each.asked == :drag)
   expect listed_as_blocked(printed) == blocked(before, after).map(each => each.line)
 
-  // Any other setting treats the generated slips and pauses as one of these does.
   var best = 0
-  for distance in [1, 4, 8, 30] {
-    for delay in [200, 600, 1600] {
+  for distance in distances {
+    for delay in 200..=2000 by 50 {
       tried = judge(timed, distance, delay)
       if blocked(before, tried).all(each => each.asked == :drag) { best = max(best, total(tried)) }
     }
@@ -137,4 +175,18 @@ test "the advice and its report match the model" (pushes: Pushes) {
 
   expect printed.contains("Helps {helped} attempt") and printed.contains("Harms {harmed} attempt")
   expect printed.lines().any(row => row.words().list().join(" ") == "score {total(before)} {best}")
+}
+
+// A slip that can be cured is seldom drawn, so this puts one between any other presses.
+test "the verdicts around a slip match the model" (earlier: Pushes, pause: Pause, later: Pushes) {
+  slip = Push { asked: :click, place: :mail, pause, slip: :shaky }
+  (text, timed) = schedule(earlier + [slip] + later)
+  session = Session(samples.read_text(text))
+  for drag_distance in distances {
+    for delay in [100, 200, 500, 800, 2000, 5000] {
+      settings = Settings { ..session.log.settings, drag_distance, double_click_delay: delay }
+      expect session.outcomes(settings).map(outcome => Int(outcome.points))
+        == judge(timed, drag_distance, delay).map(each => each.points)
+    }
+  }
 }

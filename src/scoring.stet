@@ -1,6 +1,7 @@
 // Judges each attempt under given settings, by whether the desktop would do what was meant.
 import ./attempts { Attempt }
 import ./desktop { Effect, Settings }
+import ./pointer_log { PointerLog }
 import ./presses { Press }
 
 pub table Outcome | points: u8 | words: Str {
@@ -34,6 +35,26 @@ fn outcome(presses: [Press], effects: [Effect], attempt: Attempt) -> Outcome {
   }
 
   :failed
+}
+
+// Says whether an attempt at a click begins with a slip that these settings turn into a click on
+// its target, with no bounce, and with no press of another attempt to make a double-click of it.
+pub spec fn begins_with_cure(log: PointerLog, attempt: Attempt, settings: Settings) -> Bool {
+  slip = log.presses.get(attempt.start) else return false
+  attempt.intention.gesture == :click
+    and slip.button == :left
+    and log.settings.drag_distance < slip.reach <= settings.drag_distance
+    and slip.goes_where_meant(attempt.intention)
+    and not slip.slid_off()
+    and every i, other in log.presses {
+      if i < attempt.start {
+        not desktop.completes_double_click(other, slip, settings)
+      } else if i >= attempt.end {
+        not desktop.completes_double_click(slip, other, settings)
+      } else {
+        i == attempt.start or other.button != :left or other.down_at - slip.up_at >= 50
+      }
+    }
 }
 
 pub fn outcomes(presses: [Press], attempts: [Attempt], settings: Settings) -> List<Outcome> {

@@ -1,5 +1,5 @@
 // A log, with all that's been worked out from it under its own settings.
-import ./attempts { Attempt, agrees_with_practice }
+import ./attempts { Attempt, agrees_with_practice, are_in_order }
 import ./desktop { Effect, Settings }
 import ./guess { Role }
 import ./hand { Hand }
@@ -21,6 +21,7 @@ pub fn Session.new(take log: PointerLog) -> Session {
     result.attempts.count(attempt => attempt.owns(i)) == 1
   }
 
+  claim are_in_order(result.attempts, result.log.presses.size)
   claim every attempt in result.attempts {
     every i in attempt.start..attempt.end { agrees_with_practice(attempt, result.log.presses[i]) }
   }
@@ -32,5 +33,12 @@ pub fn Session.new(take log: PointerLog) -> Session {
 }
 
 pub fn Session.outcomes(self, settings: Settings) -> List<Outcome> {
+  // Once a slip has become a good click, no retry of it can cost him anything.
+  claim if are_in_order(@attempts, @log.presses.size) {
+    every k, attempt in @attempts {
+      if scoring.begins_with_cure(@log, attempt, settings) { result[k] == :first_time }
+    }
+  }
+
   scoring.outcomes(@log.presses, @attempts, settings)
 }
