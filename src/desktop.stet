@@ -23,20 +23,23 @@ pub fn replay(presses: [Press], settings: Settings) -> List<Effect> {
   var effects = List<Effect>()
   effects.reserve(presses.size)
   for i, press in presses {
-    effects.push(
-      if not stays_a_click(press, settings) {
-        if press.button == :left { :drag } else { :other_button }
-      } else if effects.last() is some(:double_start) {
-        :double_end
-      } else if presses.get(i + 1) is some(next) and completes_double_click(press, next, settings) {
-        :double_start
-      } else {
-        :click
-      }
-    )
+    effects.push(effect(effects.last(), press, presses.get(i + 1), settings))
   }
 
   effects
+}
+
+// `previous` is what the desktop made of the press before this one.
+pub fn effect(previous: Effect?, press: Press, next: read Press?, settings: Settings) -> Effect {
+  if not stays_a_click(press, settings) {
+    if press.button == :left { :drag } else { :other_button }
+  } else if previous is some(:double_start) {
+    :double_end
+  } else if next is some(second) and completes_double_click(press, second, settings) {
+    :double_start
+  } else {
+    :click
+  }
 }
 
 fn stays_a_click(press: Press, settings: Settings) -> Bool {

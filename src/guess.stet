@@ -4,11 +4,8 @@ import ./desktop { Effect }
 import ./hand { Hand }
 import ./log_lines { Gesture }
 import ./pointer_log { PointerLog }
-import ./presses { Intention, Press }
+import ./presses { Intention, Press, is_bounce }
 import ./screen { Target, TargetId }
-
-// A button that goes down again this soon after it came up wasn't pressed on purpose.
-const bounce_ms = 50
 
 // After a longer pause or a wider excursion than these, he's moved on to something else.
 const retry_window_ms = 2000
@@ -105,8 +102,6 @@ fn could_follow_up(earlier: Press, later: Press) -> Bool {
     and later.down_at - earlier.up_at <= retry_window_ms
     and later.approach.roam <= retry_roam
 }
-
-fn is_bounce(earlier: Press, later: Press) -> Bool { later.down_at - earlier.up_at < bounce_ms }
 
 fn Clues.roles(self) -> List<Role> {
   var roles = List<Role>(), previous: Size = 0, held_until: Size = 0

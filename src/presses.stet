@@ -2,6 +2,9 @@
 import ./log_lines { Button, Gesture }
 import ./screen { Point, Target, TargetId }
 
+// A button that goes down again this soon after it came up wasn't pressed on purpose.
+const bounce_ms = 50
+
 pub data Intention {
   gesture: Gesture,
   target: TargetId?,       // This is none for a place outside every outline.
@@ -43,3 +46,5 @@ pub fn Press.slid_off(self) -> Bool { @target is some(target) and not target.out
 pub fn Press.goes_where_meant(self, intention: Intention) -> Bool {
   @target_id() == intention.target and (intention.onto is none or @dropped_on == intention.onto)
 }
+
+pub fn is_bounce(earlier: Press, later: Press) -> Bool { later.down_at - earlier.up_at < bounce_ms }
