@@ -24,6 +24,9 @@
 5. Guesses can't outvote practice: the recommended settings never score worse on the practice alone,
    and never block a click or double-click that worked in it.
 6. A log that can't be understood is refused, and no advice is given from a part of it.
+7. A cured click is never counted as harmed because of a retry that's left out.
+8. Two separately meant clicks that a longer delay would join are listed as blocked.
+9. Replaying the log's own settings helps and harms nothing.
 
 ## Other rules
 
@@ -34,7 +37,11 @@ Reading and replaying:
 - A click that's released outside its target's outline doesn't work.
 - A third quick click starts afresh. A press of another button keeps two clicks apart.
 - The whole log is replayed in order, so a long delay can join clicks from two attempts.
-- Presses after the one that works don't count against an attempt.
+- Presses after the one that works don't count against an attempt. Unless a cure leaves them out,
+  they're still replayed, and can make a double-click with the press before or after them.
+- A cured press can still make a double-click with the next press that remains, if that's a bounce
+  or belongs to the next attempt.
+- A slip on the background can be cured wherever it comes up, since the background has no outline.
 - The settings don't affect the right and middle buttons.
 - A button may come up before it has ever gone down, which is ignored, or still be down when the log
   ends, which ends its press. Any other unmatched `down` or `up` refuses the log.

@@ -23,19 +23,20 @@ pub fn replay(presses: [Press], settings: Settings) -> List<Effect> {
   var effects = List<Effect>()
   effects.reserve(presses.size)
   for i, press in presses {
-    effects.push(effect(effects.last(), press, presses.get(i + 1), settings))
+    effects.push(effect(effects.last(), press, presses[i + 1..], settings))
   }
 
   effects
 }
 
-// `previous` is what the desktop made of the press before this one.
-pub fn effect(previous: Effect?, press: Press, next: read Press?, settings: Settings) -> Effect {
+// `previous` is what the desktop made of the press before this one. Only the first of the `later`
+// presses matters, and it comes in a slice because an optional one would be copied on every call.
+pub fn effect(previous: Effect?, press: Press, later: [Press], settings: Settings) -> Effect {
   if not stays_a_click(press, settings) {
     if press.button == :left { :drag } else { :other_button }
   } else if previous is some(:double_start) {
     :double_end
-  } else if next is some(second) and completes_double_click(press, second, settings) {
+  } else if not later.is_empty() and completes_double_click(press, later[0], settings) {
     :double_start
   } else {
     :click

@@ -1,5 +1,6 @@
 // Judges each attempt under given settings, by whether the desktop would do what was meant.
 import ./attempts { Attempt }
+import ./cures
 import ./desktop { Effect, Settings }
 import ./pointer_log { PointerLog }
 import ./presses { Press }
@@ -11,7 +12,7 @@ pub table Outcome | points: u8 | words: Str {
 }
 
 // Says whether press i of an attempt does what the attempt was for.
-fn does_what_was_meant(presses: [Press], effects: [Effect], attempt: Attempt, i: Int) -> Bool {
+fn does_what_was_meant(presses: [Press], effects: [Effect?], attempt: Attempt, i: Int) -> Bool {
   press = presses[i]
   press.goes_where_meant(attempt.intention) and match attempt.intention.gesture {
     :click => effects[i] == :click and not press.slid_off()
@@ -22,11 +23,15 @@ fn does_what_was_meant(presses: [Press], effects: [Effect], attempt: Attempt, i:
 }
 
 // What follows the press that works doesn't count, since he'd have had no reason to go on.
-fn outcome(presses: [Press], effects: [Effect], attempt: Attempt) -> Outcome {
+fn outcome(presses: [Press], effects: [Effect?], attempt: Attempt) -> Outcome {
   require attempt.end <= presses.size, effects.size == presses.size
   claim (result == :failed) == every i in attempt.start..attempt.end {
     not does_what_was_meant(presses, effects, attempt, i)
   }
+
+  claim (result == :first_time)
+    == (attempt.start < attempt.end
+      and does_what_was_meant(presses, effects, attempt, attempt.start))
 
   for i in attempt.start..attempt.end {
     if does_what_was_meant(presses, effects, attempt, i) {
@@ -37,31 +42,11 @@ fn outcome(presses: [Press], effects: [Effect], attempt: Attempt) -> Outcome {
   :failed
 }
 
-// Says whether an attempt at a click begins with a slip that these settings turn into a click on
-// its target, with no bounce, and with no press of another attempt to make a double-click of it.
-pub spec fn begins_with_cure(log: PointerLog, attempt: Attempt, settings: Settings) -> Bool {
-  slip = log.presses.get(attempt.start) else return false
-  attempt.intention.gesture == :click
-    and slip.button == :left
-    and log.settings.drag_distance < slip.reach <= settings.drag_distance
-    and slip.goes_where_meant(attempt.intention)
-    and not slip.slid_off()
-    and every i, other in log.presses {
-      if i < attempt.start {
-        not desktop.completes_double_click(other, slip, settings)
-      } else if i >= attempt.end {
-        not desktop.completes_double_click(slip, other, settings)
-      } else {
-        i == attempt.start or other.button != :left or other.down_at - slip.up_at >= 50
-      }
-    }
-}
-
-pub fn outcomes(presses: [Press], attempts: [Attempt], settings: Settings) -> List<Outcome> {
+pub fn outcomes(log: PointerLog, attempts: [Attempt], settings: Settings) -> List<Outcome> {
   claim result.size == attempts.size
 
-  effects = desktop.replay(presses, settings)
-  attempts.map(attempt => outcome(presses, effects, attempt))
+  effects = cures.replay(log, attempts, settings)
+  attempts.map(attempt => outcome(log.presses, effects, attempt))
 }
 
 pub fn score(outcomes: [Outcome]) -> Int { outcomes.sum(outcome => Int(outcome.points)) }

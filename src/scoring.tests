@@ -5,7 +5,7 @@ import ./samples { press, read }
 fn judged(events: [Str], drag_distance: Size = 4, delay: Size = 500) -> List<Outcome> {
   log = read(events)
   settings = Settings { ..log.settings, drag_distance, double_click_delay: delay }
-  outcomes(log.presses, guess.group(log, hand.typical).attempts, settings)
+  outcomes(log, guess.group(log, hand.typical).attempts, settings)
 }
 
 test "a longer drag distance saves a slip, and blocks a nudge" {

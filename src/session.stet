@@ -1,5 +1,6 @@
 // A log, with all that's been worked out from it under its own settings.
 import ./attempts { Attempt, agrees_with_practice, are_in_order }
+import ./cures
 import ./desktop { Effect, Settings }
 import ./guess { Role }
 import ./hand { Hand }
@@ -36,9 +37,9 @@ pub fn Session.outcomes(self, settings: Settings) -> List<Outcome> {
   // Once a slip has become a good click, no retry of it can cost him anything.
   claim if are_in_order(@attempts, @log.presses.size) {
     every k, attempt in @attempts {
-      if scoring.begins_with_cure(@log, attempt, settings) { result[k] == :first_time }
+      if cures.begins_with_cure(@log, attempt, settings) { result[k] == :first_time }
     }
   }
 
-  scoring.outcomes(@log.presses, @attempts, settings)
+  scoring.outcomes(@log, @attempts, settings)
 }

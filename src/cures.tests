@@ -1,0 +1,59 @@
+import ./samples { press, read }
+import ./session { Session }
+
+// The log's own settings are 4 px and 500 ms.
+fn effects_of(events: [Str], drag_distance: Size = 10) -> List<Effect?> {
+  session = Session(read(events))
+  settings = Settings { ..session.log.settings, drag_distance, double_click_delay: 800 }
+  replay(session.log, session.attempts, settings)
+}
+
+const ask = "0 ask click mail"
+const slip = press(0, 120, slip: 8)
+
+test "only a press that was a drag, and no longer is, leaves out its retry" {
+  expect effects_of([ask, slip, press(700, 120)], drag_distance: 8) == [:click, none]
+  expect effects_of([ask, slip, press(700, 120)], drag_distance: 7) == [:drag, :click]
+  expect effects_of([ask, press(0, 120, slip: 4), press(700, 120)]) == [:double_start, :double_end]
+}
+
+test "only an attempt at a click is cured" {
+  gesture = each("double-click", "drag")
+  expect effects_of(["0 ask {gesture} mail", slip, press(700, 120)]) == [:double_start, :double_end]
+}
+
+test "a slip on another target isn't cured" {
+  expect effects_of([ask, press(0, 320, slip: 8), press(700, 120)]) == [:click, :click]
+}
+
+test "a slip on the background is cured, though it has no outline" {
+  expect effects_of([press(0, 220, slip: 8), press(700, 220)]) == [:click, none]
+}
+
+test "a cure leaves out every later left press, and no other" {
+  expect effects_of([ask, slip, press(200, 320), press(400, 120, button: "right"), press(600, 120)])
+    == [:click, none, :other_button, none]
+}
+
+test "only the next left press can be a bounce" {
+  brush = press(110, 120, held: 10, button: "right")
+  expect effects_of([ask, slip, brush, press(149, 120)]) == [:click, :other_button, :click]
+  expect effects_of([ask, slip, brush, press(150, 120)]) == [:click, :other_button, none]
+  expect effects_of([ask, slip, press(300, 120), press(410, 120)]) == [:click, none, none]
+}
+
+test "a later slip can be cured after one that bounced" {
+  expect effects_of([ask, slip, press(120, 120), press(400, 120, slip: 8), press(700, 120)])
+    == [:double_start, :double_end, :click, none]
+}
+
+test "the next attempt's slip is judged against the last press that remains" {
+  // The second slip is within the delay of the first retry, but not of the first slip.
+  again = "900 ask click mail\n{press(900, 120, slip: 8)}\n{press(1500, 120)}"
+  expect effects_of([ask, slip, press(700, 120), again]) == [:click, none, :click, none]
+}
+
+test "a cured click still joins a separately meant one that's within the delay" {
+  expect effects_of([ask, slip, press(300, 120), "800 ask click mail", press(800, 120)])
+    == [:double_start, none, :double_end]
+}
