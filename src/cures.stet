@@ -36,13 +36,8 @@ pub fn replay(log: PointerLog, attempts: [Attempt], settings: Settings) -> List<
 
   var effects = List<Effect?>.filled(log.presses.size, none), previous: Effect? = none
   for at, attempt in attempts {
-    invariant effects.size == log.presses.size
     invariant every done in attempts[..at] {
       if in_order { done.end <= attempts[at - 1].end }
-    }
-
-    invariant every done in attempts[..at] {
-      if in_order and begins_with_cure(log, done, settings) { effects[done.start] == :click }
     }
 
     invariant if in_order and at < attempts.size and begins_with_cure(log, attempts[at], settings) {
@@ -51,8 +46,6 @@ pub fn replay(log: PointerLog, attempts: [Attempt], settings: Settings) -> List<
 
     var i = attempt.start, has_stopped = false
     while i < attempt.end {
-      invariant effects.size == log.presses.size
-      invariant if in_order { attempt.start <= i <= attempt.end }
       invariant every done in attempts[..at] {
         if in_order and begins_with_cure(log, done, settings) { effects[done.start] == :click }
       }
