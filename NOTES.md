@@ -2,18 +2,7 @@
 
 ## Open questions
 
-- **What does a pointer log look like?** SPEC.md names no format, so the program reads a plain text
-  format of its own. A recorder's output has to be converted to it.
-- **May a recommendation block anything?** SPEC.md asks for settings "without blocking deliberate
-  clicks", and also for a list of the actions that would be blocked. A click or double-click from
-  practice is never blocked. A drag, or an action that's only guessed, may be, if the score still
-  rises, and it's then listed.
-- **What is the score?** SPEC.md doesn't say. An attempt earns 3 points if it works the first time,
-  2 if it works on a retry and none if it never works. So one blocked action costs as much as three
-  retries.
-- **Are the limits on guessing right?** The numbers below were chosen by judgment, and not from
-  recordings. A small, quick drag that's taken for a slip counts as helped, and so isn't listed as
-  blocked. `meant attempts` shows each guess, so that the helper can overrule it.
+None.
 
 ## Rules that must always hold
 
