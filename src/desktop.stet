@@ -10,6 +10,21 @@ pub data Settings {
 // What the desktop makes of one press.
 pub type Effect = click | double_start | double_end | drag | other_button
 
+// Says whether a press is of the left button, and no drag.
+pub spec fn is_still(press: Press, settings: Settings) -> Bool {
+  press.button == :left and press.reach <= settings.drag_distance
+}
+
+// Says whether two presses in a row make a double-click, unless the first has just finished one.
+pub spec fn would_join(first: Press, second: Press, settings: Settings) -> Bool {
+  is_still(first, settings)
+    and is_still(second, settings)
+    and first.target?.id == second.target?.id
+    and second.down_at <= first.down_at + settings.double_click_delay
+    and (Int(first.from.x) - second.from.x).abs() <= settings.double_click_distance
+    and (Int(first.from.y) - second.from.y).abs() <= settings.double_click_distance
+}
+
 // Replays the whole log and not one attempt at a time, since a long delay can join a click to the
 // first press of the next attempt.
 pub fn replay(presses: [Press], settings: Settings) -> List<Effect> {
@@ -20,9 +35,32 @@ pub fn replay(presses: [Press], settings: Settings) -> List<Effect> {
     (result[i] == :drag) == (press.button == :left and press.reach > settings.drag_distance)
   }
 
+  claim every i, press in presses { (result[i] == :other_button) == (press.button != :left) }
+
+  // The double-clicks are just the pairs that would join, and a third click starts afresh.
+  claim every i, press in presses {
+    (result[i] == :double_end)
+      == (i > 0 and would_join(presses[i - 1], press, settings) and result[i - 1] != :double_end)
+  }
+
+  claim every i in 0..presses.size {
+    (result[i] == :double_start) == (i + 1 < presses.size and result[i + 1] == :double_end)
+  }
+
   var effects = List<Effect>()
   effects.reserve(presses.size)
   for i, press in presses {
+    invariant every j in 0..i {
+      (effects[j] == :double_end) == (j > 0 and effects[j - 1] == :double_start)
+    }
+
+    invariant every j in 0..i {
+      (effects[j] == :double_start)
+        == (effects[j] != :double_end
+          and j + 1 < presses.size
+          and would_join(presses[j], presses[j + 1], settings))
+    }
+
     effects.push(effect(effects.last(), press, presses[i + 1..], settings))
   }
 
