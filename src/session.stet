@@ -7,25 +7,25 @@ import ./hand { Hand }
 import ./pointer_log { PointerLog }
 import ./scoring { Outcome }
 
-pub data Session {
-  log: PointerLog,
-  hand: Hand,
-  attempts: List<Attempt>,
-  roles: List<Role>,      // There's one for each press,
-  effects: List<Effect>,  // and one of these.
+pub type Session {
+  pub readonly log: PointerLog,
+  pub readonly hand: Hand,
+  pub readonly attempts: List<Attempt>,
+  pub readonly roles: List<Role>,      // There's one for each press,
+  pub readonly effects: List<Effect>,  // and one of these.
 }
+  // Every press belongs to exactly one attempt.
+  claim every i in 0..@log.presses.size { @attempts.count(attempt => attempt.owns(i)) == 1 }
+  claim are_in_order(@attempts, @log.presses.size)
+  // A press in practice means what was asked.
+  claim every attempt in @attempts {
+    every i in attempt.start..attempt.end { agrees_with_practice(attempt, @log.presses[i]) }
+  }
+  // "What happened" is the desktop's replay under the log's own settings.
+  claim @effects == desktop.replay(@log.presses, @log.settings)
 
 pub fn Session.new(take log: PointerLog) -> Session {
-  // These repeat the grouping's claims for what the reports are really given.
-  claim result.log.presses == (old log).presses
-  claim every i in 0..result.log.presses.size {
-    result.attempts.count(attempt => attempt.owns(i)) == 1
-  }
-
-  claim are_in_order(result.attempts, result.log.presses.size)
-  claim every attempt in result.attempts {
-    every i in attempt.start..attempt.end { agrees_with_practice(attempt, result.log.presses[i]) }
-  }
+  claim result.log == old log
 
   learned = hand.learn(log.presses)
   effects = desktop.replay(log.presses, log.settings)
@@ -35,10 +35,8 @@ pub fn Session.new(take log: PointerLog) -> Session {
 
 pub fn Session.outcomes(self, settings: Settings) -> List<Outcome> {
   // Once a slip has become a good click, no retry of it can cost him anything.
-  claim if are_in_order(@attempts, @log.presses.size) {
-    every k, attempt in @attempts {
-      if cures.begins_with_cure(@log, attempt, settings) { result[k] == :first_time }
-    }
+  claim every k, attempt in @attempts {
+    if cures.begins_with_cure(@log, attempt, settings) { result[k] == :first_time }
   }
 
   scoring.outcomes(@log, @attempts, settings)
