@@ -1,6 +1,6 @@
 // Replays a log without the retries that other settings would have spared him.
 import ./attempts { Attempt, are_in_order }
-import ./desktop { Effect, Settings }
+import ./desktop { Effect, Settings, would_join }
 import ./pointer_log { PointerLog }
 import ./presses { Press, is_bounce }
 
@@ -24,33 +24,83 @@ pub spec fn begins_with_cure(log: PointerLog, attempt: Attempt, settings: Settin
     }
 }
 
+// Says whether press i is a slip that these settings turn into the click that the attempt meant,
+// and the attempt's next left press isn't a bounce.
+pub spec fn needs_no_retry(log: PointerLog, attempt: Attempt, i: Int, settings: Settings) -> Bool {
+  slip = log.presses.get(i) else return false
+  attempt.intention.gesture == :click
+    and i < attempt.end <= log.presses.size
+    and slip.button == :left
+    and log.settings.drag_distance < slip.reach <= settings.drag_distance
+    and slip.goes_where_meant(attempt.intention)
+    and not slip.slid_off()
+    and if log.presses[i + 1..attempt.end].first_where(each => each.button == :left) is some(next) {
+      next.down_at - slip.up_at >= 50
+    }
+}
+
+// Says whether, of the attempt's presses before `end`, those left out are just the left presses
+// after a cure.
+pub spec fn leaves_out_retries(
+  effects: [Effect?],
+  log: PointerLog,
+  attempt: Attempt,
+  settings: Settings,
+  end: Int,
+) -> Bool {
+  end <= log.presses.size and end <= effects.size and every i in attempt.start..end {
+    (effects[i] is none)
+      == (log.presses[i].button == :left and any slip in attempt.start..i {
+        needs_no_retry(log, attempt, slip, settings) and effects[slip] != :double_end
+      })
+  }
+}
+
 // Returns what the desktop makes of each press, or none for a press that's left out. This takes one
 // pass, since leaving out a retry can decide whether the next attempt's slip is cured.
 pub fn replay(log: PointerLog, attempts: [Attempt], settings: Settings) -> List<Effect?> {
-  spec in_order = are_in_order(attempts, log.presses.size)
+  proved require are_in_order(attempts, log.presses.size)
 
   claim result.size == log.presses.size
   claim every attempt in attempts {
-    if in_order and begins_with_cure(log, attempt, settings) { result[attempt.start] == :click }
+    if begins_with_cure(log, attempt, settings) { result[attempt.start] == :click }
+  }
+
+  claim every attempt in attempts {
+    leaves_out_retries(result, log, attempt, settings, attempt.end)
+  }
+
+  // Nothing else that he did is lost, and nothing at all unless the drag distance is longer.
+  claim every attempt in attempts {
+    every i in attempt.start..attempt.end {
+      if result[i] is none {
+        attempt.intention.gesture == :click
+          and i > attempt.start
+          and log.presses[i].button == :left
+          and settings.drag_distance > log.settings.drag_distance
+      }
+    }
   }
 
   var effects = List<Effect?>.filled(log.presses.size, none), previous: Effect? = none
   for at, attempt in attempts {
-    invariant every done in attempts[..at] {
-      if in_order { done.end <= attempts[at - 1].end }
+    invariant every done in attempts[..at] { done.end <= attempts[at - 1].end }
+    invariant if at < attempts.size and begins_with_cure(log, attempts[at], settings) {
+      previous != :double_start
     }
 
-    invariant if in_order and at < attempts.size and begins_with_cure(log, attempts[at], settings) {
-      previous != :double_start
+    invariant every j in (attempts[..at].last()?.end else 0)..effects.size { effects[j] is none }
+    invariant every done in attempts[..at] {
+      leaves_out_retries(effects, log, done, settings, done.end)
     }
 
     var i = attempt.start, has_stopped = false
     while i < attempt.end {
       invariant every done in attempts[..at] {
-        if in_order and begins_with_cure(log, done, settings) { effects[done.start] == :click }
+        if begins_with_cure(log, done, settings) { effects[done.start] == :click }
       }
 
-      invariant if in_order and begins_with_cure(log, attempt, settings) {
+      invariant if begins_with_cure(log, attempt, settings) {
         if i == attempt.start {
           previous != :double_start
         } else {
@@ -58,9 +108,21 @@ pub fn replay(log: PointerLog, attempts: [Attempt], settings: Settings) -> List<
         }
       }
 
-      invariant if in_order and i == attempt.end and previous == :double_start {
+      invariant if i == attempt.end and previous == :double_start {
         at + 1 == attempts.size or not begins_with_cure(log, attempts[at + 1], settings)
       }
+
+      invariant every j in i..effects.size { effects[j] is none }
+      invariant every done in attempts[..at] {
+        leaves_out_retries(effects, log, done, settings, done.end)
+      }
+
+      invariant leaves_out_retries(effects, log, attempt, settings, i)
+      invariant has_stopped == any slip in attempt.start..i {
+        needs_no_retry(log, attempt, slip, settings) and effects[slip] != :double_end
+      }
+
+      invariant if has_stopped and i < attempt.end { log.presses[i].button != :left }
 
       press = log.presses[i]
       if is_cured(press, previous, attempt, log.settings, settings) {

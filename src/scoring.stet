@@ -1,5 +1,5 @@
 // Judges each attempt under given settings, by whether the desktop would do what was meant.
-import ./attempts { Attempt }
+import ./attempts { Attempt, are_in_order }
 import ./cures
 import ./desktop { Effect, Settings }
 import ./pointer_log { PointerLog }
@@ -43,6 +43,7 @@ fn outcome(presses: [Press], effects: [Effect?], attempt: Attempt) -> Outcome {
 }
 
 pub fn outcomes(log: PointerLog, attempts: [Attempt], settings: Settings) -> List<Outcome> {
+  proved require are_in_order(attempts, log.presses.size)
   claim result.size == attempts.size
 
   effects = cures.replay(log, attempts, settings)
