@@ -56,10 +56,54 @@ pub spec fn leaves_out_retries(
   }
 }
 
+// Says whether presses i and j both remain, and every press between them is left out.
+pub spec fn are_in_a_row(effects: [Effect?], i: Int, j: Int) -> Bool {
+  0 <= i < j < effects.size
+    and effects[i] is not none
+    and effects[j] is not none
+    and every between in i + 1..j { effects[between] is none }
+}
+
+// Says whether the double-clicks are just the pairs of remaining presses that would join.
+pub spec fn pairs_up(effects: [Effect?], presses: [Press], settings: Settings) -> Bool {
+  effects.size == presses.size and every j in 0..effects.size {
+    (j > 0 or effects[j] != :double_end) and every i in 0..j {
+      if are_in_a_row(effects, i, j) {
+        is_pair = would_join(presses[i], presses[j], settings) and effects[i] != :double_end
+        (effects[i] == :double_start) == is_pair and (effects[j] == :double_end) == is_pair
+      }
+    }
+  }
+}
+
+// Says whether `previous` is the effect of press `last`, the latest to be replayed, and was judged
+// against press `next`.
+spec fn has_reached(
+  effects: [Effect?],
+  presses: [Press],
+  settings: Settings,
+  previous: Effect?,
+  last: Int,
+  next: Int,
+) -> Bool {
+  -1 <= last < next <= presses.size
+    and effects.size == presses.size
+    and (every i in last + 1..effects.size { effects[i] is none })
+    and if last < 0 {
+      next == 0 and previous is none
+    } else {
+      joins_next = next < presses.size and would_join(presses[last], presses[next], settings)
+      previous is not none
+        and previous == effects[last]
+        and (previous == :double_start) == (joins_next and previous != :double_end)
+    }
+}
+
 // Returns what the desktop makes of each press, or none for a press that's left out. This takes one
 // pass, since leaving out a retry can decide whether the next attempt's slip is cured.
 pub fn replay(log: PointerLog, attempts: [Attempt], settings: Settings) -> List<Effect?> {
   proved require are_in_order(attempts, log.presses.size)
+  spec may_cure = settings.drag_distance > log.settings.drag_distance
 
   claim result.size == log.presses.size
   claim every attempt in attempts {
@@ -71,25 +115,43 @@ pub fn replay(log: PointerLog, attempts: [Attempt], settings: Settings) -> List<
   }
 
   // Nothing else that he did is lost, and nothing at all unless the drag distance is longer.
+  claim may_cure or every effect in result { effect is not none }
   claim every attempt in attempts {
     every i in attempt.start..attempt.end {
       if result[i] is none {
-        attempt.intention.gesture == :click
-          and i > attempt.start
-          and log.presses[i].button == :left
-          and settings.drag_distance > log.settings.drag_distance
+        attempt.intention.gesture == :click and i > attempt.start and log.presses[i].button == :left
       }
     }
   }
 
+  // The presses that remain follow the desktop's rules, as if the others had never been made.
+  claim every i, press in log.presses {
+    if result[i] is some(effect) {
+      (effect == :other_button) == (press.button != :left)
+        and (effect == :drag) == (press.button == :left and press.reach > settings.drag_distance)
+    }
+  }
+
+  claim pairs_up(result, log.presses, settings)
+  claim every i in 0..result.size {
+    if result[i] == :double_start {
+      any j in i + 1..result.size { result[j] is not none }
+    }
+  }
+
+  spec var last = -1
   var effects = List<Effect?>.filled(log.presses.size, none), previous: Effect? = none
   for at, attempt in attempts {
+    spec reached = attempts[..at].last()?.end else 0
+
     invariant every done in attempts[..at] { done.end <= attempts[at - 1].end }
     invariant if at < attempts.size and begins_with_cure(log, attempts[at], settings) {
       previous != :double_start
     }
 
-    invariant every j in (attempts[..at].last()?.end else 0)..effects.size { effects[j] is none }
+    invariant pairs_up(effects, log.presses, settings)
+    invariant has_reached(effects, log.presses, settings, previous, last, reached)
+    invariant may_cure or every j in 0..reached { effects[j] is not none }
     invariant every done in attempts[..at] {
       leaves_out_retries(effects, log, done, settings, done.end)
     }
@@ -112,7 +174,9 @@ pub fn replay(log: PointerLog, attempts: [Attempt], settings: Settings) -> List<
         at + 1 == attempts.size or not begins_with_cure(log, attempts[at + 1], settings)
       }
 
-      invariant every j in i..effects.size { effects[j] is none }
+      invariant pairs_up(effects, log.presses, settings)
+      invariant has_reached(effects, log.presses, settings, previous, last, i)
+      invariant may_cure or every j in 0..i { effects[j] is not none }
       invariant every done in attempts[..at] {
         leaves_out_retries(effects, log, done, settings, done.end)
       }
@@ -134,6 +198,7 @@ pub fn replay(log: PointerLog, attempts: [Attempt], settings: Settings) -> List<
 
       previous = desktop.effect(previous, press, log.presses[next..], settings)
       effects[i] = previous
+      spec last = i
       i = next
     }
   }
@@ -159,4 +224,14 @@ fn is_cured(
 // He can't help a bounce, so it would have come even after a click that worked.
 fn bounces(press: Press, later: [Press]) -> Bool {
   later.first_where(each => each.button == :left) is some(next) and is_bounce(press, next)
+}
+
+// Unless the drag distance is longer than the log's own, this replay is just the desktop's.
+pub proof fn matches_desktop(log: PointerLog, attempts: [Attempt], settings: Settings) {
+  require are_in_order(attempts, log.presses.size)
+  require settings.drag_distance <= log.settings.drag_distance
+
+  claim every i in 0..log.presses.size {
+    replay(log, attempts, settings)[i] == desktop.replay(log.presses, settings)[i]
+  }
 }
