@@ -40,7 +40,14 @@ pub fn Press.target_id(self) -> TargetId? { @target?.id }
 pub fn Press.held_for(self) -> Int { @up_at - @down_at }
 
 // Says whether the button came up outside the outline that it went down in.
-pub fn Press.slid_off(self) -> Bool { @target is some(target) and not target.outline.contains(@to) }
+pub fn Press.slid_off(self) -> Bool {
+  claim (not result)
+    == if @target?.outline is some(edges) {
+      edges.left <= @to.x <= edges.right and edges.top <= @to.y <= edges.bottom
+    }
+
+  @target is some(target) and not target.outline.contains(@to)
+}
 
 // Says whether a press begins on the intended target, and ends on the destination if there is one.
 pub fn Press.goes_where_meant(self, intention: Intention) -> Bool {

@@ -11,6 +11,35 @@ pub table Outcome | points: u8 | words: Str {
   failed          | 0          | "doesn't work"
 }
 
+// Says whether `press`, which is at position i, does what the attempt was for if it has this
+// effect.
+spec fn works(attempt: Attempt, i: Int, press: Press, effect: Effect?) -> Bool {
+  meant = attempt.intention
+  if press.target?.id != meant.target { return false }
+  if meant.onto is some(destination) and press.dropped_on != destination { return false }
+
+  match effect {
+    some(:click) => meant.gesture == :click and not press.slid_off()
+    some(:double_start) => meant.gesture == :double_click and i + 1 < attempt.end
+    some(:drag) => meant.gesture == :drag
+    some(:other_button) => meant.gesture == :other_button
+    some(:double_end) | none => false
+  }
+}
+
+// An attempt works if any of its presses does, and works the first time if its first press does.
+pub spec fn verdict(attempt: Attempt, presses: [Press], effects: [Effect?]) -> Outcome {
+  require attempt.end <= presses.size, effects.size == presses.size
+
+  if every i in attempt.start..attempt.end { not works(attempt, i, presses[i], effects[i]) } {
+    :failed
+  } else if works(attempt, attempt.start, presses[attempt.start], effects[attempt.start]) {
+    :first_time
+  } else {
+    :on_retry
+  }
+}
+
 // Says whether press i of an attempt does what the attempt was for.
 fn does_what_was_meant(presses: [Press], effects: [Effect?], attempt: Attempt, i: Int) -> Bool {
   press = presses[i]
@@ -25,13 +54,7 @@ fn does_what_was_meant(presses: [Press], effects: [Effect?], attempt: Attempt, i
 // What follows the press that works doesn't count, since he'd have had no reason to go on.
 fn outcome(presses: [Press], effects: [Effect?], attempt: Attempt) -> Outcome {
   require attempt.end <= presses.size, effects.size == presses.size
-  claim (result == :failed) == every i in attempt.start..attempt.end {
-    not does_what_was_meant(presses, effects, attempt, i)
-  }
-
-  claim (result == :first_time)
-    == (attempt.start < attempt.end
-      and does_what_was_meant(presses, effects, attempt, attempt.start))
+  claim result == verdict(attempt, presses, effects)
 
   for i in attempt.start..attempt.end {
     if does_what_was_meant(presses, effects, attempt, i) {
@@ -50,7 +73,13 @@ pub fn outcomes(log: PointerLog, attempts: [Attempt], settings: Settings) -> Lis
   attempts.map(attempt => outcome(log.presses, effects, attempt))
 }
 
-pub fn score(outcomes: [Outcome]) -> Int { outcomes.sum(outcome => Int(outcome.points)) }
+pub fn score(outcomes: [Outcome]) -> Int {
+  claim result
+    == 3 * outcomes.count(each => each == :first_time)
+      + 2 * outcomes.count(each => each == :on_retry)
+
+  outcomes.sum(outcome => Int(outcome.points))
+}
 
 // What a change of settings does. Each list has positions of attempts, in order.
 pub data Changes {

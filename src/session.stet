@@ -5,7 +5,7 @@ import ./desktop { Effect, Settings }
 import ./guess { Role }
 import ./hand { Hand }
 import ./pointer_log { PointerLog }
-import ./scoring { Outcome }
+import ./scoring { Outcome, verdict }
 
 pub type Session {
   pub readonly log: PointerLog,
@@ -34,10 +34,23 @@ pub fn Session.new(take log: PointerLog) -> Session {
 }
 
 pub fn Session.outcomes(self, settings: Settings) -> List<Outcome> {
+  spec replayed = cures.replay(@log, @attempts, settings)
+
+  claim result.size == @attempts.size
+  claim every k, attempt in @attempts { result[k] == verdict(attempt, @log.presses, replayed) }
+
+  // "Now" is the verdict on the effects that "What happened" describes.
+  claim if settings == @log.settings {
+    every k, attempt in @attempts {
+      result[k] == verdict(attempt, @log.presses, @effects.map(effect => some(effect)))
+    }
+  }
+
   // Once a slip has become a good click, no retry of it can cost him anything.
   claim every k, attempt in @attempts {
     if cures.begins_with_cure(@log, attempt, settings) { result[k] == :first_time }
   }
 
+  proof cures.matches_desktop(@log, @attempts, @log.settings)
   scoring.outcomes(@log, @attempts, settings)
 }
