@@ -52,3 +52,13 @@ test "each pair of outcomes goes in the right list" {
     == Changes { helped: [3, 6, 7], blocked: [2, 5], slowed: [1], still_failing: [8] }
   expect score(after) == 15
 }
+
+test "a joined click isn't blocked if another press of its attempt still works" {
+  events = [
+    "0 ask click bin\n{press(0, 520)}\n700 ask click bin",
+    press(700, 520),
+    press(3000, 520),
+  ]
+  expect judged([events.join("\n")], delay: 699) == [:first_time, :first_time]
+  expect judged([events.join("\n")], delay: 700) == [:failed, :on_retry]
+}

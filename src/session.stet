@@ -1,7 +1,7 @@
 // A log, with all that's been worked out from it under its own settings.
 import ./attempts { Attempt, agrees_with_practice, are_in_order }
 import ./cures
-import ./desktop { Effect, Settings }
+import ./desktop { Effect, Settings, is_still, would_join }
 import ./guess { Role }
 import ./hand { Hand }
 import ./pointer_log { PointerLog }
@@ -53,4 +53,50 @@ pub fn Session.outcomes(self, settings: Settings) -> List<Outcome> {
 
   proof cures.matches_desktop(@log, @attempts, @log.settings)
   scoring.outcomes(@log, @attempts, settings)
+}
+
+// Says whether the attempt is at a click, and no press of it but press i could be that click.
+pub spec fn Session.rests_on(self, attempt: Attempt, i: Int, settings: Settings) -> Bool {
+  attempt.intention.gesture == :click and every j, other in @log.presses {
+    if attempt.owns(j) and j != i {
+      not is_still(other, settings)
+        or other.target?.id != attempt.intention.target
+        or other.slid_off()
+    }
+  }
+}
+
+// Two separately meant clicks both fail if the settings would join them. The second escapes only
+// where the first has already finished a double-click, since a third click starts afresh.
+pub proof fn joined_clicks_fail(session: Session, k: Size, settings: Settings) {
+  require k + 1 < session.attempts.size
+
+  spec i = session.attempts[k + 1].start
+
+  require session.rests_on(session.attempts[k], i - 1, settings)
+  require would_join(session.log.presses[i - 1], session.log.presses[i], settings)
+
+  claim session.outcomes(settings)[k] == :failed
+  claim if cures.replay(session.log, session.attempts, settings)[i - 1] != :double_end {
+    second = session.outcomes(settings)[k + 1]
+    second == :failed
+      or (second == :on_retry and not session.rests_on(session.attempts[k + 1], i, settings))
+  }
+}
+
+// A click that's cured at any of its presses works, whatever he pressed after that, unless the
+// cured press could join one from a later attempt.
+pub proof fn cured_click_works(session: Session, k: Size, i: Size, settings: Settings) {
+  require k < session.attempts.size
+
+  spec attempt = session.attempts[k]
+  spec presses = session.log.presses
+
+  require attempt.owns(i), cures.needs_no_retry(session.log, attempt, i, settings)
+  require every later in presses[attempt.end..] { not would_join(presses[i], later, settings) }
+
+  claim if cures.replay(session.log, session.attempts, settings)[i] is some(effect)
+      and effect != :double_end {
+    session.outcomes(settings)[k] != :failed
+  }
 }
