@@ -18,6 +18,39 @@ pub data Advice {
 // Whether the search may harm some attempts to help more.
 type Caution = may_harm | harms_nothing
 
+// Says whether the search should try these settings. The numbers are README.md's.
+spec fn is_in_range(settings: Settings, current: Settings) -> Bool {
+  delay = settings.double_click_delay
+  (settings.drag_distance == current.drag_distance or 1 <= settings.drag_distance <= 100)
+    and (delay == current.double_click_delay or (200 <= delay <= 2000 and delay % 50 == 0))
+    and settings.double_click_distance == current.double_click_distance
+}
+
+spec fn size_of_change(settings: Settings, current: Settings) -> Int {
+  50 * (settings.drag_distance - current.drag_distance).abs()
+    + (settings.double_click_delay - current.double_click_delay).abs()
+}
+
+spec fn is_nearer(one: Settings, other: Settings, current: Settings) -> Bool {
+  size_of_change(one, current) < size_of_change(other, current)
+}
+
+spec fn harmed(before: [Outcome], after: [Outcome]) -> Int {
+  require before.size == after.size
+
+  range_list(0, before.size).count(i => after[i].points < before[i].points)
+}
+
+// Says whether one choice scores more than another, or else harms fewer attempts, or else is a
+// smaller change.
+spec fn beats(one: [Outcome], other: [Outcome], now: [Outcome], is_smaller_change: Bool) -> Bool {
+  require one.size == now.size, other.size == now.size
+
+  if score(one) != score(other) { return score(one) > score(other) }
+  if harmed(now, one) != harmed(now, other) { return harmed(now, one) < harmed(now, other) }
+  is_smaller_change
+}
+
 pub fn advise(session: Session) -> Advice {
   spec now = session.outcomes(session.log.settings)
   spec recommended = session.outcomes(result.recommended)
@@ -35,6 +68,28 @@ pub fn advise(session: Session) -> Advice {
 
   claim every i in 0..session.attempts.size { harmless[i].points >= now[i].points }
 
+  // Each suggestion is in the range, and nothing there that it could have been is better.
+  spec current = session.log.settings
+  claim is_in_range(result.recommended, current) and is_in_range(result.harmless, current)
+  claim every other: Settings {
+    if is_in_range(other, current)
+        and is_allowed(session.attempts, now, session.outcomes(other), :may_harm) {
+      not beats(
+        session.outcomes(other),
+        recommended,
+        now,
+        is_nearer(other, result.recommended, current),
+      )
+    }
+  }
+
+  claim every other: Settings {
+    if is_in_range(other, current)
+        and is_allowed(session.attempts, now, session.outcomes(other), :harms_nothing) {
+      not beats(session.outcomes(other), harmless, now, is_nearer(other, result.harmless, current))
+    }
+  }
+
   choices = candidates(session.log.settings)
   Advice {
     recommended: best(session, choices, :may_harm),
@@ -45,16 +100,36 @@ pub fn advise(session: Session) -> Advice {
 // Returns the settings to try, with the smallest changes first. A pixel counts as one step of
 // delay.
 fn candidates(current: Settings) -> List<Settings> {
-  var distances: List<Size> = [current.drag_distance]
-  var delays: List<Size> = [current.double_click_delay]
-  for distance in 1..=max_drag_distance { distances.push_unique(distance) }
-  for delay in min_delay..=max_delay by delay_step { delays.push_unique(delay) }
+  claim every settings in result { is_in_range(settings, current) }
+  claim every settings: Settings {
+    if is_in_range(settings, current) { result.has(settings) }
+  }
 
+  claim every j in 0..result.size {
+    every i in 0..j { not is_nearer(result[j], result[i], current) }
+  }
+
+  distances = distances_to_try(current.drag_distance)
+  delays = delays_to_try(current.double_click_delay)
   var all = List<Settings>()
-  for drag_distance in distances {
-    for double_click_delay in delays {
+  for row, drag_distance in distances {
+    invariant every settings in all { is_in_range(settings, current) }
+    invariant has_pairs(all, distances[..row], delays, current)
+
+    for column, double_click_delay in delays {
+      invariant every settings in all { is_in_range(settings, current) }
+      invariant has_pairs(all, distances[..row], delays, current)
+      invariant has_pairs(all, [drag_distance], delays[..column], current)
+
+      prove distances.has(drag_distance) and delays.has(double_click_delay)
       all.push(Settings { ..current, drag_distance, double_click_delay })
     }
+  }
+
+  prove every settings: Settings {
+    if is_in_range(settings, current) { all.has(settings) }
+  } by {
+    prove distances.has(settings.drag_distance) and delays.has(settings.double_click_delay)
   }
 
   all.sort_by(settings => {
@@ -63,6 +138,47 @@ fn candidates(current: Settings) -> List<Settings> {
   })
 
   all
+}
+
+fn distances_to_try(current: Size) -> List<Size> {
+  claim every px: Size {
+    result.has(px) == (px == current or 1 <= px <= max_drag_distance)
+  }
+
+  var distances: List<Size> = [current]
+  for distance in 1..=max_drag_distance {
+    invariant every px: Size { distances.has(px) == (px == current or 1 <= px < distance) }
+
+    distances.push_unique(distance)
+  }
+
+  distances
+}
+
+fn delays_to_try(current: Size) -> List<Size> {
+  claim every ms: Size {
+    result.has(ms) == (ms == current or (min_delay <= ms <= max_delay and ms % delay_step == 0))
+  }
+
+  var delays: List<Size> = [current]
+  for delay in min_delay..=max_delay by delay_step {
+    invariant delay % delay_step == 0
+    invariant every ms: Size {
+      delays.has(ms) == (ms == current or (min_delay <= ms < delay and ms % delay_step == 0))
+    }
+
+    delays.push_unique(delay)
+  }
+
+  delays
+}
+
+spec fn has_pairs(all: [Settings], distances: [Size], delays: [Size], current: Settings) -> Bool {
+  every drag_distance in distances {
+    every double_click_delay in delays {
+      all.has(Settings { ..current, drag_distance, double_click_delay })
+    }
+  }
 }
 
 // Returns the allowed choice that scores best, or the current settings if none beats them. Of
@@ -82,6 +198,23 @@ fn best(session: Session, choices: [Settings], caution: Caution) -> Settings {
     }
   }
 
+  // Given the smallest changes first, it also breaks ties as it should.
+  spec current = session.log.settings
+  spec are_sorted = every j in 0..choices.size {
+    every i in 0..j { not is_nearer(choices[j], choices[i], current) }
+  }
+
+  claim every other in choices {
+    if is_allowed(session.attempts, now, session.outcomes(other), caution) {
+      not beats(
+        session.outcomes(other),
+        then,
+        now,
+        are_sorted and is_nearer(other, result, current),
+      )
+    }
+  }
+
   before = session.outcomes(session.log.settings)
   var chosen = session.log.settings, chosen_score = score(before), chosen_harm = 0
   for at, settings in choices {
@@ -91,6 +224,19 @@ fn best(session: Session, choices: [Settings], caution: Caution) -> Settings {
     invariant every tried in choices[..at] {
       if is_allowed(session.attempts, before, session.outcomes(tried), caution) {
         score(session.outcomes(tried)) <= chosen_score
+      }
+    }
+
+    invariant chosen_harm == harmed(before, session.outcomes(chosen))
+    invariant chosen == current or choices[..at].has(chosen)
+    invariant every other in choices[..at] {
+      if is_allowed(session.attempts, before, session.outcomes(other), caution) {
+        not beats(
+          session.outcomes(other),
+          session.outcomes(chosen),
+          before,
+          are_sorted and is_nearer(other, chosen, current),
+        )
       }
     }
 
@@ -114,6 +260,19 @@ fn best(session: Session, choices: [Settings], caution: Caution) -> Settings {
 // However many guesses a setting would help, it may not cost him what practice shows for certain.
 fn is_allowed(attempts: [Attempt], before: [Outcome], after: [Outcome], caution: Caution) -> Bool {
   require before.size == attempts.size, after.size == attempts.size
+  spec keeps_clicks = every i, attempt in attempts {
+    if attempt.source == :practice and attempt.intention.gesture != :drag {
+      before[i] == :failed or after[i] != :failed
+    }
+  }
+
+  spec harms_nothing = every i in 0..attempts.size { after[i].points >= before[i].points }
+
+  // It rules out no more than it should, or the search could pass over better settings.
+  claim result
+    == (keeps_clicks
+      and practice_score(attempts, after) >= practice_score(attempts, before)
+      and (caution == :may_harm or harms_nothing))
 
   for i, attempt in attempts {
     if blocks_practiced_click(attempt, before[i], after[i]) { return false }

@@ -57,3 +57,19 @@ test "of settings that score the same, the one that harms fewest is chosen" {
   choices = List.filled_by(2, i => Settings { ..session.log.settings, drag_distance: 10 - 4 * i })
   expect best(session, choices, :may_harm).drag_distance == 6
 }
+
+test "the search reaches the ends of its range, and goes no farther" {
+  background = "0 target wall 0 0 900 900\n0 ask click wall"
+  expect advice_for([background, press(0, 120, slip: 100)]).0 == (100, 500)
+  expect advice_for([background, press(0, 120, slip: 101)]).0 == (4, 500)
+  expect advice_for(["0 ask drag mail", press(0, 120, slip: 2)]).0 == (1, 500)
+  expect advice_for(["0 ask drag mail", press(0, 120, slip: 1)]).0 == (4, 500)
+
+  slow = "0 ask double-click mail\n{press(0, 120)}"
+  expect advice_for([slow, press(2000, 120)]).0 == (4, 2000)
+  expect advice_for([slow, press(2001, 120)]).0 == (4, 500)
+
+  quick = "0 ask click mail\n{press(0, 120)}\n100 ask click mail"
+  expect advice_for([quick, press(201, 120)]).0 == (4, 200)
+  expect advice_for([quick, press(200, 120)]).0 == (4, 500)
+}
