@@ -1,24 +1,29 @@
 // Follows a log's events in order, and gathers them into presses.
 import ./desktop { Settings }
-import ./log_lines { BadLine, Button, Event, Gesture, SettingName }
+import ./log_lines { BadLine, Button, Event, Gesture, Line, SettingName }
+import ./log_rules { are_presses_of, is_as_asked, open_ask }
 import ./presses { Approach, Intention, Press, Task }
 import ./screen { Point, Screen, TargetId }
 
 // A pointer that's been still for longer than this begins a new approach when it moves.
 const rest_ms = 300
 
-pub data PointerLog {
-  settings: Settings,    // These were in force while the log was recorded.
-  presses: List<Press>,  // These are in the order that the buttons went down.
-  target_names: List<Text>,
-  started_at: Size,
+pub type PointerLog {
+  pub readonly settings: Settings,    // These were in force while the log was recorded.
+  pub readonly presses: List<Press>,  // These are in the order that the buttons went down.
+  pub readonly target_names: List<Text>,
+  pub readonly started_at: Size,
+  pub readonly lines: ProofOnly<List<Line>>,
 }
+  // Each `down` line gives exactly one press, with the task that was open then.
+  claim are_presses_of(@presses, @lines, @target_names)
 
 // Says why a log is refused.
 pub data BadLog { message: Text }
 
 pub type Reader {
   line: Int = 0,
+  pub readonly lines: ProofOnly<List<Line>> = proof_only([]),
   settings: Map<SettingName, Size> = Map(),
   screen: Screen = Screen.new(),
   task: Task? = none,
@@ -34,14 +39,37 @@ pub type Reader {
   roam: Size = 0,
 }
 
-pub fn Reader.new() -> Reader { Reader {} }
+// Says whether the presses and the open task are what the lines so far stand for. That isn't known
+// after a bad line, so a caller can't skip one and carry on.
+pub spec fn Reader.is_up_to_date(self) -> Bool {
+  @line == @lines.size
+    and are_presses_of(@presses, @lines, @screen.names)
+    and @task?.line == open_ask(@lines)
+    and is_as_asked(@task, @lines, @screen.names)
+}
+
+pub fn Reader.new() -> Reader {
+  claim result.lines.is_empty() and result.is_up_to_date()
+
+  Reader {}
+}
 
 pub fn Reader.add_line(edit self, bytes: [u8]) {
+  proved require @is_up_to_date()
+  claim if succeeds {
+    @lines == old @lines + [log_lines.parse(bytes)] and @is_up_to_date()
+  }
+
   @line += 1
-  @follow_line(bytes) catch bad { fail BadLog { message: "line {@line}: {bad.reason}" } }
+  @follow_line(log_lines.parse(bytes)) catch bad {
+    fail BadLog { message: "line {@line}: {bad.reason}" }
+  }
 }
 
 pub fn Reader.finish(take self) -> PointerLog {
+  proved require @is_up_to_date()
+  claim if succeeds { result.lines == old @lines }
+
   // The click that stops a recorder may never be seen to end.
   for button in Button.all { @release(button) }
 
@@ -56,6 +84,7 @@ pub fn Reader.finish(take self) -> PointerLog {
     presses: @presses,
     target_names: @screen.names,
     started_at: @started_at else 0,
+    lines: @lines,
   }
 }
 
@@ -63,8 +92,9 @@ fn Reader.setting(self, name: SettingName) -> Size {
   @settings.get(name) else fail BadLog { message: "the log has no `{name.word} NUMBER` line" }
 }
 
-fn Reader.follow_line(edit self, bytes: [u8]) {
-  match log_lines.parse(bytes) {
+fn Reader.follow_line(edit self, line: Line) {
+  @lines = proof_only(@lines + [line])
+  match line {
     :blank => {}
     :setting(name, value) => {
       if @settings.has(name) { fail BadLine { reason: "{name.word} is set twice" } }

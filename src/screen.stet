@@ -37,11 +37,14 @@ pub type Screen {
   ids: Map<Text, TargetId> = Map(),
   shown: List<Target> = [],  // Later targets lie on top of earlier ones.
 }
+  claim every name, id in @ids { id < @names.size and @names[id] == name }
 
 pub fn Screen.new() -> Screen { Screen {} }
 
 // Shows a new target, or moves one that's already shown. Either way it goes on top.
 pub fn Screen.show(edit self, name: Str, outline: Outline) {
+  claim (old @names).is_prefix_of(@names)
+
   id = @ids.get_or_insert(name, @names.size)
   if id == @names.size { @names.push(name) }
   @hide(id)
