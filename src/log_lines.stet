@@ -43,6 +43,21 @@ pub fn parse(bytes: [u8]) -> Line {
 }
 
 fn parse_event(words: [Str]) -> Event {
+  // A press, or the beginning or end of a task, is read from just the lines that say so.
+  claim if succeeds {
+    match result {
+      :down(button, _) => words is ["down", name, _, _] and name == button.name
+      :ask(gesture, target, none) =>
+        words is ["ask", verb, name] and verb == gesture.word and name == target
+      :ask(gesture, target, some(onto)) => words is ["ask", verb, name, destination]
+        and verb == gesture.word
+        and name == target
+        and destination == onto
+      :done => words is ["done"]
+      else => words is not ["down" | "ask" | "done", ..]
+    }
+  }
+
   match words {
     ["target", name, x, y, width, height] =>
       :target(name, parse_outline(parse_point(x, y), width, height))

@@ -32,3 +32,13 @@ test "a bad line is refused with the reason" {
   expect refusal("1 target a 0 0 0 5") == "expected a size of at least 1 pixel, but found `0`"
   expect refusal("1 target a 2147483647 0 2 5") == "2 is too large"
 }
+
+test "a line with a word too many or too few is refused, and so is a time that's too large" {
+  expect refusal("1 target a 0 0 5") == "expected `TIME target NAME X Y WIDTH HEIGHT`"
+  expect refusal("1 gone") == "expected `TIME gone NAME`"
+  expect refusal("1 done now") == "expected `TIME done`"
+  expect refusal("1 up left 5 5 5") == "expected `TIME up BUTTON X Y`"
+  expect refusal("1 ask click mail bin")
+    == "expected `click NAME`, `double-click NAME` or `drag NAME [ONTO]` after `ask`"
+  expect refusal("72057594037927937 done") == "72057594037927937 is too large"
+}

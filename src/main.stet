@@ -26,6 +26,11 @@ Trial is cli.Cli {
 }
 
 fn read_log(file: cli.FileOrDash) -> PointerLog {
+  // No line was skipped for being bad, and the input was read to its end.
+  claim if succeeds {
+    pointer_log.Reader.add_line never failed and io.Reader.each_line returned _
+  }
+
   var reader = pointer_log.Reader.new()
   io.reader_or_stdin(file.path()).each_line(line => reader.add_line(line))
   reader.finish()
@@ -55,6 +60,10 @@ fn complain(exit_code: u8, message: Str) -> u8 {
 }
 
 fn main() -> u8 {
+  // No report is printed unless the whole log was understood.
+  claim before io.with_stdout(_) { read_log returned _ and read_log never failed }
+  claim if read_log failed _ { result != 0 }
+
   command = cli.read<Command>("meant") catch e { return cli.report(e) }
   output = run(command) catch e {
     return match e {

@@ -81,6 +81,17 @@ test "a log that can't be read or understood is refused" with scenarios {
   })
 }
 
+test "one bad line anywhere in a log stops every command" with scenarios {
+  command = each("recommend -", "attempts -", "replay -")
+  at = each(0, 40, 91)
+  var lines = morning.lines()
+  lines.insert(at, "drag-distance")
+  stderr = "meant: line {at + 1}: expected `drag-distance NUMBER`\n"
+  with_tool(() => {
+    expect run_command(command, input: lines.join("\n")) == CommandResult { exit_code: 1, stderr }
+  })
+}
+
 test "a target's name can't control the terminal" with scenarios {
   log = morning.replace("mail", "\x1b[2J")
   with_tool(() => {
