@@ -8,6 +8,15 @@ import ./scoring { Outcome }
 import ./screen { TargetId }
 import ./session { Session }
 
+// Says whether a report has a table of just the attempts that these settings would block, if there
+// are any.
+pub spec fn lists_blocked(text: [u8], session: Session, settings: Settings) -> Bool {
+  now = session.outcomes(session.log.settings)
+  blocked = scoring.newly_failing(now, session.outcomes(settings))
+  heading = "\nDeliberate actions that would be blocked:\n"
+  blocked.is_empty() or text.contains(heading.bytes + attempt_table(session, blocked, now).bytes)
+}
+
 // Lists every attempt, as it went under the log's own settings.
 pub fn attempts(session: Session) -> Text {
   hand = session.hand
@@ -19,10 +28,14 @@ pub fn attempts(session: Session) -> Text {
 
 // Says what other settings would do to the recorded attempts.
 pub fn replay(session: Session, settings: Settings) -> Text {
+  claim lists_blocked(result, session, settings)
+
   "{summary(session)}\n\n{comparison(session, settings, "Tried")}"
 }
 
 pub fn recommendation(session: Session, advice: Advice) -> Text {
+  claim lists_blocked(result, session, advice.recommended)
+
   if session.attempts.is_empty() {
     return "The log has no presses, so keep the current settings.\n"
   }
@@ -68,6 +81,8 @@ fn count_attempts(session: Session, positions: [Int]) -> Text {
 }
 
 fn comparison(session: Session, settings: Settings, title: Str) -> Text {
+  claim lists_blocked(result, session, settings)
+
   current = session.log.settings
   before = session.outcomes(current)
   after = session.outcomes(settings)
@@ -105,8 +120,23 @@ fn section(session: Session, heading: Str, positions: [Int], outcomes: [Outcome]
   }
 }
 
-// Has a row for the attempt at each of `positions`.
 fn attempt_table(session: Session, positions: [Int], outcomes: [Outcome]) -> Text {
+  claim result == unicode.format_table(attempt_rows(session, positions, outcomes), [:right, :right])
+
+  unicode.format_table(attempt_rows(session, positions, outcomes), [:right, :right])
+}
+
+fn attempt_rows(session: Session, positions: [Int], outcomes: [Outcome]) -> List<List<Text>> {
+  // Below the headings, each attempt has a row with its first line, its intention and its outcome.
+  claim result.size == positions.size + 1
+  claim every k, position in positions {
+    attempt = session.attempts[position]
+    result[k + 1] is [line, _, _, meant, now, _]
+      and line == "{session.log.presses[attempt.start].line}"
+      and meant == describe_intention(session, attempt.intention)
+      and now == outcomes[position].words
+  }
+
   var rows: List<List<Text>> = [["Line", "Time", "Source", "Meant", "Now", "What happened"]]
   for position in positions {
     attempt = session.attempts[position]
@@ -121,7 +151,7 @@ fn attempt_table(session: Session, positions: [Int], outcomes: [Outcome]) -> Tex
     ])
   }
 
-  unicode.format_table(rows, [:right, :right])
+  rows
 }
 
 fn clock_time(ms: Int) -> Text {

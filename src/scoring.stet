@@ -91,9 +91,15 @@ pub data Changes {
 
 pub fn Changes.harmed(self) -> Int { @blocked.size + @slowed.size }
 
+// Returns the positions of the attempts that worked, and no longer do.
+pub spec fn newly_failing(before: [Outcome], after: [Outcome]) -> [Int] {
+  range_list(0, before.size).filter(i => before[i] != :failed and after.get(i) == :failed)
+}
+
 pub fn compare(before: [Outcome], after: [Outcome]) -> Changes {
   require before.size == after.size
 
+  claim result.blocked == newly_failing(before, after)
   claim every i in 0..before.size {
     result.blocked.has(i) == (before[i] != :failed and after[i] == :failed)
   }
