@@ -25,6 +25,16 @@ Trial is cli.Cli {
   drag_distance as "--drag-distance PX", double_click_delay as "--double-click-delay MS"
 }
 
+fn Trial.applied_to(self, current: Settings) -> Settings {
+  claim if @drag_distance is none and @double_click_delay is none { result == current }
+
+  Settings {
+    ..current,
+    drag_distance: @drag_distance else current.drag_distance,
+    double_click_delay: @double_click_delay else current.double_click_delay,
+  }
+}
+
 fn read_log(file: cli.FileOrDash) -> PointerLog {
   // No line was skipped for being bad, and the input was read to its end.
   claim if succeeds {
@@ -37,6 +47,18 @@ fn read_log(file: cli.FileOrDash) -> PointerLog {
 }
 
 fn run(command: Command) -> Text {
+  // The report is on the log that was read, and on the settings that were found or asked for.
+  claim if succeeds {
+    any read_log(_) returned log {
+      session = Session(log)
+      match command {
+        :recommend(_) => result == report.recommendation(session, recommend.advise(session))
+        :attempts(_) => result == report.attempts(session)
+        :replay(_, trial) => result == report.replay(session, trial.applied_to(log.settings))
+      }
+    }
+  }
+
   match command {
     :recommend(log) => {
       session = Session(read_log(log))
@@ -45,12 +67,7 @@ fn run(command: Command) -> Text {
     :attempts(log) => report.attempts(Session(read_log(log)))
     :replay(log, trial) => {
       session = Session(read_log(log))
-      current = session.log.settings
-      report.replay(session, Settings {
-        ..current,
-        drag_distance: trial.drag_distance else current.drag_distance,
-        double_click_delay: trial.double_click_delay else current.double_click_delay,
-      })
+      report.replay(session, trial.applied_to(session.log.settings))
     }
   }
 }
@@ -63,6 +80,9 @@ fn main() -> u8 {
   // No report is printed unless the whole log was understood.
   claim before io.with_stdout(_) { read_log returned _ and read_log never failed }
   claim if read_log failed _ { result != 0 }
+
+  // The whole report is printed, or else the exit code says that it wasn't.
+  claim every run(_) returned text { result != 0 or io.printed() == text.bytes }
 
   command = cli.read<Command>("meant") catch e { return cli.report(e) }
   output = run(command) catch e {

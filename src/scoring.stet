@@ -115,6 +115,9 @@ pub fn compare(before: [Outcome], after: [Outcome]) -> Changes {
     == range_list(0, before.size).count(i => after[i].points > before[i].points)
   claim result.harmed() == range_list(0, before.size).count(i => after[i].points < before[i].points)
 
+  // Replaying the same settings helps and harms nothing.
+  claim if before == after { result.helped.is_empty() and result.harmed() == 0 }
+
   var changes = Changes {}
   for i in 0..before.size {
     match (before[i], after[i]) {

@@ -25,5 +25,11 @@ expect_text err 'line 1: expected'
 expect_exit 2 "$PROGRAM" attempts missing
 expect_text err 'no such file or folder'
 
+if [ -w /dev/full ]; then
+  printf 'drag-distance 4\ndouble-click-delay 500\ndouble-click-distance 16\n' > empty.log
+  expect_exit 3 sh -c '"$PROGRAM" recommend empty.log > /dev/full'
+  expect_text err 'the output is incomplete'
+fi
+
 expect_exit 0 "$PROGRAM" --help
 expect_text out usage
