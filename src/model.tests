@@ -1,21 +1,33 @@
 // Compares the whole path from a log's text to the report with a slow, plain model. The model is
-// written from README.md, and calls none of the program's code.
+// written from README.md. All that it takes from the program is what was guessed outside practice.
 import ./desktop { Settings }
 import ./recommend
 import ./report
 import ./samples
 import ./session { Session }
 
-table Asked    | word: Str {
-  click        | "click"
-  double_click | "double-click"
-  drag         | "drag"
+table Icon | center: Int {
+  mail     | 120
+  photo    | 320
+  bin      | 520
 }
 
-table Place | x: Int {
-  mail      | 120
-  mail_edge | 135
-  photo     | 320
+// A line that may come before a press.
+table Prompt    | words: Str {
+  done          | "done"
+  click         | "ask click mail"
+  click_photo   | "ask click photo"
+  double_click  | "ask double-click mail"
+  drag          | "ask drag mail"
+  drag_to_photo | "ask drag mail photo"
+}
+
+table Place   | x: Int {
+  mail        | 120
+  mail_nearby | 130
+  mail_edge   | 135
+  beside_mail | 140
+  photo       | 320
 }
 
 table Pause | ms: Int {
@@ -24,169 +36,304 @@ table Pause | ms: Int {
   quick     | 100
   slow      | 500
   long      | 1500
+  away      | 5000
 }
 
-table Slip     | px: Int | button: Str {
-  still        | 0       | "left"
-  small        | 3       | "left"
-  shaky        | 8       | "left"
-  shakier      | 12      | "left"
-  far          | 30      | "left"
-  wrong_button | 0       | "right"
+table Slip     | px: Int | held: Int | button: Str {
+  still        | 0       | 100       | "left"
+  small        | 3       | 100       | "left"
+  shaky        | 8       | 100       | "left"
+  shakier      | 12      | 100       | "left"
+  nudge        | 8       | 900       | "left"
+  far          | 30      | 100       | "left"
+  next_icon    | 200     | 900       | "left"
+  wrong_button | 0       | 100       | "right"
 }
 
-// Any other drag distance treats the generated slips as one of these does.
-const distances: List<Size> = [1, 4, 8, 12, 30]
+// The log's own settings. The second delay isn't one of the search's steps.
+table Desktop | distance: Int | delay: Int {
+  usual       | 4             | 500
+  generous    | 10            | 730
+}
 
-// Each push is 100 ms long. One that has `asked` begins a new practice task on mail.
-data Push { asked: Asked?, place: Place, pause: Pause, slip: Slip }
+// Any other drag distance treats the generated slips as one of these does, and is a larger change.
+const distances: List<Size> = [2, 4, 7, 8, 10, 12, 30]
+
+data Push { prompt: Prompt?, place: Place, pause: Pause, slip: Slip }
 type Pushes = List<Push> where it.size <= 10
 
-data Timed { task_line: Int, asked: Asked, line: Int, time: Int, x: Int, slip: Int, is_left: Bool }
+// An attempt, which is known by the line of its first press.
+data Aim { line: Int, source: Text, verb: Text, icon: Icon?, onto: Icon? = none }
+data Timed { aim: Aim, line: Int, time: Int, x: Int, slip: Slip }
+data Recording { desktop: Desktop, presses: List<Timed> }
 
-fn schedule(pushes: [Push]) -> (Text, List<Timed>) {
-  var events = List<Text>(), timed = List<Timed>(), time = 0, line = 7
-  var task_line = 0, asked = Asked.click
-  for i, push in pushes {
-    time += 100 + push.pause.ms
-    if i == 0 or push.asked is not none {
-      asked = push.asked else :click
-      events.push("{time} ask {asked.word} mail")
-      task_line = line
-      line += 1
+fn record(desktop: Desktop, pushes: [Push]) -> (Session, Recording) {
+  var text = "drag-distance {desktop.distance}\ndouble-click-delay {desktop.delay}\n"
+  text.add("{samples.desk.lines()[2..].join("\n")}\n")
+  guessed = Aim { line: 0, source: "guess", verb: "", icon: none }
+  var presses = List<Timed>(), time = 0, aim = copy guessed
+  for push in pushes {
+    time += push.pause.ms
+    words = (push.prompt?.words else "").words().list()
+    if words is ["ask", verb, icon, ..] {
+      text.add("{time} {words.join(" ")}\n")
+      line = text.count("\n") + 1
+      onto = Icon.from_name(words.get(3) else "")
+      aim = Aim { line, source: "practice", verb, icon: Icon.from_name(icon), onto }
+    } else if push.prompt == :done and aim != guessed {
+      text.add("{time} done\n")
+      aim = guessed
     }
 
-    events.push(samples.press(time, push.place.x, slip: push.slip.px, button: push.slip.button))
-    is_left = push.slip.button == "left"
-    timed.push(Timed { task_line, asked, line, time, x: push.place.x, slip: push.slip.px, is_left })
-    line += 2
+    Push { place, slip, .. } = push
+    presses.push(Timed { aim, line: text.count("\n") + 1, time, x: place.x, slip })
+    text.add("{samples.press(time, place.x, slip.px, slip.held, slip.button)}\n")
+    time += slip.held
   }
 
-  (samples.log_text([events.join("\n")]), timed)
+  session = Session(samples.read_text(text))
+  fill_in_guesses(edit presses, session)
+  (session, Recording { desktop, presses })
 }
 
-// Returns what each press does, or none if it's nothing that he could have been asked for.
-fn actions(timed: [Timed], distance: Int, delay: Int) -> List<Asked?> {
-  var did = List<Asked?>()
+fn fill_in_guesses(edit presses: List<Timed>, session: Session) {
+  for attempt in session.attempts {
+    line = presses[attempt.start].line
+    for edit press in presses[attempt.start..attempt.end] {
+      if press.aim.source != "guess" { continue }
+      icon = attempt.intention.target.map(id => Icon.all[id])
+      press.aim = Aim { line, source: "guess", verb: attempt.intention.gesture.word, icon }
+    }
+  }
+}
+
+fn icon_at(x: Int) -> Icon? {
+  Icon.all.first_where(icon => icon.center - 20 <= x < icon.center + 20)
+}
+
+// Returns the verb for what each press does, or "" if it's nothing that he could have meant.
+fn actions(timed: [Timed], distance: Int, delay: Int) -> List<Str> {
+  var did = List<Str>()
   for i, now in timed {
-    if not now.is_left {
-      did.push(none)
-    } else if now.slip > distance {
-      did.push(:drag)
+    if now.slip.button != "left" {
+      did.push("right- or middle-click")
+    } else if now.slip.px > distance {
+      did.push("drag")
     } else if i > 0
-        and did[i - 1] == :click
-        and timed[i - 1].x == now.x
+        and did[i - 1] == "click"
+        and icon_at(timed[i - 1].x) == icon_at(now.x)
+        and (timed[i - 1].x - now.x).abs() <= 10
         and now.time - timed[i - 1].time <= delay {
-      did[i - 1] = if timed[i - 1].task_line == now.task_line { :double_click } else { none }
-      did.push(none)
+      did[i - 1] = if timed[i - 1].aim == now.aim { "double-click" } else { "" }
+      did.push("")
     } else {
-      did.push(:click)
+      did.push("click")
     }
   }
 
   did
 }
 
+fn does_the_job(press: Timed, did: Str) -> Bool {
+  released_on = icon_at(press.x + press.slip.px)
+  did == press.aim.verb
+    and icon_at(press.x) == press.aim.icon
+    and (did != "click" or press.aim.icon is none or released_on == press.aim.icon)
+    and (press.aim.onto is none or released_on == press.aim.onto)
+}
+
 // Returns the presses that he'd still have made under these settings.
-fn remaining(recorded: [Timed], distance: Int, delay: Int) -> List<Timed> {
+fn remaining(recording: Recording, distance: Int, delay: Int) -> List<Timed> {
   var kept = List<Timed>(), left_out = List<Timed>()
-  for now in recorded {
+  for now in recording.presses {
     if left_out.has(now) { continue }
     kept.push(now)
-    is_cured = now.asked == :click
-      and now.slip > 4
-      and now.x + now.slip < 140
-      and actions(kept, distance, delay)[kept.size - 1] == :click
+    is_cured = now.aim.verb == "click"
+      and now.slip.px > recording.desktop.distance
+      and does_the_job(now, actions(kept, distance, delay)[kept.size - 1])
     if not is_cured { continue }
 
-    later = recorded.filter(
-      each => each.task_line == now.task_line and each.line > now.line and each.is_left
+    later = recording.presses.filter(
+      each => each.aim == now.aim and each.line > now.line and each.slip.button == "left"
     )
-    if later.first() is some(next) and next.time - (now.time + 100) >= 50 { left_out.extend(later) }
+    if later.first() is some(next) and next.time - (now.time + now.slip.held) >= 50 {
+      left_out.extend(later)
+    }
   }
 
   kept
 }
 
-data Judged { line: Int, asked: Asked, points: Int }
+data Judged { aim: Aim, points: Int }
 
-fn judge(recorded: [Timed], distance: Int, delay: Int) -> List<Judged> {
-  timed = remaining(recorded, distance, delay)
+fn judge(recording: Recording, distance: Int, delay: Int) -> List<Judged> {
+  timed = remaining(recording, distance, delay)
   did = actions(timed, distance, delay)
   var judged = List<Judged>()
   for i, now in timed {
-    is_first = i == 0 or timed[i - 1].task_line != now.task_line
-    if is_first {
-      judged.push(Judged { line: now.line, asked: now.asked, points: 0 })
-    }
-
-    last_x = if now.asked == :click { now.x + now.slip } else { now.x }
-    edit task = judged[judged.size - 1]
-    if task.points == 0 and did[i] == now.asked and last_x < 140 {
-      task.points = if is_first { 3 } else { 2 }
+    is_first = now.line == now.aim.line
+    if is_first { judged.push(Judged { aim: now.aim, points: 0 }) }
+    edit attempt = judged[judged.size - 1]
+    if attempt.points == 0 and does_the_job(now, did[i]) {
+      attempt.points = if is_first { 3 } else { 2 }
     }
   }
 
   judged
 }
 
-fn total(judged: [Judged]) -> Int { judged.sum(each => each.points) }
+// An attempt's points under the log's own settings, and under others.
+data Change { aim: Aim, before: Int, after: Int }
 
-fn blocked(before: [Judged], after: [Judged]) -> List<Judged> {
-  before.filter(
-    was => was.points > 0 and after.any(now => now.line == was.line and now.points == 0)
-  )
+fn changes(recording: Recording, settings: Settings) -> List<Change> {
+  before = judge(recording, recording.desktop.distance, recording.desktop.delay)
+  after = judge(recording, settings.drag_distance, settings.double_click_delay)
+  List.filled_by(before.size, i => Change {
+    aim: before[i].aim,
+    before: before[i].points,
+    after: after[i].points,
+  })
 }
 
-// Returns the line numbers in the report's list of blocked actions.
-fn listed_as_blocked(text: Str) -> List<Int> {
-  listing = text.cut_text("would be blocked:\n").1 else return []
-  listing.cut_text("\n\n").0.lines().filter_map(row => (try row.words().first()).to_int())
+fn Change.is_blocked(self) -> Bool { @before > 0 and @after == 0 }
+
+// A lower rank is better. It's none for settings that may not be suggested.
+fn rank(recording: Recording, settings: Settings, may_harm: Bool) -> (Int, Int, Int)? {
+  all = changes(recording, settings)
+  practice = all.filter(each => each.aim.source == "practice")
+  harmed = all.count(each => each.after < each.before)
+  if practice.sum(each => each.after - each.before) < 0 { return none }
+  if practice.any(each => each.is_blocked() and each.aim.verb != "drag") { return none }
+  if harmed > 0 and not may_harm { return none }
+
+  change = 50 * (settings.drag_distance - recording.desktop.distance).abs()
+    + (settings.double_click_delay - recording.desktop.delay).abs()
+  (-all.sum(each => each.after), harmed, change)
 }
 
-test "the advice and its report match the model" (pushes: Pushes) {
-  set_time_limit(120s)
-  if pushes.is_empty() { return }
-  (text, timed) = schedule(pushes)
-  session = Session(samples.read_text(text))
+fn counted(changed: [Change]) -> Text {
+  known = changed.count(each => each.aim.source == "practice")
+  sources = " ({known} from practice, {changed.size - known} guessed)"
+  changed.size.with_noun("attempt") + if changed.is_empty() { "" } else { sources }
+}
+
+table verdict(points: Int) -> Str {
+  3    => "works first time"
+  2    => "needs a retry"
+  else => "doesn't work"
+}
+
+fn Change.row(self) -> Text {
+  icon = @aim.icon?.name else "(background)"
+  onto = if @aim.onto is some(destination) { " onto {destination}" } else { "" }
+  "{@aim.line}|{@aim.source}|{@aim.verb} {icon}{onto}|{verdict(@before)}"
+}
+
+fn cells(row: Str) -> List<Str> {
+  row.split_text("  ").map(cell => cell.trim()).filter(cell => not cell.is_empty())
+}
+
+// Returns the rows of one of the report's lists, without "Time" and "What happened".
+fn listed(printed: Str, heading: Str) -> List<Text> {
+  listing = printed.cut_text("\n{heading}:\n").1 else return []
+  listing.cut_text("\n\n").0.lines()[1..].map(row => {
+    [line, _, source, meant, now, _] = cells(row) else panic("a row has six cells")
+    "{line}|{source}|{meant}|{now}"
+  })
+}
+
+fn expect_comparison(printed: Str, all: [Change]) {
+  expect listed(printed, "Deliberate actions that would be blocked")
+    == all.filter(each => each.is_blocked()).map(each => each.row())
+  expect listed(printed, "Would now need a retry")
+    == all.filter(each => each.before == 3 and each.after == 2).map(each => each.row())
+  expect listed(printed, "Still wouldn't work")
+    == all.filter(each => each.before == 0 and each.after == 0).map(each => each.row())
+
+  expect printed.contains("\nHelps {counted(all.filter(each => each.after > each.before))}.\n")
+  expect printed.contains("\nHarms {counted(all.filter(each => each.after < each.before))}.\n")
+
+  rows = printed.lines().map(row => cells(row).join("|"))
+  expect rows.has("score|{all.sum(each => each.before)}|{all.sum(each => each.after)}")
+  for points in [3, 2, 0] {
+    before = all.count(each => each.before == points)
+    expect rows.has("{verdict(points)}|{before}|{all.count(each => each.after == points)}")
+  }
+}
+
+fn described(settings: Settings) -> Text {
+  "a drag distance of {settings.drag_distance} px "
+    + "and a double-click delay of {settings.double_click_delay} ms"
+}
+
+fn expect_advice(desktop: Desktop, pushes: [Push]) {
+  (session, recording) = record(desktop, pushes)
+  current = session.log.settings
   advice = recommend.advise(session)
+
+  delays = List.filled_by(37, step => Size(200 + 50 * step)) + [current.double_click_delay]
+  choices = distances.flat_map(drag_distance => {
+    delays.map(double_click_delay => Settings { ..current, drag_distance, double_click_delay })
+  })
+
+  for (chosen, may_harm) in [(advice.recommended, true), (advice.harmless, false)] {
+    expect rank(recording, chosen, may_harm)
+      == choices.filter_map(choice => rank(recording, choice, may_harm)).min()
+  }
+
   printed = report.recommendation(session, advice)
+  verb = if advice.recommended == current { "Keep" } else { "Change to" }
+  expect printed.contains("\n{verb} {described(advice.recommended)}.\n")
+  all = changes(recording, advice.recommended)
+  expect_comparison(printed, all)
 
-  before = judge(timed, 4, 500)
-  after = judge(timed, advice.recommended.drag_distance, advice.recommended.double_click_delay)
-  expect blocked(before, after).all(each => each.asked == :drag)
-  expect listed_as_blocked(printed) == blocked(before, after).map(each => each.line)
-
-  var best = 0
-  for distance in distances {
-    for delay in 200..=2000 by 50 {
-      tried = judge(timed, distance, delay)
-      if blocked(before, tried).all(each => each.asked == :drag) { best = max(best, total(tried)) }
-    }
+  helped = changes(recording, advice.harmless).filter(each => each.after > each.before)
+  offer = if all.all(each => each.after >= each.before) {
+    ""
+  } else if advice.harmless == current {
+    "keep the current settings.\n"
+  } else {
+    "use {described(advice.harmless)}.\nThat helps {counted(helped)}.\n"
   }
 
-  expect total(after) == best
+  expect (printed.cut_text("To harm nothing, ").1 else "") == offer
+}
 
-  var helped = 0, harmed = 0
-  for i, was in before {
-    if after[i].points > was.points { helped += 1 }
-    if after[i].points < was.points { harmed += 1 }
-  }
+test "the advice and its report match the model" (desktop: Desktop, first: Push, pushes: Pushes) {
+  set_time_limit(120s)
+  expect_advice(desktop, [first] + pushes)
+}
 
-  expect printed.contains("Helps {helped} attempt") and printed.contains("Harms {harmed} attempt")
-  expect printed.lines().any(row => row.words().list().join(" ") == "score {total(before)} {best}")
+// Advice that harms something is seldom drawn, so this adds slips whose cure blocks a nudge.
+test "advice that has a cost matches the model" (pushes: Pushes) {
+  set_time_limit(120s)
+  slip = Push { prompt: :done, place: :mail, pause: :away, slip: :shakier }
+  expect_advice(:usual, pushes + [slip, Push { ..slip, slip: :nudge }, slip, slip])
 }
 
 // A slip that can be cured is seldom drawn, so this puts one between any other presses.
-test "the verdicts around a slip match the model" (earlier: Pushes, pause: Pause, later: Pushes) {
-  slip = Push { asked: :click, place: :mail, pause, slip: :shaky }
-  (text, timed) = schedule(earlier + [slip] + later)
-  session = Session(samples.read_text(text))
-  for drag_distance in distances {
+test "the replays around a slip match the model" (
+  desktop: Desktop,
+  earlier: Pushes,
+  pause: Pause,
+  later: Pushes,
+) {
+  set_time_limit(120s)
+  slip = Push {
+    prompt: :click,
+    place: :mail,
+    pause,
+    slip: if desktop == :usual { :shaky } else { :shakier },
+  }
+
+  (session, recording) = record(desktop, earlier + [slip] + later)
+  for drag_distance in distances + [200] {
     for delay in [100, 200, 500, 800, 2000, 5000] {
       settings = Settings { ..session.log.settings, drag_distance, double_click_delay: delay }
+      all = changes(recording, settings)
       expect session.outcomes(settings).map(outcome => Int(outcome.points))
-        == judge(timed, drag_distance, delay).map(each => each.points)
+        == all.map(each => each.after)
+      expect_comparison(report.replay(session, settings), all)
     }
   }
 }
