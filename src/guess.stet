@@ -104,18 +104,17 @@ fn could_follow_up(earlier: Press, later: Press) -> Bool {
 }
 
 fn Clues.roles(self) -> List<Role> {
-  var roles = List<Role>(), previous: Size = 0, held_until: Size = 0
+  var roles = List<Role>(), previous: Size = 0
   for i, press in @presses {
     role: Role = if i == 0 or press.task != @presses[i - 1].task {
       :first
-    } else if press.down_at < held_until {
+    } else if press.overlaps {
       :stray
     } else {
       @role_after(previous, roles[previous], i)
     }
 
     roles.push(role)
-    held_until = max(held_until, press.up_at)
 
     // A brush against another button doesn't interrupt what the left one is doing.
     if role != :stray or press.button == :left { previous = i }

@@ -106,3 +106,12 @@ test "another button is a stray only while one is held" {
   expect guesses(["0 down right 120 120", press(20, 120, slip: 400), "200 up right 520 120"])
     == ["drag mail: first stray"]
 }
+
+test "a button that's held until the same millisecond, or until the log ends, still has strays" {
+  both = "0 down left 120 120\n100 down right 120 120"
+  expect guesses([both]) == ["click mail: first stray"]
+  expect guesses([both, "100 up left 120 120", "150 up right 120 120"])
+    == ["click mail: first stray"]
+  expect guesses([press(0, 120), press(100, 120, button: "right")])
+    == ["click mail: first", "other_button mail: first"]
+}

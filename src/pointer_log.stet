@@ -178,10 +178,12 @@ fn Reader.move_to(edit self, point: Point) {
 }
 
 fn Reader.press(edit self, button: Button) {
+  overlaps = not @held.is_empty()
   @held[button] = @presses.size
   @presses.push(Press {
     line: @line,
     button,
+    overlaps,
     approach: Approach { started_at: @approach_started_at else @now, roam: @roam },
     down_at: @now,
     up_at: @now,

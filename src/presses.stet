@@ -24,6 +24,7 @@ pub data Approach {
 pub data Press {
   line: Int,
   button: Button,
+  overlaps: Bool,  // Another button was being held when this one went down.
   approach: Approach,
   down_at: Size,
   up_at: Size,
