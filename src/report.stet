@@ -195,8 +195,11 @@ fn describe_press(session: Session, attempt: Attempt, i: Int) -> Text? {
     :double_end if i > attempt.start and session.roles[i - 1] != :bounce => none
     :double_end => "double-clicked"
     :click if press.slid_off() => "slid off"
-    :click if role == :second =>
-      "clicked after {press.down_at - session.log.presses[i - 1].down_at} ms"
+    :click if role == :second => {
+      first = session.log.presses[..i].last_where(each => each.button == :left)
+        else panic("a second click follows a first")
+      "clicked after {press.down_at - first.down_at} ms"
+    }
     :click => "clicked"
   }
 }
