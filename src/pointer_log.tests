@@ -87,3 +87,65 @@ test "a log that contradicts itself is refused" {
   expect refusal(["drag-distance 5"]) == "line 7: drag-distance is set twice"
   expect read_text("") fails BadLog { message: "the log has no `drag-distance NUMBER` line" }
 }
+
+test "only a button's first line may be a release that has no press" {
+  expect refusal(["1 up left 0 0", "2 up right 0 0"]) == "accepted"
+  expect refusal(["1 up left 0 0", "2 up left 0 0"]) == "line 8: the left button is already up"
+}
+
+test "an approach begins again after more than 300 ms of rest" {
+  (rest, started_at) = each((300, 100), (301, 401))
+  log = read(["100 move 0 0", "{100 + rest} move 50 50", press(500, 120)])
+  expect log.presses[0].approach.started_at == started_at
+}
+
+// The corners of mail, the pixels just outside it, and another target.
+table Spot     | x: i32 | y: i32 | target: TargetId? {
+  top_left     | 100    | 100    | 0
+  bottom_right | 139    | 139    | 0
+  to_the_left  | 99     | 100    | none
+  above        | 100    | 99     | none
+  to_the_right | 140    | 139    | none
+  below        | 139    | 140    | none
+  photo        | 320    | 120    | 1
+}
+
+// The pointer goes to a spot, and the button, if any, goes down or comes up there.
+data Step { spot: Spot, button: Button? }
+
+test "each press has what happened between its down and its up" (steps: List<Step>) {
+  var events = List<Text>(), held = Set<Button>(), downs = List<(Int, Bool)>()
+  for time, step in steps {
+    var verb = "move"
+    if step.button is some(button) {
+      if held.swap_remove(button) {
+        verb = "up {button}"
+      } else {
+        verb = "down {button}"
+        downs.push((time, not held.is_empty()))
+        held.add(button)
+      }
+    }
+
+    events.push("{time} {verb} {step.spot.x} {step.spot.y}")
+  }
+
+  log = read([events.join("\n")])
+  expect log.presses.size == downs.size
+  for i, (down, overlaps) in downs {
+    later = steps[down + 1..]
+    up = down
+      + 1
+      + (later.find_where(step => step.button == steps[down].button) else (later.size - 1))
+    (from, to) = (steps[down].spot, steps[up].spot)
+    distances = steps[down..up + 1].map(
+      step => max((step.spot.x - from.x).abs(), (step.spot.y - from.y).abs())
+    )
+
+    found = log.presses[i]
+    expect found.down_at == down and found.up_at == up and found.overlaps == overlaps
+    expect found.to == Point { x: to.x, y: to.y } and distances.max() == i32(found.reach)
+    expect found.target_id() == from.target
+    expect found.dropped_on == if to.target == from.target { none } else { to.target }
+  }
+}
