@@ -115,3 +115,86 @@ test "a button that's held until the same millisecond, or until the log ends, st
   expect guesses([press(0, 120), press(100, 120, button: "right")])
     == ["click mail: first", "other_button mail: first"]
 }
+
+test "a retry is a left click that stays within 100 px" {
+  slip = press(0, 120, slip: 8)
+  expect guesses([slip, "500 move 228 120", press(1000, 120)]) == ["click mail: first retry"]
+  expect guesses([slip, press(1000, 120, button: "right")])
+    == ["click mail: first", "other_button mail: first"]
+  expect guesses([slip, press(1000, 120, slip: 50)]) == ["click mail: first", "drag mail: first"]
+}
+
+test "a click isn't a miss of a later task's target, or of one that then appears under it" {
+  apart: List<Text> = ["click nothing: first", "click mail: first"]
+  expect guesses([press(0, 95), "500 ask click mail", press(800, 120)]) == apart
+  expect guesses([press(0, 220), "500 target mail 200 100 40 40", press(800, 220)]) == apart
+}
+
+// A drag that's taken for an accident would never be listed as blocked.
+test "only a real drag of a target, more than halfway back, puts it back" {
+  fling = "{press(0, 120, slip: 30)}\n200 target mail 130 100 40 40"
+  expect guesses([fling, press(1500, 150, slip: -16)]) == ["click mail: first put_back"]
+  expect guesses([fling, press(1500, 150, slip: -15)]) == ["drag mail: first", "drag mail: first"]
+  expect guesses([press(0, 120, slip: 14), press(1500, 134, slip: -12)])
+    == ["drag mail: first", "click mail: first"]
+  expect guesses([press(0, 200, slip: 30), press(1500, 230, slip: -30)])
+    == ["drag nothing: first", "drag nothing: first"]
+  expect guesses([press(0, 120, slip: 5), press(1500, 125, slip: -4, held: 900)])
+    == ["click mail: first", "drag mail: first"]
+}
+
+test "a failed double-click is within the delay or his pace, and twice the slip limit" {
+  expect guesses([press(0, 105), press(500, 129)]) == ["double_click mail: first second"]
+  expect guesses([press(0, 105), each(press(501, 129), press(500, 130))])
+    == ["click mail: first", "click mail: first"]
+}
+
+test "a double-click that works is one attempt, however far apart its clicks are" {
+  text = samples.log_text([press(0, 105), press(300, 135)])
+  log = samples.read_text(text.replace("double-click-distance 10", "double-click-distance 30"))
+  expect group(log, hand.typical).roles == [:first, :second]
+}
+
+// Something that he sets out to do, and how it goes.
+table Episode     | meant: Str     | roles: Str {
+  click           | "click"        | "first"
+  slip_and_retry  | "click"        | "first retry"
+  near_miss       | "click"        | "first correction"
+  bounce          | "click"        | "first bounce"
+  fling           | "click"        | "first put_back retry"
+  double_click    | "double_click" | "first second"
+  slow_then_quick | "double_click" | "first second retry second"
+  nudge           | "drag"         | "first"
+  miss_then_drag  | "drag"         | "first correction"
+  right_click     | "other_button" | "first"
+}
+
+fn Episode.presses(self, time: Int, x: Int) -> List<Text> {
+  match self {
+    :click => [press(time, x)]
+    :slip_and_retry => [press(time, x, slip: 9), press(time + 1200, x)]
+    :near_miss => [press(time, x - 25), press(time + 700, x)]
+    :bounce => [press(time, x), press(time + 130, x)]
+    :fling => [
+      press(time, x, slip: 18),
+      press(time + 1000, x + 18, slip: -18),
+      press(time + 2000, x),
+    ]
+    :double_click => [press(time, x), press(time + 300, x + 2)]
+    :slow_then_quick => [0, 700, 2000, 2300].map(after => press(time + after, x))
+    :nudge => [press(time, x, slip: 6, held: 900)]
+    :miss_then_drag => [press(time, x + 25), press(time + 700, x, slip: 200)]
+    :right_click => [press(time, x, button: "right")]
+  }
+}
+
+test "what he meant is found, whatever he did before and after" (episodes: List<(Episode, Bool)>) {
+  var events = List<Text>(), meant = List<Text>()
+  for i, (episode, is_on_mail) in episodes {
+    (name, x) = if is_on_mail { ("mail", 120) } else { ("photo", 320) }
+    events.append(episode.presses(5000 * i, x))
+    meant.push("{episode.meant} {name}: {episode.roles}")
+  }
+
+  expect guesses([events.join("\n")]) == meant
+}

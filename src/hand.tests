@@ -33,3 +33,10 @@ test "a drag from practice never passes for a slip" {
 test "a drag that he dropped on the way teaches nothing" {
   expect learned(["0 ask drag photo bin", press(0, 320, slip: 5)]) == typical
 }
+
+test "only a task's longest drag lowers the slip limit, if it's more than 3 px" {
+  (drag, slip) = each((3, 12), (4, 3), (12, 11), (13, 12))
+  expect learned(["0 ask drag photo", press(0, 320, slip: drag)]).slip == slip
+  expect learned(["0 ask drag photo", press(0, 320, slip: drag), press(900, 320, slip: 80)])
+    == typical
+}

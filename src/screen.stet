@@ -76,6 +76,19 @@ test "an outline's distance is to its nearest edge" {
   expect outline.distance_to(Point { x: i32(x), y: i32(y) }) == distance
 }
 
+test "an outline encloses itself, and nothing that passes one of its edges" {
+  outline = Outline { left: 0, top: 10, right: 9, bottom: 19 }
+  expect outline.encloses(outline)
+  expect not outline.encloses(
+    each(
+      Outline { ..outline, left: -1 },
+      Outline { ..outline, top: 9 },
+      Outline { ..outline, right: 10 },
+      Outline { ..outline, bottom: 20 },
+    )
+  )
+}
+
 test "the target that was shown last is on top" {
   var screen = Screen.new()
   square = Outline { left: 0, top: 0, right: 9, bottom: 9 }
