@@ -151,27 +151,15 @@ pub fn replay(log: PointerLog, attempts: [Attempt], settings: Settings) -> List<
 
     invariant pairs_up(effects, log.presses, settings)
     invariant has_reached(effects, log.presses, settings, previous, last, reached)
-    invariant may_cure or every j in 0..reached { effects[j] is not none }
-    invariant every done in attempts[..at] {
-      leaves_out_retries(effects, log, done, settings, done.end)
-    }
 
     var i = attempt.start, has_stopped = false
     while i < attempt.end {
-      invariant every done in attempts[..at] {
-        if begins_with_cure(log, done, settings) { effects[done.start] == :click }
-      }
-
       invariant if begins_with_cure(log, attempt, settings) {
         if i == attempt.start {
           previous != :double_start
         } else {
           effects[attempt.start] == :click
         }
-      }
-
-      invariant if i == attempt.end and previous == :double_start {
-        at + 1 == attempts.size or not begins_with_cure(log, attempts[at + 1], settings)
       }
 
       invariant pairs_up(effects, log.presses, settings)

@@ -51,10 +51,6 @@ pub fn replay(presses: [Press], settings: Settings) -> List<Effect> {
   effects.reserve(presses.size)
   for i, press in presses {
     invariant every j in 0..i {
-      (effects[j] == :double_end) == (j > 0 and effects[j - 1] == :double_start)
-    }
-
-    invariant every j in 0..i {
       (effects[j] == :double_start)
         == (effects[j] != :double_end
           and j + 1 < presses.size

@@ -117,19 +117,15 @@ fn candidates(current: Settings) -> List<Settings> {
     invariant has_pairs(all, distances[..row], delays, current)
 
     for column, double_click_delay in delays {
-      invariant every settings in all { is_in_range(settings, current) }
       invariant has_pairs(all, distances[..row], delays, current)
       invariant has_pairs(all, [drag_distance], delays[..column], current)
 
-      prove distances.has(drag_distance) and delays.has(double_click_delay)
       all.push(Settings { ..current, drag_distance, double_click_delay })
     }
   }
 
   prove every settings: Settings {
     if is_in_range(settings, current) { all.has(settings) }
-  } by {
-    prove distances.has(settings.drag_distance) and delays.has(settings.double_click_delay)
   }
 
   all.sort_by(settings => {
@@ -146,11 +142,7 @@ fn distances_to_try(current: Size) -> List<Size> {
   }
 
   var distances: List<Size> = [current]
-  for distance in 1..=max_drag_distance {
-    invariant every px: Size { distances.has(px) == (px == current or 1 <= px < distance) }
-
-    distances.push_unique(distance)
-  }
+  for distance in 1..=max_drag_distance { distances.push_unique(distance) }
 
   distances
 }
@@ -163,9 +155,6 @@ fn delays_to_try(current: Size) -> List<Size> {
   var delays: List<Size> = [current]
   for delay in min_delay..=max_delay by delay_step {
     invariant delay % delay_step == 0
-    invariant every ms: Size {
-      delays.has(ms) == (ms == current or (min_delay <= ms < delay and ms % delay_step == 0))
-    }
 
     delays.push_unique(delay)
   }

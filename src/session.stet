@@ -95,8 +95,18 @@ pub proof fn cured_click_works(session: Session, k: Size, i: Size, settings: Set
   require attempt.owns(i), cures.needs_no_retry(session.log, attempt, i, settings)
   require every later in presses[attempt.end..] { not would_join(presses[i], later, settings) }
 
-  claim if cures.replay(session.log, session.attempts, settings)[i] is some(effect)
-      and effect != :double_end {
-    session.outcomes(settings)[k] != :failed
+  spec replayed = cures.replay(session.log, session.attempts, settings)
+  spec is_cured = replayed[i] is some(effect) and effect != :double_end
+  claim if is_cured { session.outcomes(settings)[k] != :failed }
+
+  // Its retries are left out, so no press remains for it to join.
+  prove every j in i + 1..attempt.end {
+    if is_cured and presses[j].button == :left { replayed[j] is none }
   }
+
+  prove every j in i + 1..presses.size {
+    if replayed[i] == :double_start { replayed[j] is none }
+  }
+
+  prove if is_cured { replayed[i] == :click }
 }
