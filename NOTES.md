@@ -25,7 +25,8 @@ Reading and replaying:
 - A press that passes the drag distance is a drag, even if it comes back.
 - A click that's released outside its target's outline doesn't work.
 - A third quick click starts afresh. A press of another button keeps two clicks apart.
-- The whole log is replayed in order, so a long delay can join clicks from two attempts.
+- The whole log is replayed in order, so a long delay can join clicks from two attempts. If one of
+  those attempts has another press that still works, that attempt isn't blocked.
 - Presses after the one that works don't count against an attempt. Unless a cure leaves them out,
   they're still replayed, and can make a double-click with the press before or after them.
 - A cured press can still make a double-click with the next press that remains, if that's a bounce
@@ -45,10 +46,11 @@ Guessing:
 - A press is meant as a click if it moves at most the slip limit, and either lasts at most the hold
   limit or ends within 3 px of where it began. Any other left press is meant as a drag.
 - The slip limit is 12 px, the hold limit 600 ms and the double-click pace 900 ms. Practice raises
-  each to one and a half times its upper quartile there, but the slip limit stays below any brief
-  drag of more than 3 px that he completed in practice.
-- A press that goes down while another button is held joins that attempt. If either is the left
-  button, that's the one that was meant.
+  each to one and a half times its upper quartile there, but the slip limit stays below the longest
+  drag that he completed in each task, if that was brief and more than 3 px.
+- A press that goes down while another button is held joins that attempt, unless a task has begun or
+  ended. At equal times, the order of the lines decides. If either is the left button, that's the
+  one that was meant.
 - Any other press can join an attempt only within 2 s of the last release, and if the pointer has
   stayed within 100 px.
 - A press that comes less than 50 ms after a release on the same target is a bounce.
