@@ -116,6 +116,18 @@ test "a button that's held until the same millisecond, or until the log ends, st
     == ["click mail: first", "other_button mail: first"]
 }
 
+test "a stray doesn't part a miss from its correction, or a slip from its retry" {
+  brush = press(20, 95, held: 10, button: "right")
+  expect guesses(["0 down left 95 120", brush, "100 up left 95 120", press(800, 120)])
+    == ["click mail: first stray correction"]
+  expect guesses([
+    press(0, 120, slip: 8),
+    "900 down right 120 120",
+    press(910, 120),
+    "1050 up right 120 120",
+  ]) == ["click mail: first stray retry"]
+}
+
 test "a retry is a left click that stays within 100 px" {
   slip = press(0, 120, slip: 8)
   expect guesses([slip, "500 move 228 120", press(1000, 120)]) == ["click mail: first retry"]

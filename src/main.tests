@@ -352,3 +352,33 @@ test "two clicks that were each meant are still blocked, beside a guessed slip t
 
     """)
 }
+
+test "a drag that would be blocked is listed, though another button was held through it"
+    with scenarios {
+  events = [
+    "0 down left 120 120",
+    "50 down middle 120 120",
+    "900 up left 200 120",
+    samples.press(9000, 320, slip: 8, held: 900),
+    "20000 up middle 328 120",
+  ]
+  expect_output("replay - --drag-distance 10", events, """
+    3 presses in 2 attempts (0 from practice, 2 guessed).
+
+                        Current   Tried
+    drag distance          4 px   10 px
+    double-click delay   500 ms  500 ms
+    works first time          2       1
+    needs a retry             0       0
+    doesn't work              0       1
+    score                     6       3
+
+    Helps 0 attempts.
+    Harms 1 attempt (0 from practice, 1 guessed).
+
+    Deliberate actions that would be blocked:
+    Line    Time  Source  Meant        Now               What happened
+       9  0:09.0  guess   drag photos  works first time  dragged 8 px
+
+    """)
+}

@@ -16,6 +16,15 @@ test "a slow double-click is timed from its first click, and not from a stray bu
   ]) == "clicked, stray right button, clicked after 700 ms"
 }
 
+test "the click that he was asked for isn't called a stray" {
+  expect what_happened([
+    "0 ask click mail",
+    "0 down right 120 120",
+    press(10, 120, slip: 8),
+    "200 up right 128 120",
+  ]) == "stray right button, dragged 8 px"
+}
+
 test "a click that comes up outside its target slid off" {
   expect what_happened([press(0, 138, slip: 2)]) == "slid off"
 }
