@@ -200,7 +200,8 @@ fn Episode.presses(self, time: Int, x: Int) -> List<Text> {
   }
 }
 
-test "what he meant is found, whatever he did before and after" (episodes: List<(Episode, Bool)>) {
+// Returns the log's events, and what `guesses` should make of them.
+fn acted_out(episodes: [(Episode, Bool)]) -> (Text, List<Text>) {
   var events = List<Text>(), meant = List<Text>()
   for i, (episode, is_on_mail) in episodes {
     (name, x) = if is_on_mail { ("mail", 120) } else { ("photo", 320) }
@@ -208,5 +209,58 @@ test "what he meant is found, whatever he did before and after" (episodes: List<
     meant.push("{episode.meant} {name}: {episode.roles}")
   }
 
-  expect guesses([events.join("\n")]) == meant
+  (events.join("\n"), meant)
+}
+
+test "what he meant is found, whatever he did before and after" (episodes: List<(Episode, Bool)>) {
+  (events, meant) = acted_out(episodes)
+  expect guesses([events]) == meant
+}
+
+// How the middle button is caught as the left one goes down.
+type Brush =
+  | missing
+  | just_after
+  | just_before
+  | stuck  // It stays down until the next brush, or until he means to press another button.
+
+// Gives the left presses these brushes in turn.
+fn brushed(events: Str, brushes: [Brush]) -> Text {
+  var lines = List<Text>(), count = 0, is_stuck = false
+  for line in events.lines() {
+    [time, "down", button, x, y] = line.words().list() else {
+      lines.push(line)
+      continue
+    }
+
+    down = "{time} down middle {x} {y}"
+    up = "{time} up middle {x} {y}"
+    brush: Brush = if button == "left" { brushes[count % brushes.size] } else { :missing }
+    count += 1
+    if is_stuck and (brush != :missing or button != "left") {
+      lines.push(up)
+      is_stuck = false
+    }
+
+    lines.push(match brush {
+      :missing => copy line
+      :just_after => "{line}\n{down}\n{up}"
+      :just_before => "{down}\n{line}\n{up}"
+      :stuck => "{line}\n{down}"
+    })
+
+    if brush == :stuck { is_stuck = true }
+  }
+
+  lines.join("\n")
+}
+
+test "what he meant is found, however he catches another button" (
+  episodes: List<(Episode, Bool)>,
+  first: Brush,
+  brushes: List<Brush>,
+) {
+  (events, meant) = acted_out(episodes)
+  found = guesses([brushed(events, [first] + brushes)])
+  expect found.map(attempt => attempt.replace(" stray", "")) == meant
 }
