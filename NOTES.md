@@ -48,11 +48,13 @@ Guessing:
 - The slip limit is 12 px, the hold limit 600 ms and the double-click pace 900 ms. Practice raises
   each to one and a half times its upper quartile there, but the slip limit stays below the longest
   drag that he completed in each task, if that was brief and more than 3 px.
-- A press that goes down while another button is held joins that attempt, unless a task has begun or
-  ended. At equal times, the order of the lines decides. If either is the left button, that's the
-  one that was meant.
-- Any other press can join an attempt only within 2 s of the last release, and if the pointer has
-  stayed within 100 px.
+- A right or middle press that goes down while another button is held is a stray, and joins the
+  attempt of the press before it. So is one that's held when the next left press goes down, and it
+  joins that press's attempt. Neither happens across the start or end of a task. At equal times,
+  the order of the lines decides.
+- A left press is never a stray, and the guesses about it pass over any strays.
+- Any other press can join an attempt only within 2 s of the last left release, and if the pointer
+  has stayed within 100 px since any button was released.
 - A press that comes less than 50 ms after a release on the same target is a bounce.
 - A click within the slip limit of the target that he presses next is a miss, unless it's on a
   neighboring target.

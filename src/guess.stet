@@ -1,6 +1,6 @@
 // Guesses which presses go together, and what they were meant to do.
 import ./attempts { Attempt }
-import ./desktop { Effect }
+import ./desktop { Effect, Settings }
 import ./hand { Hand }
 import ./log_lines { Gesture }
 import ./pointer_log { PointerLog }
@@ -14,7 +14,7 @@ const retry_roam = 100
 // The part that a press seems to play in its attempt.
 pub type Role =
   | first
-  | stray       // It went down while another button was held.
+  | stray       // It was held along with the button that he meant.
   | bounce      // The finger shook the button down again.
   | second      // It's the second half of a double-click, whether or not that worked.
   | correction  // It follows a near miss.
@@ -29,26 +29,55 @@ pub data Grouping {
 // The guesses depend on what he saw happen under the log's own settings. They're made once, so no
 // other settings can change what he's taken to have meant.
 pub fn group(log: PointerLog, hand: Hand) -> Grouping {
+  Chords { mains, chord_of } = find_chords(log.presses)
+  presses = mains.map(i => log.presses[i])
   effects = desktop.replay(log.presses, log.settings)
   clues = Clues {
-    presses: log.presses,
+    presses,
     hand,
     delay: log.settings.double_click_delay,
-    aims: find_aims(log.presses, hand),
-    double_clicked: find_double_clicked(log.presses, effects),
-    effects,
+    effects: mains.map(i => effects[i]),
+    aims: find_aims(presses, hand),
+    double_clicked: find_double_clicked(presses, log.settings),
   }
 
-  roles = clues.roles()
+  main_roles = clues.roles()
   grouped = attempts.group(
     log.presses,
-    i => roles[i] != :first,
-    (start, end) => clues.intention(roles, start, end),
+    i => chord_of[i] == chord_of[i - 1] or main_roles[chord_of[i]] != :first,
+    (start, end) => clues.intention(main_roles, chord_of[start], chord_of[end - 1] + 1),
   )
+
+  var roles = List<Role>.filled(log.presses.size, :stray)
+  for chord, i in mains { roles[i] = main_roles[chord] }
 
   Grouping { attempts: grouped, roles }
 }
 
+// A chord is a run of presses of which he meant only one, its main press. The rest are strays.
+data Chords {
+  mains: List<Size>,     // This has the position of each chord's main press,
+  chord_of: List<Size>,  // and this has the number of each press's chord.
+}
+
+// A left press is never a stray, or a button that stayed down would hide all that he did meanwhile.
+fn find_chords(presses: [Press]) -> Chords {
+  var mains = List<Size>(), chord_of = List<Size>()
+  for i, press in presses {
+    if not press.overlaps or press.task != presses[i - 1].task {
+      mains.push(i)
+    } else if press.button == :left {
+      if presses[mains[mains.size - 1]].button != :left { _ = mains.pop() }
+      mains.push(i)
+    }
+
+    chord_of.push(mains.size - 1)
+  }
+
+  Chords { mains, chord_of }
+}
+
+// These are about the main presses alone, so that no stray can come between two of them.
 type Clues {
   presses: [Press],
   hand: Hand,
@@ -80,7 +109,8 @@ fn is_near_miss(press: Press, target: Target, hand: Hand) -> Bool {
 }
 
 // Returns the targets that he's asked to double-click in practice, or does double-click outside it.
-fn find_double_clicked(presses: [Press], effects: [Effect]) -> Set<TargetId> {
+fn find_double_clicked(presses: [Press], settings: Settings) -> Set<TargetId> {
+  effects = desktop.replay(presses, settings)
   var targets = Set<TargetId>()
   for i, press in presses {
     if press.task is some(task) {
@@ -104,26 +134,16 @@ fn could_follow_up(earlier: Press, later: Press) -> Bool {
 }
 
 fn Clues.roles(self) -> List<Role> {
-  var roles = List<Role>(), previous: Size = 0
-  for i, press in @presses {
-    role: Role = if i == 0 or press.task != @presses[i - 1].task {
-      :first
-    } else if press.overlaps {
-      :stray
-    } else {
-      @role_after(previous, roles[previous], i)
-    }
-
-    roles.push(role)
-
-    // A brush against another button doesn't interrupt what the left one is doing.
-    if role != :stray or press.button == :left { previous = i }
+  var roles = List<Role>()
+  for i in 0..@presses.size {
+    roles.push(if i == 0 { :first } else { @role(i, roles[i - 1]) })
   }
 
   roles
 }
 
-fn Clues.role_after(self, previous: Size, previous_role: Role, i: Size) -> Role {
+fn Clues.role(self, i: Size, previous_role: Role) -> Role {
+  previous = i - 1
   earlier = @presses[previous]
   later = @presses[i]
   if not could_follow_up(earlier, later) or @aim(previous) != @aim(i) { return :first }
@@ -171,27 +191,17 @@ fn Clues.seems_a_pair(self, earlier: Press, later: Press) -> Bool {
 }
 
 fn Clues.intention(self, roles: [Role], start: Size, end: Size) -> Intention {
-  var gesture = Gesture.other_button, target = @aim(start)
+  Intention { gesture: @gesture(roles, start, end), target: @aim(start) }
+}
+
+fn Clues.gesture(self, roles: [Role], start: Size, end: Size) -> Gesture {
+  if @presses[start].button != :left { return :other_button }
   for i in start..end {
-    press = @presses[i]
-    if press.button != :left { continue }
-
-    if not @hand.meant_to_stay(press) and not is_undone(roles[i..end]) {
-      return Intention { gesture: :drag, target: @aim(i) }
-    }
-
-    if gesture == :other_button {
-      gesture = :click
-      target = @aim(i)
-    }
-
-    if roles[i] == :second { gesture = :double_click }
+    if not @hand.meant_to_stay(@presses[i]) and not is_undone(roles[i..end]) { return :drag }
   }
 
-  Intention { gesture, target }
+  if roles[start..end].has(:second) { :double_click } else { :click }
 }
 
 // Says whether the first of these presses puts a target back, or has its own drag put back.
-fn is_undone(roles: [Role]) -> Bool {
-  roles[0] == :put_back or roles[1..].first_where(role => role != :stray) is some(:put_back)
-}
+fn is_undone(roles: [Role]) -> Bool { roles.first_items(2).has(:put_back) }

@@ -104,7 +104,7 @@ test "another button is a stray only while one is held" {
     press(1500, 120),
   ]) == ["click mail: first stray retry"]
   expect guesses(["0 down right 120 120", press(20, 120, slip: 400), "200 up right 520 120"])
-    == ["drag mail: first stray"]
+    == ["drag mail: stray first"]
 }
 
 test "a button that's held until the same millisecond, or until the log ends, still has strays" {
