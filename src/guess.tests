@@ -67,6 +67,13 @@ test "a bounce doesn't make a double-click" {
   expect guesses([press(0, 120), press(150, 120)]) == ["double_click mail: first second"]
 }
 
+test "a bounce or a double-click stays whole, though only its later press is near the next target" {
+  expect guesses([press(0, 86), press(300, 95), press(1500, 120), press(1800, 120)])
+    == ["double_click nothing: first second", "double_click mail: first second"]
+  expect guesses([press(0, 86), press(130, 89), press(1500, 120)])
+    == ["click nothing: first bounce", "click mail: first"]
+}
+
 test "slow clicks are a double-click only on a target that he double-clicks" {
   expect guesses([press(0, 120), press(700, 120)]) == ["click mail: first", "click mail: first"]
   expect guesses([press(0, 120), press(700, 120), press(2000, 120), press(2300, 120)])
