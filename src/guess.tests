@@ -271,3 +271,45 @@ test "what he meant is found, however he catches another button" (
   found = guesses([brushed(events, [first] + brushes)])
   expect found.map(attempt => attempt.replace(" stray", "")) == meant
 }
+
+// A press near the left edge of mail, which is at x = 100.
+data NearEdge { spot: Spot, pause: Pause, slip: Slip }
+
+table Spot | x: Int {
+  far      | 86
+  near     | 89
+  beside   | 95
+  inside   | 102
+}
+
+table Pause | ms: Int {
+  bounce    | 30
+  quick     | 200
+  slow      | 1000
+}
+
+table Slip | px: Int {
+  still    | 0
+  shaky    | 8
+  fling    | -30
+}
+
+test "no attempt begins with a bounce, or in the middle of a double-click" (
+  pushes: List<NearEdge>,
+) {
+  var events = List<Text>(), time = 0
+  for push in pushes {
+    time += 100 + push.pause.ms
+    events.push(press(time, push.spot.x, slip: push.slip.px))
+  }
+
+  log = read([events.join("\n")])
+  effects = desktop.replay(log.presses, log.settings)
+  for attempt in group(log, hand.typical).attempts {
+    i = attempt.start
+    expect effects[i] != :double_end
+    if i > 0 and pushes[i].pause == :bounce {
+      expect (pushes[i].spot == :inside) != (pushes[i - 1].spot == :inside)
+    }
+  }
+}
