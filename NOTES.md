@@ -57,7 +57,8 @@ Guessing:
   has stayed within 100 px since any button was released.
 - A press that comes less than 50 ms after a release on the same target is a bounce.
 - A click within the slip limit of the target that he presses next is a miss, unless it's on a
-  neighboring target.
+  neighboring target. A bounce, or the second half of a double-click, is a miss only if the press
+  before it is.
 - A brief drag is an accident if the next press drags the same target more than halfway back.
 - Two clicks that are too slow for the desktop are a failed double-click only if they're within his
   pace and twice the slip limit, and on a target that he double-clicks, or is asked to, somewhere in

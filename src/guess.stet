@@ -31,14 +31,15 @@ pub data Grouping {
 pub fn group(log: PointerLog, hand: Hand) -> Grouping {
   Chords { mains, chord_of } = find_chords(log.presses)
   presses = mains.map(i => log.presses[i])
-  effects = desktop.replay(log.presses, log.settings)
+  replayed = desktop.replay(log.presses, log.settings)
+  effects = mains.map(i => replayed[i])
   clues = Clues {
     presses,
     hand,
     delay: log.settings.double_click_delay,
-    effects: mains.map(i => effects[i]),
-    aims: find_aims(presses, hand),
+    aims: find_aims(presses, effects, hand),
     double_clicked: find_double_clicked(presses, log.settings),
+    effects,
   }
 
   main_roles = clues.roles()
@@ -87,15 +88,27 @@ type Clues {
   double_clicked: Set<TargetId>,
 }
 
-// Returns the target that each press seems aimed at. Only a later press shows what a miss was aimed
-// at, so this works backward.
-fn find_aims(presses: [Press], hand: Hand) -> List<Target?> {
+// Returns the target that each press seems aimed at.
+fn find_aims(presses: [Press], effects: [Effect], hand: Hand) -> List<Target?> {
   var aims = presses.map(press => press.target)
+
+  // Only a later press shows what a miss was aimed at, so this works backward.
   for i in reverse 1..presses.size {
     target = aims[i] else continue
     earlier = presses[i - 1]
     if could_follow_up(earlier, presses[i]) and is_near_miss(earlier, target, hand) {
       aims[i - 1] = target
+    }
+  }
+
+  // He doesn't aim afresh for a bounce, or for the second half of a double-click.
+  for i in 1..presses.size {
+    earlier = presses[i - 1]
+    later = presses[i]
+    if could_follow_up(earlier, later)
+        and earlier.target_id() == later.target_id()
+        and (is_bounce(earlier, later) or effects[i] == :double_end) {
+      aims[i] = aims[i - 1]
     }
   }
 
