@@ -382,3 +382,36 @@ test "a drag that would be blocked is listed, though another button was held thr
 
     """)
 }
+
+test "recommend says when he could still fling an icon, but no longer put it back" with scenarios {
+  events = [
+    samples.press(1000, 130, slip: 20),
+    "1100 target mail 120 100 48 48",
+    samples.press(2500, 150, slip: -14, held: 900),
+    "3400 target mail 106 100 48 48",
+    samples.press(4000, 130),
+    "9000 ask click photos",
+    samples.press(9000, 310, slip: 14),
+  ]
+  expect_output("recommend -", events, """
+    4 presses in 2 attempts (1 from practice, 1 guessed).
+
+    Change to a drag distance of 14 px and a double-click delay of 500 ms.
+
+                        Current  Recommended
+    drag distance          4 px        14 px
+    double-click delay   500 ms       500 ms
+    works first time          0            1
+    needs a retry             1            1
+    doesn't work              1            0
+    score                     2            5
+
+    Helps 1 attempt (1 from practice, 0 guessed).
+    Harms 0 attempts.
+
+    Would still be dragged, but putting it back would be blocked:
+    Line    Time  Source  Meant       Now            What happened
+       6  0:01.0  guess   click mail  needs a retry  dragged 20 px, put it back, clicked
+
+    """)
+}
