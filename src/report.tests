@@ -34,3 +34,46 @@ test "times count from the log's first timed line" {
   log = read_text("{settings}\n90000 target mail 100 100 40 40\n{press(151_500, 120)}")
   expect attempts(Session(log)).contains("\n   5  1:01.5  guess ")
 }
+
+// Something that he does to mail, with a movement of some size.
+type Deed = slip | slow_drag | miss_then_drag | fling_part_way_back | fling_too_far_back
+type Pixels = Int where 8 <= it <= 40
+
+// Returns a deed's presses, and says whether this drag distance would stop a drag that he makes on
+// purpose. He has nothing to put back unless the fling is still a drag.
+fn Deed.acted_out(self, time: Int, px: Int, distance: Int) -> (List<Text>, Bool) {
+  back = if self == :fling_part_way_back { px * 3 / 4 } else { px * 5 / 4 }
+  match self {
+    :slip => ([press(time, 120, slip: min(px, 12))], false)
+    :slow_drag => ([press(time, 120, slip: px, held: 900)], px <= distance)
+    :miss_then_drag =>
+      ([press(time, 95), press(time + 700, 120, slip: px, held: 900)], px <= distance)
+    :fling_part_way_back | :fling_too_far_back => (
+      [press(time, 120, slip: px), press(time + 1000, 120, slip: -back, held: 900)],
+      back <= distance < px,
+    )
+  }
+}
+
+// Returns the line numbers in the lists whose headings say that something would be blocked.
+fn lines_called_blocked(printed: Str) -> List<Int> {
+  lists = printed.split_text("\n\n").filter(part => part.cut('\n').0.ends_with("blocked:"))
+  lists.flat_map(list => list.lines().filter_map(row => row.trim().cut(' ').0.to_int())).sorted()
+}
+
+test "just the deliberate drags that would be stopped are listed, whatever they're part of" (
+  deeds: List<(Deed, Pixels, Bool)>,
+  distance: Pixels,
+) {
+  var events = List<Text>(), stopped = List<Int>()
+  for i, (deed, px, then_clicks) in deeds {
+    (presses, is_stopped) = deed.acted_out(10_000 * i, px, distance)
+    if is_stopped { stopped.push(7 + 2 * events.size) }
+    events.append(presses)
+    if then_clicks { events.push(press(10_000 * i + 2500, 120)) }
+  }
+
+  session = Session(read([events.join("\n")]))
+  printed = replay(session, Settings { ..session.log.settings, drag_distance: distance })
+  expect lines_called_blocked(printed) == stopped
+}
