@@ -59,6 +59,7 @@ fn harmless_choice(session: Session, harmless: Settings) -> Text {
   helped = scoring.compare(session.outcomes(current), session.outcomes(harmless)).helped
   "\nTo harm nothing, use {describe_settings(harmless)}.\n"
     + "That helps {count_attempts(session, helped)}.\n"
+    + put_back_section(session, harmless)
 }
 
 fn describe_settings(settings: Settings) -> Text {
@@ -107,9 +108,16 @@ fn comparison(session: Session, settings: Settings, title: Str) -> Text {
   text.add("\nHelps {count_attempts(session, changes.helped)}.\n")
   text.add("Harms {count_attempts(session, changes.blocked + changes.slowed)}.\n")
   text.add(section(session, "Deliberate actions that would be blocked", changes.blocked, before))
+  text.add(put_back_section(session, settings))
   text.add(section(session, "Would now need a retry", changes.slowed, before))
   text.add(section(session, "Still wouldn't work", changes.still_failing, before))
   text
+}
+
+fn put_back_section(session: Session, settings: Settings) -> Text {
+  heading = "Would still be dragged, but putting it back would be blocked"
+  now = session.outcomes(session.log.settings)
+  section(session, heading, session.blocked_put_backs(settings), now)
 }
 
 fn section(session: Session, heading: Str, positions: [Int], outcomes: [Outcome]) -> Text {

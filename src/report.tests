@@ -77,3 +77,26 @@ test "just the deliberate drags that would be stopped are listed, whatever they'
   printed = replay(session, Settings { ..session.log.settings, drag_distance: distance })
   expect lines_called_blocked(printed) == stopped
 }
+
+test "a put-back is listed across a stray, and under the settings that harm nothing" {
+  session = Session(read([
+    "0 down left 120 120",
+    press(20, 120, held: 10, button: "right"),
+    "100 up left 140 120",
+    press(1000, 120, slip: -14, held: 900),
+  ]))
+  current = session.log.settings
+  advice = Advice { recommended: current, harmless: Settings { ..current, drag_distance: 14 } }
+  printed = recommendation(session, advice)
+  expect lines_called_blocked(printed.cut_text("To harm nothing").1 else "") == [7]
+}
+
+test "a put-back that a cure leaves out isn't blocked" {
+  session = Session(read([
+    press(0, 120, slip: 6),
+    press(1000, 120, slip: 12),
+    press(2000, 120, slip: -9, held: 900),
+  ]))
+  expect session.roles == [:first, :retry, :put_back]
+  expect session.blocked_put_backs(Settings { ..session.log.settings, drag_distance: 10 }) == []
+}

@@ -55,6 +55,29 @@ pub fn Session.outcomes(self, settings: Settings) -> List<Outcome> {
   scoring.outcomes(@log, @attempts, settings)
 }
 
+// Returns the positions of the attempts in which he'd still drag a target, but the press that put
+// it back would be no drag. Their outcomes don't show this, since putting it back isn't what they
+// meant.
+pub fn Session.blocked_put_backs(self, settings: Settings) -> List<Int> {
+  replayed = cures.replay(@log, @attempts, settings)
+  var blocked = List<Int>()
+  for k, attempt in @attempts {
+    var follows_drag = false
+    for i in attempt.start..attempt.end {
+      if @roles[i] == :stray { continue }
+      effect = replayed[i] else continue
+      if @roles[i] == :put_back and follows_drag and effect != :drag {
+        blocked.push(k)
+        break
+      }
+
+      follows_drag = effect == :drag
+    }
+  }
+
+  blocked
+}
+
 // Says whether the attempt is at a click, and no press of it but press i could be that click.
 pub spec fn Session.rests_on(self, attempt: Attempt, i: Int, settings: Settings) -> Bool {
   attempt.intention.gesture == :click and every j, other in @log.presses {
