@@ -104,3 +104,27 @@ test "the target that was shown last is on top" {
   expect screen.find("a") is none
   expect screen.find("b") == 1
 }
+
+test "a screen agrees with a plain list of what's shown" (steps: List<(u8, Bool, Bool)>) {
+  var screen = Screen.new(), plain = List<(Text, Outline)>()
+  for (number, is_shown, is_wide) in steps {
+    name = "{number % 4}"
+    outline = Outline { left: 0, top: 0, right: if is_wide { 9 } else { 4 }, bottom: 9 }
+    plain.retain(each => each.0 != name)
+    if is_shown {
+      screen.show(name, outline)
+      plain.push((name, outline))
+    } else if screen.find(name) is some(id) {
+      screen.hide(id)
+    }
+
+    for id, known in screen.names {
+      expect screen.find(known) == if plain.any(each => each.0 == known) { id } else { none }
+      for point in [Point { x: 0, y: 0 }, Point { x: 9, y: 0 }] {
+        found = screen.target_at(point, ignoring: id)
+        expect found.map(target => (copy screen.names[target.id], target.outline))
+          == plain.last_where(each => each.1.contains(point) and each.0 != known)
+      }
+    }
+  }
+}

@@ -22,3 +22,7 @@ expect_quick() {
 }
 
 expect_quick ''
+expect_quick 'print "1 target link" id " 10 10 80 30"'
+expect_quick 'print "1 gone link" id'
+expect_quick 'print "1 gone link" id "\n1 target link" id " 0 0 80 30"'
+expect_quick 'print "1 ask click link" id'
