@@ -35,7 +35,8 @@ pub data Target { id: TargetId, outline: Outline }
 pub type Screen {
   pub readonly names: List<Text> = [],
   ids: Map<Text, TargetId> = Map(),
-  shown: List<Target> = [],  // Later targets lie on top of earlier ones.
+  layers: List<Target?> = [],  // Later ones lie on top. A target that's hidden leaves a gap.
+  layer_of: Map<TargetId, Size> = Map(),  // This has the position of each target in `layers`.
 }
   claim every name, id in @ids { id < @names.size and @names[id] == name }
 
@@ -48,21 +49,41 @@ pub fn Screen.show(edit self, name: Str, outline: Outline) {
   id = @ids.get_or_insert(name, @names.size)
   if id == @names.size { @names.push(name) }
   @hide(id)
-  @shown.push(Target { id, outline })
+  @layer_of[id] = @layers.size
+  @layers.push(Target { id, outline })
 }
 
-pub fn Screen.hide(edit self, id: TargetId) { @shown.retain(target => target.id != id) }
+pub fn Screen.hide(edit self, id: TargetId) {
+  layer = @layer_of.swap_remove(id) else return
+  @layers[layer] = none
+
+  // Closing each gap at once would move all the targets above it.
+  if @layers.size > 2 * @layer_of.size { @close_gaps() }
+}
+
+fn Screen.close_gaps(edit self) {
+  @layers.retain(layer => layer is not none)
+  for position, layer in @layers {
+    if layer is some(target) { @layer_of[target.id] = position }
+  }
+}
 
 // Returns none unless the target is being shown.
 pub fn Screen.find(self, name: Str) -> TargetId? {
   id = try @ids.get(name)
-  if @shown.any(target => target.id == id) { id } else { none }
+  if @layer_of.has(id) { id } else { none }
 }
 
 // Returns the topmost target at a point. A target that's being dragged stays under the pointer, so
 // pass it as `ignoring` to see what it would be dropped on.
 pub fn Screen.target_at(self, point: Point, ignoring: TargetId? = none) -> Target? {
-  @shown.last_where(target => target.outline.contains(point) and ignoring != target.id)
+  for layer in reverse @layers {
+    if layer is some(target) and target.outline.contains(point) and ignoring != target.id {
+      return target
+    }
+  }
+
+  none
 }
 
 test "distance is measured along the longer axis" {
