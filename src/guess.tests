@@ -74,6 +74,13 @@ test "a bounce or a double-click stays whole, though only its later press is nea
     == ["click nothing: first bounce", "click mail: first"]
 }
 
+test "a click after a drag is an attempt of its own, though the drag ended in a bounce" {
+  drag = press(0, 105, slip: 15, held: 900)
+  bounce = press(930, 120, slip: 6, held: 60)
+  expect guesses([drag, bounce, press(each(1300, 1600), 120)])
+    == ["drag mail: first bounce", "click mail: first"]
+}
+
 test "slow clicks are a double-click only on a target that he double-clicks" {
   expect guesses([press(0, 120), press(700, 120)]) == ["click mail: first", "click mail: first"]
   expect guesses([press(0, 120), press(700, 120), press(2000, 120), press(2300, 120)])
