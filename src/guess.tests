@@ -301,22 +301,52 @@ table Slip | px: Int {
   fling    | -30
 }
 
-test "no attempt begins with a bounce, or in the middle of a double-click" (
-  pushes: List<NearEdge>,
-) {
+fn log_of(pushes: [NearEdge]) -> PointerLog {
   var events = List<Text>(), time = 0
   for push in pushes {
     time += 100 + push.pause.ms
     events.push(press(time, push.spot.x, slip: push.slip.px))
   }
 
-  log = read([events.join("\n")])
+  read([events.join("\n")])
+}
+
+test "no attempt begins with a bounce, or in the middle of a double-click" (
+  pushes: List<NearEdge>,
+) {
+  log = log_of(pushes)
   effects = desktop.replay(log.presses, log.settings)
   for attempt in group(log, hand.typical).attempts {
     i = attempt.start
     expect effects[i] != :double_end
     if i > 0 and pushes[i].pause == :bounce {
       expect (pushes[i].spot == :inside) != (pushes[i - 1].spot == :inside)
+    }
+  }
+}
+
+// Nothing after the press that works counts, so whatever follows it could be blocked and not
+// listed.
+test "nothing that he does on purpose is part of an attempt that has already worked" (
+  pushes: List<NearEdge>,
+) {
+  log = log_of(pushes)
+  effects = desktop.replay(log.presses, log.settings)
+  for attempt in group(log, hand.typical).attempts {
+    var has_worked = false
+    for i in attempt.start..attempt.end {
+      if has_worked {
+        expect pushes[i].pause == :bounce or effects[i] == :double_end
+      }
+
+      press = log.presses[i]
+      does_it = match attempt.intention.gesture {
+        :click => effects[i] == :click and not press.slid_off()
+        :double_click => effects[i] == :double_start
+        else => pushes[i].slip == :fling
+      }
+
+      if does_it and press.goes_where_meant(attempt.intention) { has_worked = true }
     }
   }
 }
