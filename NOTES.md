@@ -60,6 +60,8 @@ Guessing:
   neighboring target. A bounce, or the second half of a double-click, is a miss only if the press
   before it is.
 - A brief drag is an accident if the next press drags the same target more than halfway back.
+- If a deliberate drag bounces, or a click or double-click that worked, his next press begins a new
+  attempt, unless it makes a double-click with the bounce or puts back what the bounce dragged.
 - Two clicks that are too slow for the desktop are a failed double-click only if they're within his
   pace and twice the slip limit, and on a target that he double-clicks, or is asked to, somewhere in
   the log. Otherwise each was meant.

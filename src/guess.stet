@@ -147,24 +147,41 @@ fn could_follow_up(earlier: Press, later: Press) -> Bool {
 }
 
 fn Clues.roles(self) -> List<Role> {
-  var roles = List<Role>()
+  var roles = List<Role>(), is_over = false
   for i in 0..@presses.size {
-    roles.push(if i == 0 { :first } else { @role(i, roles[i - 1]) })
+    role: Role = if i == 0 { :first } else { @role(i, roles[i - 1], is_over) }
+    roles.push(role)
+    is_over = role != :first and (is_over or (role == :bounce and @needs_no_retry(roles, i - 1)))
   }
 
   roles
 }
 
-fn Clues.role(self, i: Size, previous_role: Role) -> Role {
+fn Clues.needs_no_retry(self, roles: [Role], i: Size) -> Bool {
+  press = @presses[i]
+  @is_meant_drag(roles, i)
+    or (press.target_id() == @aim(i) and match @effects[i] {
+      :click => roles[i] != :second and not press.slid_off()
+      :double_end => true
+      else => false
+    })
+}
+
+// `is_over` says whether the attempt has only gone on because a press that needed no retry bounced.
+// However badly the bounce went, he doesn't retry what he never meant.
+fn Clues.role(self, i: Size, previous_role: Role, is_over: Bool) -> Role {
   previous = i - 1
   earlier = @presses[previous]
   later = @presses[i]
   if not could_follow_up(earlier, later) or @aim(previous) != @aim(i) { return :first }
   if is_bounce(earlier, later) { return :bounce }
   if @effects[previous] == :double_start { return :second }
-  if earlier.target_id() != @aim(previous) { return :correction }
+  if earlier.target_id() != @aim(previous) {
+    return if is_over { :first } else { :correction }
+  }
+
   if previous_role != :put_back and @puts_back(previous, i) { return :put_back }
-  if not @hand.meant_to_stay(later) { return :first }
+  if is_over or not @hand.meant_to_stay(later) { return :first }
   if previous_role == :put_back { return :retry }
   if @effects[previous] == :double_end or not @hand.meant_to_stay(earlier) { return :first }
   if previous_role == :second { return :retry }
@@ -210,11 +227,13 @@ fn Clues.intention(self, roles: [Role], start: Size, end: Size) -> Intention {
 fn Clues.gesture(self, roles: [Role], start: Size, end: Size) -> Gesture {
   if @presses[start].button != :left { return :other_button }
   for i in start..end {
-    if not @hand.meant_to_stay(@presses[i]) and not is_undone(roles[i..end]) { return :drag }
+    if @is_meant_drag(roles, i) { return :drag }
   }
 
   if roles[start..end].has(:second) { :double_click } else { :click }
 }
 
-// Says whether the first of these presses puts a target back, or has its own drag put back.
-fn is_undone(roles: [Role]) -> Bool { roles.first_items(2).has(:put_back) }
+// A drag wasn't what he set out to do if it puts a target back, or the next press puts it back.
+fn Clues.is_meant_drag(self, roles: [Role], i: Size) -> Bool {
+  not @hand.meant_to_stay(@presses[i]) and not roles[i..].first_items(2).has(:put_back)
+}

@@ -81,6 +81,24 @@ test "a click after a drag is an attempt of its own, though the drag ended in a 
     == ["drag mail: first bounce", "click mail: first"]
 }
 
+test "a bounce that slides is retried only if the press before it failed too" {
+  bounce = press(430, 120, slip: 6, held: 60)
+  again = press(1600, 120)
+  expect guesses([press(300, 120), bounce, again])
+    == ["click mail: first bounce", "click mail: first"]
+  expect guesses([press(0, 120), press(300, 120), bounce, again])
+    == ["double_click mail: first second bounce", "click mail: first"]
+  expect guesses([each(press(300, 120, slip: 8), press(300, 138, slip: 2)), bounce, again])
+    == ["click mail: first bounce retry"]
+  expect guesses([press(0, 105), press(300, 120), bounce, again])
+    == ["double_click mail: first second bounce retry"]
+}
+
+test "a click that bounces into a fling is still a click if he puts it back" {
+  expect guesses([press(0, 120), press(130, 120, slip: 18), press(1000, 138, slip: -18)])
+    == ["click mail: first bounce put_back"]
+}
+
 test "slow clicks are a double-click only on a target that he double-clicks" {
   expect guesses([press(0, 120), press(700, 120)]) == ["click mail: first", "click mail: first"]
   expect guesses([press(0, 120), press(700, 120), press(2000, 120), press(2300, 120)])
@@ -325,8 +343,8 @@ test "no attempt begins with a bounce, or in the middle of a double-click" (
   }
 }
 
-// Nothing after the press that works counts, so whatever follows it could be blocked and not
-// listed.
+// Nothing after the press that works counts, so what follows it could be blocked and not listed.
+// Put-backs have a list of their own, and none of these presses is one.
 test "nothing that he does on purpose is part of an attempt that has already worked" (
   pushes: List<NearEdge>,
 ) {
