@@ -2,7 +2,26 @@
 
 ## Open questions
 
-None.
+1. **Should blocking a drag that puts an icon back cost points?** He flings an icon 20 px and drags
+   it 14 px back. At 14 px the second press fits the rule for a cure, so that setting is recommended
+   as a help. The report lists the blocked drag, but doesn't count it as harm. The alternative is
+   that such a press is never cured, and that its attempt fails while the fling is still a drag.
+2. **Is a joined click blocked if another press of its attempt works (rule 8)?** For now it isn't.
+   If it worked first time, it's listed under "Would now need a retry", and advice may do that to a
+   click in practice. If it failed because it bounced, the bounce becomes its click, and it counts
+   as helped. The alternative is to fail both attempts whenever their clicks are joined.
+3. **Should one practice press be able to set the slip limit?** If the only practice click is a 60
+   px fling, the limit is 90 px. Quick drags of 40 and 50 px are then taken for slips, and 60 px can
+   be recommended with nothing listed. One quick 5 px drag in practice lowers the limit to 4 px,
+   even if his practice clicks slip by 10 px. Overruling a guess with `ask` does the same. The
+   alternatives are to learn only from three tasks or more, and to have a line that overrules but
+   doesn't teach.
+4. **How far must he go in `ask drag NAME`, with no destination?** Any drag works, so a 2 px wobble
+   before the real drag is a reason to recommend 1 px. The alternative is to ask for more than 3 px.
+5. **Should a task's edges be taken exactly?** They are. A missing `done` makes the rest of the log
+   one attempt, in which no other action is judged. A bounce or a stray just after a task ends goes
+   to the next task, or is an attempt of its own. The alternatives are to warn about a task that
+   goes on long after it has worked, and to keep such a press with the one before it.
 
 ## Rules that must always hold
 
@@ -46,8 +65,9 @@ Guessing:
 - A press is meant as a click if it moves at most the slip limit, and either lasts at most the hold
   limit or ends within 3 px of where it began. Any other left press is meant as a drag.
 - The slip limit is 12 px, the hold limit 600 ms and the double-click pace 900 ms. Practice raises
-  each to one and a half times its upper quartile there, but the slip limit stays below the longest
-  drag that he completed in each task, if that was brief and more than 3 px.
+  each to one and a half times its upper quartile there (of two values, the smaller), but the slip
+  limit stays below the longest drag that he completed in each task, if that was brief and more than
+  3 px.
 - A right or middle press that goes down while another button is held is a stray, and joins the
   attempt of the press before it. So is one that's held when the next left press goes down, and it
   joins that press's attempt. Neither happens across the start or end of a task. At equal times,

@@ -59,7 +59,7 @@ pub fn learn(presses: [Press]) -> Hand {
 }
 
 // Allows half as much again as the upper quartile. A short practice won't show his worst, and one
-// wild press shouldn't set the limit.
+// wild press shouldn't set the limit, though it does if there's no other.
 fn widened(limit: Int, samples: [Int]) -> Int {
   if samples.is_empty() { return limit }
   quartile = samples.sorted()[(samples.size - 1) * 3 / 4]
