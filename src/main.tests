@@ -415,3 +415,68 @@ test "recommend says when he could still fling an icon, but no longer put it bac
 
     """)
 }
+
+// This is like `expect_output`, but the icons are 96 px wide, so that a fling can end inside one.
+fn expect_wide_output(command: Str, events: [Str], stdout: Str) {
+  wide_icons = two_icons.replace(" 48 48", " 96 48")
+  with_tool(() => {
+    expect run_command(command, input: "{wide_icons}\n{events.join("\n")}\n")
+      == CommandResult { stdout }
+  })
+}
+
+test "one fling in practice doesn't hide his real drags" with scenarios {
+  events = [
+    "0 ask click mail",
+    samples.press(1000, 110, slip: 60),
+    "3000 done",
+    samples.press(10_000, 310, slip: 40, held: 400),
+    samples.press(20_000, 310, slip: 50, held: 400),
+  ]
+  expect_wide_output("recommend -", events, """
+    3 presses in 3 attempts (1 from practice, 2 guessed).
+
+    Keep a drag distance of 4 px and a double-click delay of 500 ms.
+
+                        Current  Recommended
+    drag distance          4 px         4 px
+    double-click delay   500 ms       500 ms
+    works first time          2            2
+    needs a retry             0            0
+    doesn't work              1            1
+    score                     6            6
+
+    Helps 0 attempts.
+    Harms 0 attempts.
+
+    Still wouldn't work:
+    Line    Time  Source    Meant       Now           What happened
+       7  0:01.0  practice  click mail  doesn't work  dragged 60 px
+
+    """)
+}
+
+test "two slips in practice raise the slip limit, and one double-click leaves the pace alone"
+    with scenarios {
+  events = [
+    "0 ask click mail",
+    samples.press(1000, 110, slip: 60),
+    "3000 ask double-click photos",
+    samples.press(4000, 310, slip: 10),
+    samples.press(5000, 310),
+    "6000 done",
+    samples.press(10_000, 310, slip: 15, held: 400),
+    samples.press(20_000, 310, slip: 16, held: 400),
+  ]
+  expect_wide_output("attempts -", events, """
+    5 presses in 4 attempts (2 from practice, 2 guessed).
+    A guessed click moves up to 15 px in up to 600 ms. A guessed double-click takes up to 900 ms.
+
+    Line    Time  Source    Meant                Now               What happened
+       7  0:01.0  practice  click mail           doesn't work      dragged 60 px
+      10  0:04.0  practice  double-click photos  doesn't work      dragged 10 px, clicked
+      15  0:10.0  guess     click photos         doesn't work      dragged 15 px
+      17  0:20.0  guess     drag photos          works first time  dragged 16 px
+
+    """)
+}
