@@ -40,3 +40,36 @@ test "only a task's longest drag lowers the slip limit, if it's more than 3 px" 
   expect learned(["0 ask drag photo", press(0, 320, slip: drag), press(900, 320, slip: 80)])
     == typical
 }
+
+// A practice task at a click or a double-click, and how he goes about it.
+data Try { is_double: Bool, slip: Pixels, held: Millis, pause: Millis? }
+type Pixels = Int where 0 <= it <= 100
+type Millis = Int where 0 <= it <= 3000
+
+// A raised limit is half as much again as one of the values, and another is at least as large.
+fn expect_backed(limit: Int, usual: Int, values: [Int]) {
+  allowed = values.map(value => max(usual, value * 3 / 2))
+  if values.size < 2 {
+    expect limit == usual
+  } else {
+    expect allowed.has(limit) and allowed.count(each => each >= limit) >= 2
+  }
+}
+
+test "a limit rises only as far as two values from practice bear out" (tries: List<Try>) {
+  var events = List<Text>(), paces = List<Int>()
+  for i, Try { is_double, slip, held, pause } in tries {
+    time = 10_000 * i
+    events.push("{time} ask {if is_double { "double-click" } else { "click" }} mail")
+    events.push(press(time, 120, slip, held))
+    if pause is some(ms) {
+      events.push(press(time + held + ms, 120, slip, held))
+      if is_double { paces.push(held + ms) }
+    }
+  }
+
+  hand = learned([events.join("\n")])
+  expect_backed(hand.slip, 12, tries.map(each => Int(each.slip)))
+  expect_backed(hand.hold, 600, tries.map(each => Int(each.held)))
+  expect_backed(hand.pace, 900, paces)
+}
