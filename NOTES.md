@@ -10,15 +10,9 @@
    If it worked first time, it's listed under "Would now need a retry", and advice may do that to a
    click in practice. If it failed because it bounced, the bounce becomes its click, and it counts
    as helped. The alternative is to fail both attempts whenever their clicks are joined.
-3. **Should one practice press be able to set the slip limit?** If the only practice click is a 60
-   px fling, the limit is 90 px. Quick drags of 40 and 50 px are then taken for slips, and 60 px can
-   be recommended with nothing listed. One quick 5 px drag in practice lowers the limit to 4 px,
-   even if his practice clicks slip by 10 px. Overruling a guess with `ask` does the same. The
-   alternatives are to learn only from three tasks or more, and to have a line that overrules but
-   doesn't teach.
-4. **How far must he go in `ask drag NAME`, with no destination?** Any drag works, so a 2 px wobble
+3. **How far must he go in `ask drag NAME`, with no destination?** Any drag works, so a 2 px wobble
    before the real drag is a reason to recommend 1 px. The alternative is to ask for more than 3 px.
-5. **Should a task's edges be taken exactly?** They are. A missing `done` makes the rest of the log
+4. **Should a task's edges be taken exactly?** They are. A missing `done` makes the rest of the log
    one attempt, in which no other action is judged. A bounce or a stray just after a task ends goes
    to the next task, or is an attempt of its own. The alternatives are to warn about a task that
    goes on long after it has worked, and to keep such a press with the one before it.
@@ -35,6 +29,7 @@
 7. A cured click is never counted as harmed because of a retry that's left out.
 8. Two separately meant clicks that a longer delay would join are listed as blocked.
 9. Replaying the log's own settings helps and harms nothing.
+10. No limit is raised on the evidence of one practice value alone.
 
 ## Other rules
 
@@ -64,10 +59,12 @@ Guessing:
 - Guesses are made once, under the log's own settings.
 - A press is meant as a click if it moves at most the slip limit, and either lasts at most the hold
   limit or ends within 3 px of where it began. Any other left press is meant as a drag.
-- The slip limit is 12 px, the hold limit 600 ms and the double-click pace 900 ms. Practice raises
-  each to one and a half times its upper quartile there (of two values, the smaller), but the slip
-  limit stays below the longest drag that he completed in each task, if that was brief and more than
-  3 px.
+- The slip limit is 12 px, the hold limit 600 ms and the double-click pace 900 ms. If practice
+  gives at least two values for one of them, it raises that to one and a half times their upper
+  quartile (of two values, the smaller). A task at a click or double-click gives at most one value
+  for each: its first left press's movement and length, and a double-click's time to the second.
+- The slip limit stays below the longest drag that he completed in each task, if that was brief and
+  more than 3 px. One such drag is enough, and the task's shorter drags don't lower it.
 - A right or middle press that goes down while another button is held is a stray, and joins the
   attempt of the press before it. So is one that's held when the next left press goes down, and it
   joins that press's attempt. Neither happens across the start or end of a task. At equal times,

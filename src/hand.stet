@@ -59,12 +59,12 @@ pub fn learn(presses: [Press]) -> Hand {
 }
 
 // Allows half as much again as the upper quartile. A short practice won't show his worst, and one
-// wild press shouldn't set the limit, though it does if there's no other.
-fn widened(limit: Int, samples: [Int]) -> Int {
+// wild press shouldn't set the limit.
+fn widened(limit: Size, samples: [Int]) -> Int {
   // No limit is raised on the evidence of one value alone.
   claim result == limit or samples.count(sample => 3 * sample >= 2 * result) >= 2
 
-  if samples.is_empty() { return limit }
+  if samples.size < 2 { return limit }
   quartile = samples.sorted()[(samples.size - 1) * 3 / 4]
   max(limit, quartile + quartile / 2)
 }

@@ -4,8 +4,11 @@ fn learned(events: [Str]) -> Hand { learn(read(events).presses) }
 
 test "practice widens the limits, and presses outside it teach nothing" {
   shaky = "{press(0, 120, slip: 20, held: 500)}\n{press(800, 120)}"
-  expect learned(["0 ask double-click mail", shaky]) == Hand { slip: 30, hold: 750, pace: 1200 }
-  expect learned([shaky]) == typical
+  again = "{press(5000, 120, slip: 20, held: 500)}\n{press(5800, 120)}"
+  expect learned(["0 ask double-click mail", shaky, "5000 ask double-click mail", again])
+    == Hand { slip: 30, hold: 750, pace: 1200 }
+  expect learned(["0 ask double-click mail", shaky, "5000 done", again]) == typical
+  expect learned([shaky, again]) == typical
   expect learned(["0 ask click mail", press(0, 120)]) == typical
 }
 
@@ -22,12 +25,14 @@ test "a drag from practice never passes for a slip" {
   log = read([
     "0 ask click mail",
     press(0, 120, slip: 20),
+    "500 ask click mail",
+    press(500, 120, slip: 20),
     "1000 ask drag photo",
     press(1000, 320, slip: 15, held: each(100, 900)),
   ])
   hand = learn(log.presses)
-  expect not hand.meant_to_stay(log.presses[1])
-  expect hand.slip == if log.presses[1].held_for() == 100 { 14 } else { 30 }
+  expect not hand.meant_to_stay(log.presses[2])
+  expect hand.slip == if log.presses[2].held_for() == 100 { 14 } else { 30 }
 }
 
 test "a drag that he dropped on the way teaches nothing" {
