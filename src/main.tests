@@ -480,3 +480,32 @@ test "two slips in practice raise the slip limit, and one double-click leaves th
 
     """)
 }
+
+test "a task whose done line may be missing is pointed out" with scenarios {
+  events = [
+    "0 ask click photos",
+    samples.press(1000, 310, slip: 8),
+    samples.press(31_000, 310),
+    "40000 ask click mail",
+    samples.press(41_000, 110),
+    samples.press(71_001, 310, slip: 7, held: 999),
+  ]
+  expect_wide_output("recommend -", events, """
+    4 presses in 2 attempts (2 from practice, 0 guessed).
+    The task on line 11 runs for more than 30 s. Check that its done line isn't missing.
+
+    Change to a drag distance of 8 px and a double-click delay of 500 ms.
+
+                        Current  Recommended
+    drag distance          4 px         8 px
+    double-click delay   500 ms       500 ms
+    works first time          1            2
+    needs a retry             1            0
+    doesn't work              0            0
+    score                     5            6
+
+    Helps 1 attempt (1 from practice, 0 guessed).
+    Harms 0 attempts.
+
+    """)
+}
