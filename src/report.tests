@@ -1,3 +1,4 @@
+import ./log_lines { Button }
 import ./samples { press, read, read_text }
 
 // Returns "What happened" in the last attempt.
@@ -99,4 +100,48 @@ test "a put-back that a cure leaves out isn't blocked" {
   ]))
   expect session.roles == [:first, :retry, :put_back]
   expect session.blocked_put_backs(Settings { ..session.log.settings, drag_distance: 10 }) == []
+}
+
+// A run of presses, in a task if he `is_asked`. Each goes down some time after the one before.
+data Stretch { is_asked: Bool, pushes: List<(Gap, Button)>, says_done: Bool }
+
+table Gap  | ms: Int {
+  short    | 200
+  rest     | 29_800
+  limit    | 30_000
+  too_long | 30_001
+}
+
+test "every report begins by pointing out just the tasks that run on" (stretches: List<Stretch>) {
+  var events = press(0, 320), warnings = List<Text>(), time = 100, is_open = false
+  for Stretch { is_asked, pushes, says_done } in stretches {
+    if is_asked {
+      events.add("\n{time} ask click mail")
+      if pushes.size > 1 and pushes[1..].sum(((gap, _)) => gap.ms) > 30_000 {
+        warnings.push(
+          "The task on line {7 + events.count("\n")} runs for more than 30 s. "
+            + "Check that its done line isn't missing."
+        )
+      }
+    } else if is_open {
+      events.add("\n{time} done")
+    }
+
+    for (gap, button) in pushes {
+      time += gap.ms
+      events.add("\n{press(time, 120, button: button.name)}")
+    }
+
+    time += 100
+    is_open = is_asked and not says_done
+    if is_asked and says_done { events.add("\n{time} done") }
+  }
+
+  session = Session(read([events]))
+  current = session.log.settings
+  advice = Advice { recommended: current, harmless: current }
+  for printed in [attempts(session), replay(session, current), recommendation(session, advice)] {
+    expect printed.lines()[1..].first_items(warnings.size).join("\n") == warnings.join("\n")
+    expect printed.count("The task on line") == warnings.size
+  }
 }
