@@ -12,10 +12,6 @@
    as helped. The alternative is to fail both attempts whenever their clicks are joined.
 3. **How far must he go in `ask drag NAME`, with no destination?** Any drag works, so a 2 px wobble
    before the real drag is a reason to recommend 1 px. The alternative is to ask for more than 3 px.
-4. **Should a task's edges be taken exactly?** They are. A missing `done` makes the rest of the log
-   one attempt, in which no other action is judged. A bounce or a stray just after a task ends goes
-   to the next task, or is an attempt of its own. The alternatives are to warn about a task that
-   goes on long after it has worked, and to keep such a press with the one before it.
 
 ## Rules that must always hold
 
@@ -49,7 +45,8 @@ Reading and replaying:
 - The settings don't affect the right and middle buttons.
 - A button may come up before it has ever gone down, which is ignored, or still be down when the log
   ends, which ends its press. Any other unmatched `down` or `up` refuses the log.
-- A press belongs to the task that's open when it goes down. A task with no presses is no attempt.
+- A press belongs to the task that's open when it goes down, even if it's a bounce or a stray. A
+  task with no presses is no attempt.
 - An approach begins when the pointer moves after a release, or after more than 300 ms of rest.
 - A report's times count from the log's first timed line.
 - In choosing the smallest change, 1 px counts as much as 50 ms.

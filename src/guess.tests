@@ -174,6 +174,14 @@ test "a click isn't a miss of a later task's target, or of one that then appears
   expect guesses([press(0, 220), "500 target mail 200 100 40 40", press(800, 220)]) == apart
 }
 
+test "a task's edge is exact, even for a bounce or a stray" {
+  ask = "0 ask click mail"
+  expect guesses([ask, press(0, 120), "100 done", press(120, 120)])
+    == ["click mail: first", "click mail: first"]
+  expect guesses([ask, "0 down left 120 120", "10 done", press(20, 120, button: "right")])
+    == ["click mail: first", "other_button mail: first"]
+}
+
 // A drag that's taken for an accident would never be listed as blocked.
 test "only a real drag of a target, more than halfway back, puts it back" {
   fling = "{press(0, 120, slip: 30)}\n200 target mail 130 100 40 40"

@@ -8,6 +8,9 @@ import ./scoring { Outcome }
 import ./screen { TargetId }
 import ./session { Session }
 
+// A task whose presses go on for longer than this may have swallowed what he did after it.
+const long_task_ms = 30_000
+
 // Says whether a report has a table of just the attempts that these settings would block, if there
 // are any.
 pub spec fn lists_blocked(text: [u8], session: Session, settings: Settings) -> Bool {
@@ -67,9 +70,20 @@ fn describe_settings(settings: Settings) -> Text {
     + "and a double-click delay of {settings.double_click_delay} ms"
 }
 
+// Returns a report's first line, and a warning below it for each task that runs on.
 fn summary(session: Session) -> Text {
   presses = session.log.presses.size.with_noun("press", "presses")
-  "{presses} in {count_attempts(session, all_positions(session))}."
+  var text = "{presses} in {count_attempts(session, all_positions(session))}."
+  for attempt in session.attempts {
+    first = session.log.presses[attempt.start]
+    last = session.log.presses[attempt.end - 1]
+    if first.task is some(task) and last.down_at - first.down_at > long_task_ms {
+      text.add("\nThe task on line {task.line} runs for more than {long_task_ms / 1000} s. ")
+      text.add("Check that its done line isn't missing.")
+    }
+  }
+
+  text
 }
 
 fn all_positions(session: Session) -> List<Int> { List.filled_by(session.attempts.size, i => i) }
