@@ -509,3 +509,73 @@ test "a task whose done line may be missing is pointed out" with scenarios {
 
     """)
 }
+
+test "being unable to put an icon back is no help, and blocks the click after it" with scenarios {
+  events = [
+    samples.press(1000, 110, slip: 20),
+    samples.press(2000, 130, slip: -14, held: 900),
+    samples.press(10_000, 310, slip: 20),
+    samples.press(11_000, 330, slip: -14, held: 900),
+    samples.press(13_000, 316),
+  ]
+  expect_wide_output("replay - --drag-distance 14 --double-click-delay 500", events, """
+    5 presses in 2 attempts (0 from practice, 2 guessed).
+
+                        Current   Tried
+    drag distance          4 px   14 px
+    double-click delay   500 ms  500 ms
+    works first time          0       0
+    needs a retry             1       0
+    doesn't work              1       2
+    score                     2       0
+
+    Helps 0 attempts.
+    Harms 1 attempt (0 from practice, 1 guessed).
+
+    Deliberate actions that would be blocked:
+    Line    Time  Source  Meant         Now            What happened
+      10  0:10.0  guess   click photos  needs a retry  dragged 20 px, put it back, clicked
+
+    Would still be dragged, but putting it back would be blocked:
+    Line    Time  Source  Meant         Now            What happened
+       6  0:01.0  guess   click mail    doesn't work   dragged 20 px, put it back
+      10  0:10.0  guess   click photos  needs a retry  dragged 20 px, put it back, clicked
+
+    Still wouldn't work:
+    Line    Time  Source  Meant       Now           What happened
+       6  0:01.0  guess   click mail  doesn't work  dragged 20 px, put it back
+
+    """)
+}
+
+test "recommend passes over a distance at which he could fling an icon but not put it back"
+    with scenarios {
+  events = [
+    "0 ask click photos",
+    samples.press(1000, 310, slip: 14),
+    samples.press(2000, 324),
+    "3000 done",
+    samples.press(10_000, 185, slip: 20),
+    "10100 target mail 120 100 96 48",
+    samples.press(11_000, 205, slip: -14, held: 900),
+    "11900 target mail 106 100 96 48",
+    samples.press(13_000, 191),
+  ]
+  expect_wide_output("recommend -", events, """
+    5 presses in 2 attempts (1 from practice, 1 guessed).
+
+    Change to a drag distance of 20 px and a double-click delay of 500 ms.
+
+                        Current  Recommended
+    drag distance          4 px        20 px
+    double-click delay   500 ms       500 ms
+    works first time          0            1
+    needs a retry             2            1
+    doesn't work              0            0
+    score                     4            5
+
+    Helps 1 attempt (1 from practice, 0 guessed).
+    Harms 0 attempts.
+
+    """)
+}

@@ -45,6 +45,12 @@ test "a gesture has to begin and end in the right place" {
   expect judged([press(0, 120, slip: 50, button: "right")]) == [:first_time]
 }
 
+test "a press that puts an icon back isn't either half of the double-click that he meant" {
+  fling = "0 ask double-click mail\n{press(0, 120, slip: 18)}\n{press(600, 125, slip: -14)}"
+  expect judged([fling], drag_distance: 18, delay: 600) == [:failed]
+  expect judged([fling, press(1100, 120)], drag_distance: 18) == [:failed]
+}
+
 test "each pair of outcomes goes in the right list" {
   before = Outcome.all.flat_map(each => List.filled(3, each))
   after = List.filled_by(9, i => Outcome.all[i % 3])
