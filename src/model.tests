@@ -1,5 +1,6 @@
 // Compares the whole path from a log's text to the report with a slow, plain model. The model is
-// written from README.md. All that it takes from the program is what was guessed outside practice.
+// written from README.md. All that it takes from the program is what was guessed outside practice,
+// and which presses put an icon back.
 import ./desktop { Settings }
 import ./recommend
 import ./report
@@ -46,9 +47,13 @@ table Slip     | px: Int | held: Int | button: Str {
   shakier      | 12      | 100       | "left"
   nudge        | 8       | 900       | "left"
   far          | 30      | 100       | "left"
+  nudge_back   | -8      | 900       | "left"
+  back         | -17     | 900       | "left"
   next_icon    | 200     | 900       | "left"
   wrong_button | 0       | 100       | "right"
 }
+
+fn Slip.reach(self) -> Int { @px.abs() }
 
 // The log's own settings. The second delay isn't one of the search's steps.
 table Desktop | distance: Int | delay: Int {
@@ -57,14 +62,14 @@ table Desktop | distance: Int | delay: Int {
 }
 
 // Any other drag distance treats the generated slips as one of these does, and is a larger change.
-const distances: List<Size> = [2, 4, 7, 8, 10, 12, 30]
+const distances: List<Size> = [2, 4, 7, 8, 10, 12, 17, 30]
 
 data Push { prompt: Prompt?, place: Place, pause: Pause, slip: Slip }
 type Pushes = List<Push> where it.size <= 10
 
 // An attempt, which is known by the line of its first press.
 data Aim { line: Int, source: Text, verb: Text, icon: Icon?, onto: Icon? = none }
-data Timed { aim: Aim, line: Int, time: Int, x: Int, slip: Slip }
+data Timed { aim: Aim, line: Int, time: Int, x: Int, slip: Slip, puts_back: Bool = false }
 data Recording { desktop: Desktop, presses: List<Timed> }
 
 fn record(desktop: Desktop, pushes: [Push]) -> (Session, Recording) {
@@ -97,6 +102,7 @@ fn record(desktop: Desktop, pushes: [Push]) -> (Session, Recording) {
 }
 
 fn fill_in_guesses(edit presses: List<Timed>, session: Session) {
+  for i, role in session.roles { presses[i].puts_back = role == :put_back }
   for attempt in session.attempts {
     line = presses[attempt.start].line
     for edit press in presses[attempt.start..attempt.end] {
@@ -117,7 +123,7 @@ fn actions(timed: [Timed], distance: Int, delay: Int) -> List<Str> {
   for i, now in timed {
     if now.slip.button != "left" {
       did.push("right- or middle-click")
-    } else if now.slip.px > distance {
+    } else if now.slip.reach() > distance {
       did.push("drag")
     } else if i > 0
         and did[i - 1] == "click"
@@ -149,7 +155,8 @@ fn remaining(recording: Recording, distance: Int, delay: Int) -> List<Timed> {
     if left_out.has(now) { continue }
     kept.push(now)
     is_cured = now.aim.verb == "click"
-      and now.slip.px > recording.desktop.distance
+      and not now.puts_back
+      and now.slip.reach() > recording.desktop.distance
       and does_the_job(now, actions(kept, distance, delay)[kept.size - 1])
     if not is_cured { continue }
 
@@ -164,16 +171,22 @@ fn remaining(recording: Recording, distance: Int, delay: Int) -> List<Timed> {
   kept
 }
 
-data Judged { aim: Aim, points: Int }
+// He's stuck if he'd still drag an icon away, but couldn't put it back.
+data Judged { aim: Aim, points: Int, is_stuck: Bool = false }
 
 fn judge(recording: Recording, distance: Int, delay: Int) -> List<Judged> {
   timed = remaining(recording, distance, delay)
   did = actions(timed, distance, delay)
-  var judged = List<Judged>()
+  var judged = List<Judged>(), has_dragged = false
   for i, now in timed {
     is_first = now.line == now.aim.line
     if is_first { judged.push(Judged { aim: now.aim, points: 0 }) }
     edit attempt = judged[judged.size - 1]
+    is_lost_put_back = now.puts_back and did[i] != "drag"
+    if is_lost_put_back and has_dragged { attempt.is_stuck = true }
+    if now.slip.button == "left" { has_dragged = did[i] == "drag" }
+    if attempt.is_stuck or is_lost_put_back { continue }
+    if did[i] == "double-click" and timed[i + 1].puts_back { continue }
     if attempt.points == 0 and does_the_job(now, did[i]) {
       attempt.points = if is_first { 3 } else { 2 }
     }
@@ -183,7 +196,7 @@ fn judge(recording: Recording, distance: Int, delay: Int) -> List<Judged> {
 }
 
 // An attempt's points under the log's own settings, and under others.
-data Change { aim: Aim, before: Int, after: Int }
+data Change { aim: Aim, before: Int, after: Int, is_stuck: Bool }
 
 fn changes(recording: Recording, settings: Settings) -> List<Change> {
   before = judge(recording, recording.desktop.distance, recording.desktop.delay)
@@ -192,6 +205,7 @@ fn changes(recording: Recording, settings: Settings) -> List<Change> {
     aim: before[i].aim,
     before: before[i].points,
     after: after[i].points,
+    is_stuck: after[i].is_stuck,
   })
 }
 
@@ -242,7 +256,14 @@ fn listed(printed: Str, heading: Str) -> List<Text> {
   })
 }
 
+const stuck_heading = "Would still be dragged, but putting it back would be blocked"
+
+fn stuck_rows(all: [Change]) -> List<Text> {
+  all.filter(each => each.is_stuck).map(each => each.row())
+}
+
 fn expect_comparison(printed: Str, all: [Change]) {
+  expect listed(printed, stuck_heading) == stuck_rows(all)
   expect listed(printed, "Deliberate actions that would be blocked")
     == all.filter(each => each.is_blocked()).map(each => each.row())
   expect listed(printed, "Would now need a retry")
@@ -285,9 +306,11 @@ fn expect_advice(desktop: Desktop, pushes: [Push]) {
   verb = if advice.recommended == current { "Keep" } else { "Change to" }
   expect printed.contains("\n{verb} {described(advice.recommended)}.\n")
   all = changes(recording, advice.recommended)
-  expect_comparison(printed, all)
+  (comparison, rest) = printed.cut_text("\nTo harm nothing, ")
+  expect_comparison(comparison, all)
 
-  helped = changes(recording, advice.harmless).filter(each => each.after > each.before)
+  harmless = changes(recording, advice.harmless)
+  helped = harmless.filter(each => each.after > each.before)
   offer = if all.all(each => each.after >= each.before) {
     ""
   } else if advice.harmless == current {
@@ -296,7 +319,8 @@ fn expect_advice(desktop: Desktop, pushes: [Push]) {
     "use {described(advice.harmless)}.\nThat helps {counted(helped)}.\n"
   }
 
-  expect (printed.cut_text("To harm nothing, ").1 else "") == offer
+  expect (rest else "").cut_text("\n{stuck_heading}:\n").0 == offer
+  if rest is some(text) { expect listed(text, stuck_heading) == stuck_rows(harmless) }
 }
 
 test "the advice and its report match the model" (desktop: Desktop, first: Push, pushes: Pushes) {
@@ -309,6 +333,19 @@ test "advice that has a cost matches the model" (pushes: Pushes) {
   set_time_limit(120s)
   slip = Push { prompt: :done, place: :mail, pause: :away, slip: :shakier }
   expect_advice(:usual, pushes + [slip, Push { ..slip, slip: :nudge }, slip, slip])
+}
+
+fn expect_replays(desktop: Desktop, pushes: [Push]) {
+  (session, recording) = record(desktop, pushes)
+  for drag_distance in distances + [200] {
+    for delay in [100, 200, 500, 800, 2000, 5000] {
+      settings = Settings { ..session.log.settings, drag_distance, double_click_delay: delay }
+      all = changes(recording, settings)
+      expect session.outcomes(settings).map(outcome => Int(outcome.points))
+        == all.map(each => each.after)
+      expect_comparison(report.replay(session, settings), all)
+    }
+  }
 }
 
 // A slip that can be cured is seldom drawn, so this puts one between any other presses.
@@ -326,14 +363,37 @@ test "the replays around a slip match the model" (
     slip: if desktop == :usual { :shaky } else { :shakier },
   }
 
-  (session, recording) = record(desktop, earlier + [slip] + later)
-  for drag_distance in distances + [200] {
-    for delay in [100, 200, 500, 800, 2000, 5000] {
-      settings = Settings { ..session.log.settings, drag_distance, double_click_delay: delay }
-      all = changes(recording, settings)
-      expect session.outcomes(settings).map(outcome => Int(outcome.points))
-        == all.map(each => each.after)
-      expect_comparison(report.replay(session, settings), all)
-    }
-  }
+  expect_replays(desktop, earlier + [slip] + later)
+}
+
+// An accidental drag, and how he undoes it.
+table Fling    | away: Slip | back: Slip {
+  small        | :shakier   | :nudge_back
+  too_far_back | :shakier   | :back
+  off_the_icon | :far       | :back
+}
+
+fn Fling.pushes(self, prompt: Prompt, pause: Pause) -> List<Push> {
+  [
+    Push { prompt, place: :mail, pause: :away, slip: @away },
+    Push { prompt: none, place: :mail, pause, slip: @back },
+  ]
+}
+
+// A fling that's put back is seldom drawn too, so these put one in any task, or in none.
+test "the replays around a put-back match the model" (
+  desktop: Desktop,
+  earlier: Pushes,
+  prompt: Prompt,
+  fling: Fling,
+  pause: Pause,
+  later: Pushes,
+) {
+  set_time_limit(120s)
+  expect_replays(desktop, earlier + fling.pushes(prompt, pause) + later)
+}
+
+test "the advice after a put-back matches the model" (prompt: Prompt, fling: Fling, later: Pushes) {
+  set_time_limit(120s)
+  expect_advice(:usual, fling.pushes(prompt, :slow) + later)
 }
