@@ -2,15 +2,11 @@
 
 ## Open questions
 
-1. **Should blocking a drag that puts an icon back cost points?** He flings an icon 20 px and drags
-   it 14 px back. At 14 px the second press fits the rule for a cure, so that setting is recommended
-   as a help. The report lists the blocked drag, but doesn't count it as harm. The alternative is
-   that such a press is never cured, and that its attempt fails while the fling is still a drag.
-2. **Is a joined click blocked if another press of its attempt works (rule 8)?** For now it isn't.
+1. **Is a joined click blocked if another press of its attempt works (rule 8)?** For now it isn't.
    If it worked first time, it's listed under "Would now need a retry", and advice may do that to a
    click in practice. If it failed because it bounced, the bounce becomes its click, and it counts
    as helped. The alternative is to fail both attempts whenever their clicks are joined.
-3. **How far must he go in `ask drag NAME`, with no destination?** Any drag works, so a 2 px wobble
+2. **How far must he go in `ask drag NAME`, with no destination?** Any drag works, so a 2 px wobble
    before the real drag is a reason to recommend 1 px. The alternative is to ask for more than 3 px.
 
 ## Rules that must always hold
@@ -26,6 +22,8 @@
 8. Two separately meant clicks that a longer delay would join are listed as blocked.
 9. Replaying the log's own settings helps and harms nothing.
 10. No limit is raised on the evidence of one practice value alone.
+11. Settings are never said to help an attempt through a press that puts an icon back, or through
+    any press after one that would fail to.
 
 ## Other rules
 
@@ -41,6 +39,8 @@ Reading and replaying:
   they're still replayed, and can make a double-click with the press before or after them.
 - A cured press can still make a double-click with the next press that remains, if that's a bounce
   or belongs to the next attempt.
+- A put-back that would be no drag is still replayed, and can spoil a click by joining it. A slip
+  after a put-back that fails doesn't work, but is still cured, so its retries are left out.
 - A slip on the background can be cured wherever it comes up, since the background has no outline.
 - The settings don't affect the right and middle buttons.
 - A button may come up before it has ever gone down, which is ignored, or still be down when the log

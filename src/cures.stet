@@ -1,14 +1,21 @@
 // Replays a log without the retries that other settings would have spared him.
 import ./attempts { Attempt, are_in_order }
 import ./desktop { Effect, Settings, would_join }
+import ./guess { Role }
 import ./pointer_log { PointerLog }
 import ./presses { Press, is_bounce }
 
 // Says whether an attempt at a click begins with a slip that these settings turn into a click on
 // its target, with no bounce, and with no press of another attempt to make a double-click of it.
-pub spec fn begins_with_cure(log: PointerLog, attempt: Attempt, settings: Settings) -> Bool {
+pub spec fn begins_with_cure(
+  log: PointerLog,
+  roles: [Role],
+  attempt: Attempt,
+  settings: Settings,
+) -> Bool {
   slip = log.presses.get(attempt.start) else return false
   attempt.intention.gesture == :click
+    and roles.get(attempt.start) != :put_back
     and slip.button == :left
     and log.settings.drag_distance < slip.reach <= settings.drag_distance
     and slip.goes_where_meant(attempt.intention)
@@ -26,10 +33,17 @@ pub spec fn begins_with_cure(log: PointerLog, attempt: Attempt, settings: Settin
 
 // Says whether press i is a slip that these settings turn into the click that the attempt meant,
 // and the attempt's next left press isn't a bounce.
-pub spec fn needs_no_retry(log: PointerLog, attempt: Attempt, i: Int, settings: Settings) -> Bool {
+pub spec fn needs_no_retry(
+  log: PointerLog,
+  roles: [Role],
+  attempt: Attempt,
+  i: Int,
+  settings: Settings,
+) -> Bool {
   slip = log.presses.get(i) else return false
   attempt.intention.gesture == :click
     and i < attempt.end <= log.presses.size
+    and roles.get(i) != :put_back
     and slip.button == :left
     and log.settings.drag_distance < slip.reach <= settings.drag_distance
     and slip.goes_where_meant(attempt.intention)
@@ -44,6 +58,7 @@ pub spec fn needs_no_retry(log: PointerLog, attempt: Attempt, i: Int, settings: 
 pub spec fn leaves_out_retries(
   effects: [Effect?],
   log: PointerLog,
+  roles: [Role],
   attempt: Attempt,
   settings: Settings,
   end: Int,
@@ -51,7 +66,7 @@ pub spec fn leaves_out_retries(
   end <= log.presses.size and end <= effects.size and every i in attempt.start..end {
     (effects[i] is none)
       == (log.presses[i].button == :left and any slip in attempt.start..i {
-        needs_no_retry(log, attempt, slip, settings) and effects[slip] != :double_end
+        needs_no_retry(log, roles, attempt, slip, settings) and effects[slip] != :double_end
       })
   }
 }
@@ -101,17 +116,22 @@ spec fn has_reached(
 
 // Returns what the desktop makes of each press, or none for a press that's left out. This takes one
 // pass, since leaving out a retry can decide whether the next attempt's slip is cured.
-pub fn replay(log: PointerLog, attempts: [Attempt], settings: Settings) -> List<Effect?> {
+pub fn replay(
+  log: PointerLog,
+  roles: [Role],
+  attempts: [Attempt],
+  settings: Settings,
+) -> List<Effect?> {
   proved require are_in_order(attempts, log.presses.size)
   spec may_cure = settings.drag_distance > log.settings.drag_distance
 
   claim result.size == log.presses.size
   claim every attempt in attempts {
-    if begins_with_cure(log, attempt, settings) { result[attempt.start] == :click }
+    if begins_with_cure(log, roles, attempt, settings) { result[attempt.start] == :click }
   }
 
   claim every attempt in attempts {
-    leaves_out_retries(result, log, attempt, settings, attempt.end)
+    leaves_out_retries(result, log, roles, attempt, settings, attempt.end)
   }
 
   // Nothing else that he did is lost, and nothing at all unless the drag distance is longer.
@@ -145,7 +165,7 @@ pub fn replay(log: PointerLog, attempts: [Attempt], settings: Settings) -> List<
     spec reached = attempts[..at].last()?.end else 0
 
     invariant every done in attempts[..at] { done.end <= attempts[at - 1].end }
-    invariant if at < attempts.size and begins_with_cure(log, attempts[at], settings) {
+    invariant if at < attempts.size and begins_with_cure(log, roles, attempts[at], settings) {
       previous != :double_start
     }
 
@@ -154,7 +174,7 @@ pub fn replay(log: PointerLog, attempts: [Attempt], settings: Settings) -> List<
 
     var i = attempt.start, has_stopped = false
     while i < attempt.end {
-      invariant if begins_with_cure(log, attempt, settings) {
+      invariant if begins_with_cure(log, roles, attempt, settings) {
         if i == attempt.start {
           previous != :double_start
         } else {
@@ -166,18 +186,18 @@ pub fn replay(log: PointerLog, attempts: [Attempt], settings: Settings) -> List<
       invariant has_reached(effects, log.presses, settings, previous, last, i)
       invariant may_cure or every j in 0..i { effects[j] is not none }
       invariant every done in attempts[..at] {
-        leaves_out_retries(effects, log, done, settings, done.end)
+        leaves_out_retries(effects, log, roles, done, settings, done.end)
       }
 
-      invariant leaves_out_retries(effects, log, attempt, settings, i)
+      invariant leaves_out_retries(effects, log, roles, attempt, settings, i)
       invariant has_stopped == any slip in attempt.start..i {
-        needs_no_retry(log, attempt, slip, settings) and effects[slip] != :double_end
+        needs_no_retry(log, roles, attempt, slip, settings) and effects[slip] != :double_end
       }
 
       invariant if has_stopped and i < attempt.end { log.presses[i].button != :left }
 
       press = log.presses[i]
-      if is_cured(press, previous, attempt, log.settings, settings) {
+      if is_cured(press, roles[i], previous, attempt, log.settings, settings) {
         has_stopped = not bounces(press, log.presses[i + 1..attempt.end])
       }
 
@@ -197,12 +217,14 @@ pub fn replay(log: PointerLog, attempts: [Attempt], settings: Settings) -> List<
 // Says whether a press that was a drag would be the click that he meant, if he stopped there.
 fn is_cured(
   press: Press,
+  role: Role,
   previous: Effect?,
   attempt: Attempt,
   recorded: Settings,
   tried: Settings,
 ) -> Bool {
   attempt.intention.gesture == :click
+    and role != :put_back
     and press.reach > recorded.drag_distance
     and desktop.effect(previous, press, [], tried) == :click
     and press.goes_where_meant(attempt.intention)
@@ -215,11 +237,16 @@ fn bounces(press: Press, later: [Press]) -> Bool {
 }
 
 // Unless the drag distance is longer than the log's own, this replay is just the desktop's.
-pub proof fn matches_desktop(log: PointerLog, attempts: [Attempt], settings: Settings) {
+pub proof fn matches_desktop(
+  log: PointerLog,
+  roles: [Role],
+  attempts: [Attempt],
+  settings: Settings,
+) {
   require are_in_order(attempts, log.presses.size)
   require settings.drag_distance <= log.settings.drag_distance
 
   claim every i in 0..log.presses.size {
-    replay(log, attempts, settings)[i] == desktop.replay(log.presses, settings)[i]
+    replay(log, roles, attempts, settings)[i] == desktop.replay(log.presses, settings)[i]
   }
 }

@@ -5,7 +5,7 @@ import ./session { Session }
 fn effects_of(events: [Str], drag_distance: Size = 10) -> List<Effect?> {
   session = Session(read(events))
   settings = Settings { ..session.log.settings, drag_distance, double_click_delay: 800 }
-  replay(session.log, session.attempts, settings)
+  replay(session.log, session.roles, session.attempts, settings)
 }
 
 const ask = "0 ask click mail"
@@ -20,6 +20,12 @@ test "only a press that was a drag, and no longer is, leaves out its retry" {
 test "only an attempt at a click is cured" {
   gesture = each("double-click", "drag")
   expect effects_of(["0 ask {gesture} mail", slip, press(700, 120)]) == [:double_start, :double_end]
+}
+
+test "a press that puts an icon back isn't cured" {
+  back = press(1000, 130, slip: -20, held: 900)
+  expect effects_of([press(0, 120, slip: 30), back, press(3000, 120)], drag_distance: 30)
+    == [:click, :click, :click]
 }
 
 test "a slip on another target isn't cured" {

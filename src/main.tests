@@ -389,12 +389,11 @@ test "recommend says when he could still fling an icon, but no longer put it bac
     "1100 target mail 120 100 48 48",
     samples.press(2500, 150, slip: -14, held: 900),
     "3400 target mail 106 100 48 48",
-    samples.press(4000, 130),
     "9000 ask click photos",
     samples.press(9000, 310, slip: 14),
   ]
   expect_output("recommend -", events, """
-    4 presses in 2 attempts (1 from practice, 1 guessed).
+    3 presses in 2 attempts (1 from practice, 1 guessed).
 
     Change to a drag distance of 14 px and a double-click delay of 500 ms.
 
@@ -402,16 +401,20 @@ test "recommend says when he could still fling an icon, but no longer put it bac
     drag distance          4 px        14 px
     double-click delay   500 ms       500 ms
     works first time          0            1
-    needs a retry             1            1
-    doesn't work              1            0
-    score                     2            5
+    needs a retry             0            0
+    doesn't work              2            1
+    score                     0            3
 
     Helps 1 attempt (1 from practice, 0 guessed).
     Harms 0 attempts.
 
     Would still be dragged, but putting it back would be blocked:
-    Line    Time  Source  Meant       Now            What happened
-       6  0:01.0  guess   click mail  needs a retry  dragged 20 px, put it back, clicked
+    Line    Time  Source  Meant       Now           What happened
+       6  0:01.0  guess   click mail  doesn't work  dragged 20 px, put it back
+
+    Still wouldn't work:
+    Line    Time  Source  Meant       Now           What happened
+       6  0:01.0  guess   click mail  doesn't work  dragged 20 px, put it back
 
     """)
 }

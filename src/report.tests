@@ -70,6 +70,12 @@ test "just the deliberate drags that would be stopped are listed, whatever they'
   for i, (deed, px, then_clicks) in deeds {
     (presses, is_stopped) = deed.acted_out(10_000 * i, px, distance)
     if is_stopped { stopped.push(7 + 2 * events.size) }
+
+    // The click after a put-back that fails is blocked as well, so that attempt is in both lists.
+    if is_stopped and deed == :fling_part_way_back and then_clicks {
+      stopped.push(7 + 2 * events.size)
+    }
+
     events.append(presses)
     if then_clicks { events.push(press(10_000 * i + 2500, 120)) }
   }

@@ -2,6 +2,7 @@
 import ./attempts { Attempt, are_in_order }
 import ./cures
 import ./desktop { Effect, Settings }
+import ./guess { Role }
 import ./pointer_log { PointerLog }
 import ./presses { Press }
 
@@ -27,37 +28,91 @@ spec fn works(attempt: Attempt, i: Int, press: Press, effect: Effect?) -> Bool {
   }
 }
 
-// An attempt works if any of its presses does, and works the first time if its first press does.
-pub spec fn verdict(attempt: Attempt, presses: [Press], effects: [Effect?]) -> Outcome {
-  require attempt.end <= presses.size, effects.size == presses.size
+// Says whether press i puts an icon back but would be no drag, though the left press before it
+// still would be one.
+pub spec fn fails_to_put_back(presses: [Press], roles: [Role], effects: [Effect?], i: Int) -> Bool {
+  roles.get(i) == :put_back
+    and i < presses.size == effects.size
+    and effects[i] is some(effect)
+    and effect != :drag
+    and any fling in 0..i {
+      presses[fling].button == :left
+        and effects[fling] == :drag
+        and every between in fling + 1..i { presses[between].button != :left }
+    }
+}
 
-  if every i in attempt.start..attempt.end { not works(attempt, i, presses[i], effects[i]) } {
+// Says whether press i works and is counted. A put-back is no click, nor either half of a
+// double-click, and nothing counts once one has failed.
+spec fn counts(
+  attempt: Attempt,
+  presses: [Press],
+  roles: [Role],
+  effects: [Effect?],
+  i: Int,
+) -> Bool {
+  0 <= i < presses.size == effects.size
+    and works(attempt, i, presses[i], effects[i])
+    and (effects[i] == :drag or roles.get(i) != :put_back)
+    and (effects[i] != :double_start or roles.get(i + 1) != :put_back)
+    and every earlier in attempt.start..i {
+      not fails_to_put_back(presses, roles, effects, earlier)
+    }
+}
+
+// An attempt works if any of its presses counts, and works the first time if its first press does.
+pub spec fn verdict(
+  attempt: Attempt,
+  presses: [Press],
+  roles: [Role],
+  effects: [Effect?],
+) -> Outcome {
+  if every i in attempt.start..attempt.end { not counts(attempt, presses, roles, effects, i) } {
     :failed
-  } else if works(attempt, attempt.start, presses[attempt.start], effects[attempt.start]) {
+  } else if counts(attempt, presses, roles, effects, attempt.start) {
     :first_time
   } else {
     :on_retry
   }
 }
 
+// Says whether he'd still drag an icon away, but press i, which put it back, would be no drag.
+pub fn is_blocked_put_back(presses: [Press], roles: [Role], effects: [Effect?], i: Size) -> Bool {
+  roles[i] == :put_back
+    and effects[i] is some(effect)
+    and effect != :drag
+    and presses[..i].find_last_where(press => press.button == :left) is some(fling)
+    and effects[fling] == :drag
+}
+
 // Says whether press i of an attempt does what the attempt was for.
-fn does_what_was_meant(presses: [Press], effects: [Effect?], attempt: Attempt, i: Int) -> Bool {
+fn does_what_was_meant(
+  presses: [Press],
+  roles: [Role],
+  effects: [Effect?],
+  attempt: Attempt,
+  i: Int,
+) -> Bool {
+  if roles[i] == :put_back and effects[i] != :drag { return false }
   press = presses[i]
   press.goes_where_meant(attempt.intention) and match attempt.intention.gesture {
     :click => effects[i] == :click and not press.slid_off()
-    :double_click => effects[i] == :double_start and i + 1 < attempt.end
+    :double_click =>
+      effects[i] == :double_start and i + 1 < attempt.end and roles[i + 1] != :put_back
     :drag => effects[i] == :drag
     :other_button => effects[i] == :other_button
   }
 }
 
 // What follows the press that works doesn't count, since he'd have had no reason to go on.
-fn outcome(presses: [Press], effects: [Effect?], attempt: Attempt) -> Outcome {
+fn outcome(presses: [Press], roles: [Role], effects: [Effect?], attempt: Attempt) -> Outcome {
   require attempt.end <= presses.size, effects.size == presses.size
-  claim result == verdict(attempt, presses, effects)
+  claim result == verdict(attempt, presses, roles, effects)
 
   for i in attempt.start..attempt.end {
-    if does_what_was_meant(presses, effects, attempt, i) {
+    // The icon would be left where he flung it, and his later presses wouldn't have been the same.
+    if is_blocked_put_back(presses, roles, effects, i) { return :failed }
+    if does_what_was_meant(presses, roles, effects, attempt, i) {
       return if i == attempt.start { :first_time } else { :on_retry }
     }
   }
@@ -65,12 +120,17 @@ fn outcome(presses: [Press], effects: [Effect?], attempt: Attempt) -> Outcome {
   :failed
 }
 
-pub fn outcomes(log: PointerLog, attempts: [Attempt], settings: Settings) -> List<Outcome> {
+pub fn outcomes(
+  log: PointerLog,
+  roles: [Role],
+  attempts: [Attempt],
+  settings: Settings,
+) -> List<Outcome> {
   proved require are_in_order(attempts, log.presses.size)
   claim result.size == attempts.size
 
-  effects = cures.replay(log, attempts, settings)
-  attempts.map(attempt => outcome(log.presses, effects, attempt))
+  effects = cures.replay(log, roles, attempts, settings)
+  attempts.map(attempt => outcome(log.presses, roles, effects, attempt))
 }
 
 pub fn score(outcomes: [Outcome]) -> Int {

@@ -1,11 +1,11 @@
-import ./guess
 import ./hand
 import ./samples { press, read }
 
 fn judged(events: [Str], drag_distance: Size = 4, delay: Size = 500) -> List<Outcome> {
   log = read(events)
   settings = Settings { ..log.settings, drag_distance, double_click_delay: delay }
-  outcomes(log, guess.group(log, hand.typical).attempts, settings)
+  grouping = guess.group(log, hand.typical)
+  outcomes(log, grouping.roles, grouping.attempts, settings)
 }
 
 test "a longer drag distance saves a slip, and blocks a nudge" {
@@ -49,6 +49,14 @@ test "a press that puts an icon back isn't either half of the double-click that 
   fling = "0 ask double-click mail\n{press(0, 120, slip: 18)}\n{press(600, 125, slip: -14)}"
   expect judged([fling], drag_distance: 18, delay: 600) == [:failed]
   expect judged([fling, press(1100, 120)], drag_distance: 18) == [:failed]
+}
+
+test "a put-back that fails spoils the presses after it, and not those before" {
+  fling = "{press(1000, 120, slip: 30)}\n{press(2000, 130, slip: -20, held: 900)}"
+  retried = "0 ask click mail\n{fling}\n{press(4000, 120)}"
+  expect judged([retried], drag_distance: each(19, 30)) == [:on_retry]
+  expect judged([retried], drag_distance: each(20, 29)) == [:failed]
+  expect judged(["0 ask click mail", press(0, 120), fling], drag_distance: 20) == [:first_time]
 }
 
 test "each pair of outcomes goes in the right list" {

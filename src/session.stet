@@ -34,44 +34,41 @@ pub fn Session.new(take log: PointerLog) -> Session {
 }
 
 pub fn Session.outcomes(self, settings: Settings) -> List<Outcome> {
-  spec replayed = cures.replay(@log, @attempts, settings)
+  spec replayed = cures.replay(@log, @roles, @attempts, settings)
 
   claim result.size == @attempts.size
-  claim every k, attempt in @attempts { result[k] == verdict(attempt, @log.presses, replayed) }
+  claim every k, attempt in @attempts {
+    result[k] == verdict(attempt, @log.presses, @roles, replayed)
+  }
 
   // "Now" is the verdict on the effects that "What happened" describes.
   claim if settings == @log.settings {
     every k, attempt in @attempts {
-      result[k] == verdict(attempt, @log.presses, @effects.map(effect => some(effect)))
+      result[k] == verdict(attempt, @log.presses, @roles, @effects.map(effect => some(effect)))
     }
   }
 
   // Once a slip has become a good click, no retry of it can cost him anything.
   claim every k, attempt in @attempts {
-    if cures.begins_with_cure(@log, attempt, settings) { result[k] == :first_time }
+    if cures.begins_with_cure(@log, @roles, attempt, settings) { result[k] == :first_time }
   }
 
-  proof cures.matches_desktop(@log, @attempts, @log.settings)
-  scoring.outcomes(@log, @attempts, settings)
+  proof cures.matches_desktop(@log, @roles, @attempts, @log.settings)
+  scoring.outcomes(@log, @roles, @attempts, settings)
 }
 
 // Returns the positions of the attempts in which he'd still drag a target, but the press that put
-// it back would be no drag. Their outcomes don't show this, since putting it back isn't what they
-// meant.
+// it back would be no drag. Their outcomes needn't show this, since one may have failed already, or
+// have worked before he flung it.
 pub fn Session.blocked_put_backs(self, settings: Settings) -> List<Int> {
-  replayed = cures.replay(@log, @attempts, settings)
+  replayed = cures.replay(@log, @roles, @attempts, settings)
   var blocked = List<Int>()
   for k, attempt in @attempts {
-    var follows_drag = false
     for i in attempt.start..attempt.end {
-      if @roles[i] == :stray { continue }
-      effect = replayed[i] else continue
-      if @roles[i] == :put_back and follows_drag and effect != :drag {
+      if scoring.is_blocked_put_back(@log.presses, @roles, replayed, i) {
         blocked.push(k)
         break
       }
-
-      follows_drag = effect == :drag
     }
   }
 
@@ -100,7 +97,8 @@ pub proof fn joined_clicks_fail(session: Session, k: Size, settings: Settings) {
   require would_join(session.log.presses[i - 1], session.log.presses[i], settings)
 
   claim session.outcomes(settings)[k] == :failed
-  claim if cures.replay(session.log, session.attempts, settings)[i - 1] != :double_end {
+  claim if cures.replay(session.log, session.roles, session.attempts, settings)[i - 1]
+      != :double_end {
     second = session.outcomes(settings)[k + 1]
     second == :failed
       or (second == :on_retry and not session.rests_on(session.attempts[k + 1], i, settings))
@@ -108,19 +106,24 @@ pub proof fn joined_clicks_fail(session: Session, k: Size, settings: Settings) {
 }
 
 // A click that's cured at any of its presses works, whatever he pressed after that, unless the
-// cured press could join one from a later attempt.
+// cured press could join one from a later attempt, or he'd have failed to put an icon back before
+// it.
 pub proof fn cured_click_works(session: Session, k: Size, i: Size, settings: Settings) {
   require k < session.attempts.size
 
   spec attempt = session.attempts[k]
   spec presses = session.log.presses
 
-  require attempt.owns(i), cures.needs_no_retry(session.log, attempt, i, settings)
+  require attempt.owns(i), cures.needs_no_retry(session.log, session.roles, attempt, i, settings)
   require every later in presses[attempt.end..] { not would_join(presses[i], later, settings) }
 
-  spec replayed = cures.replay(session.log, session.attempts, settings)
+  spec replayed = cures.replay(session.log, session.roles, session.attempts, settings)
   spec is_cured = replayed[i] is some(effect) and effect != :double_end
-  claim if is_cured { session.outcomes(settings)[k] != :failed }
+  spec is_stuck = any j in attempt.start..i {
+    scoring.fails_to_put_back(presses, session.roles, replayed, j)
+  }
+
+  claim if is_cured and not is_stuck { session.outcomes(settings)[k] != :failed }
 
   // Its retries are left out, so no press remains for it to join.
   prove every j in i + 1..attempt.end {
