@@ -582,3 +582,80 @@ test "recommend passes over a distance at which he could fling an icon but not p
 
     """)
 }
+
+test "a wobble before the drag that he was asked for is no reason to lower the distance"
+    with scenarios {
+  events = [
+    "0 ask drag mail",
+    samples.press(1000, 110, slip: 2),
+    samples.press(2000, 110, slip: 80, held: 1000),
+    "4000 done",
+  ]
+  expect_wide_output("recommend -", events, """
+    2 presses in 1 attempt (1 from practice, 0 guessed).
+
+    Keep a drag distance of 4 px and a double-click delay of 500 ms.
+
+                        Current  Recommended
+    drag distance          4 px         4 px
+    double-click delay   500 ms       500 ms
+    works first time          0            0
+    needs a retry             1            1
+    doesn't work              0            0
+    score                     2            2
+
+    Helps 0 attempts.
+    Harms 0 attempts.
+
+    """)
+}
+
+test "the drag that he was asked for goes at least half as far as his longest try" with scenarios {
+  events = [
+    "0 ask drag mail",
+    samples.press(1000, 110, slip: 39, held: 800),
+    samples.press(5000, 110, slip: 80, held: 1000),
+    "7000 ask drag mail",
+    samples.press(8000, 110, slip: 40, held: 800),
+    samples.press(12_000, 110, slip: 80, held: 1000),
+    "14000 done",
+  ]
+  expect_wide_output("attempts -", events, """
+    4 presses in 2 attempts (2 from practice, 0 guessed).
+    A guessed click moves up to 12 px in up to 600 ms. A guessed double-click takes up to 900 ms.
+
+    Line    Time  Source    Meant      Now               What happened
+       7  0:01.0  practice  drag mail  needs a retry     dragged 39 px, dragged 80 px
+      12  0:08.0  practice  drag mail  works first time  dragged 40 px, dragged 80 px
+
+    """)
+}
+
+test "the drag that he was asked for goes more than 3 px, whatever the distance" with scenarios {
+  events = [
+    "0 ask drag mail",
+    samples.press(1000, 110, slip: 3),
+    "2000 ask drag photos",
+    samples.press(3000, 310, slip: 4),
+    "4000 done",
+  ]
+  expect_wide_output("replay - --drag-distance 1 --double-click-delay 500", events, """
+    2 presses in 2 attempts (2 from practice, 0 guessed).
+
+                        Current   Tried
+    drag distance          4 px    1 px
+    double-click delay   500 ms  500 ms
+    works first time          0       1
+    needs a retry             0       0
+    doesn't work              2       1
+    score                     0       3
+
+    Helps 1 attempt (1 from practice, 0 guessed).
+    Harms 0 attempts.
+
+    Still wouldn't work:
+    Line    Time  Source    Meant      Now           What happened
+       7  0:01.0  practice  drag mail  doesn't work  clicked
+
+    """)
+}
