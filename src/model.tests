@@ -148,6 +148,16 @@ fn does_the_job(press: Timed, did: Str) -> Bool {
     and (press.aim.onto is none or released_on == press.aim.onto)
 }
 
+// Says whether a press goes too short a way to be the drag that he was asked for.
+fn is_wobble(press: Timed, all: [Timed]) -> Bool {
+  aim = press.aim
+  if aim.source != "practice" or aim.verb != "drag" or aim.onto is not none { return false }
+  tries = all.filter(
+    each => each.aim == aim and each.slip.button == "left" and icon_at(each.x) == aim.icon
+  )
+  press.slip.reach() <= 3 or tries.any(each => each.slip.reach() > 2 * press.slip.reach())
+}
+
 // Returns the presses that he'd still have made under these settings.
 fn remaining(recording: Recording, distance: Int, delay: Int) -> List<Timed> {
   var kept = List<Timed>(), left_out = List<Timed>()
@@ -187,7 +197,7 @@ fn judge(recording: Recording, distance: Int, delay: Int) -> List<Judged> {
     if now.slip.button == "left" { has_dragged = did[i] == "drag" }
     if attempt.is_stuck or is_lost_put_back { continue }
     if did[i] == "double-click" and timed[i + 1].puts_back { continue }
-    if attempt.points == 0 and does_the_job(now, did[i]) {
+    if attempt.points == 0 and does_the_job(now, did[i]) and not is_wobble(now, recording.presses) {
       attempt.points = if is_first { 3 } else { 2 }
     }
   }

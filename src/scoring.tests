@@ -76,3 +76,28 @@ test "a joined click isn't blocked if another press of its attempt still works" 
   expect judged([events.join("\n")], delay: 699) == [:first_time, :first_time]
   expect judged([events.join("\n")], delay: 700) == [:failed, :on_retry]
 }
+
+// A press after he's asked to drag mail. It may come back to where it began.
+data Pull { px: Pixels, is_on_mail: Bool, is_left: Bool, comes_back: Bool }
+type Pixels = Int where 0 <= it <= 20
+
+test "just a long enough pull is the drag that he was asked for" (
+  first: Pull,
+  later: List<Pull>,
+  distance: Pixels,
+) {
+  pulls = [first] + later
+  var events = "0 ask drag mail"
+  for i, Pull { px, is_on_mail, is_left, comes_back } in pulls {
+    time = 5000 * i
+    x = if is_on_mail { 120 } else { 320 }
+    button = if is_left { "left" } else { "right" }
+    events.add("\n{time} down {button} {x} 120\n{time} move {x + px} 120")
+    events.add("\n{time + 100} up {button} {if comes_back { x } else { x + px }} 120")
+  }
+
+  lengths = pulls.map(pull => if pull.is_on_mail and pull.is_left { Int(pull.px) } else { 0 })
+  at = lengths.find_where(px => px > max(3, distance) and lengths.all(other => 2 * px >= other))
+  expected: Outcome = if at is none { :failed } else if at == 0 { :first_time } else { :on_retry }
+  expect judged([events], drag_distance: distance) == [expected]
+}
