@@ -6,8 +6,6 @@
    If it worked first time, it's listed under "Would now need a retry", and advice may do that to a
    click in practice. If it failed because it bounced, the bounce becomes its click, and it counts
    as helped. The alternative is to fail both attempts whenever their clicks are joined.
-2. **How far must he go in `ask drag NAME`, with no destination?** Any drag works, so a 2 px wobble
-   before the real drag is a reason to recommend 1 px. The alternative is to ask for more than 3 px.
 
 ## Rules that must always hold
 
@@ -30,7 +28,8 @@
 Reading and replaying:
 
 - A distance is the larger of the horizontal and the vertical one.
-- A press that passes the drag distance is a drag, even if it comes back.
+- A press moves as far as it ever gets from where it went down. So one that passes the drag distance
+  is a drag, even if it comes back.
 - A click that's released outside its target's outline doesn't work.
 - A third quick click starts afresh. A press of another button keeps two clicks apart.
 - The whole log is replayed in order, so a long delay can join clicks from two attempts. If one of

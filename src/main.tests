@@ -58,7 +58,7 @@ test "replay lists an attempt that would need a retry" with scenarios {
   log = samples.log_text([
     "0 ask drag photo",
     samples.press(0, 320, slip: 8),
-    samples.press(900, 320, slip: 80),
+    samples.press(900, 320, slip: 16),
   ])
   with_tool(() => {
     expect run_command("replay - --drag-distance 8", input: log).stdout.ends_with("""
@@ -66,7 +66,7 @@ test "replay lists an attempt that would need a retry" with scenarios {
 
       Would now need a retry:
       Line    Time  Source    Meant       Now               What happened
-         8  0:00.0  practice  drag photo  works first time  dragged 8 px, dragged 80 px
+         8  0:00.0  practice  drag photo  works first time  dragged 8 px, dragged 16 px
 
       """)
   })

@@ -26,7 +26,8 @@ test "the smallest change that does the job is chosen" {
 }
 
 test "settings that are too generous are brought down" {
-  expect advice_for(["0 ask drag photo", press(0, 320, slip: 3)]) == ((2, 500), (2, 500))
+  expect advice_for(["0 ask drag photo", press(0, 320, slip: 4)]) == ((3, 500), (3, 500))
+  expect advice_for(["0 ask drag photo", press(0, 320, slip: 3)]) == ((4, 500), (4, 500))
   expect advice_for(["0 ask click bin", press(0, 520), "400 ask click bin", press(400, 520)])
     == ((4, 350), (4, 350))
 }
@@ -62,8 +63,10 @@ test "the search reaches the ends of its range, and goes no farther" {
   background = "0 target wall 0 0 900 900\n0 ask click wall"
   expect advice_for([background, press(0, 120, slip: 100)]).0 == (100, 500)
   expect advice_for([background, press(0, 120, slip: 101)]).0 == (4, 500)
-  expect advice_for(["0 ask drag mail", press(0, 120, slip: 2)]).0 == (1, 500)
-  expect advice_for(["0 ask drag mail", press(0, 120, slip: 1)]).0 == (4, 500)
+
+  next_door = "0 target tray 140 100 40 40\n0 ask drag mail tray"
+  expect advice_for([next_door, press(0, 139, slip: 2)]).0 == (1, 500)
+  expect advice_for([next_door, press(0, 139, slip: 1)]).0 == (4, 500)
 
   slow = "0 ask double-click mail\n{press(0, 120)}"
   expect advice_for([slow, press(2000, 120)]).0 == (4, 2000)

@@ -4,7 +4,10 @@ import ./cures
 import ./desktop { Effect, Settings }
 import ./guess { Role }
 import ./pointer_log { PointerLog }
-import ./presses { Press }
+import ./presses { Intention, Press }
+
+// A press that moves no more than this is never the drag that he was asked for.
+const max_wobble = 3
 
 pub table Outcome | points: u8 | words: Str {
   first_time      | 3          | "works first time"
@@ -26,6 +29,19 @@ spec fn works(attempt: Attempt, i: Int, press: Press, effect: Effect?) -> Bool {
     some(:other_button) => meant.gesture == :other_button
     some(:double_end) | none => false
   }
+}
+
+// Says whether he was asked for a drag with no destination, and the press goes too short a way to
+// be that drag.
+spec fn is_wobble(attempt: Attempt, presses: [Press], press: Press) -> Bool {
+  attempt.source == :practice
+    and attempt.intention is Intention { gesture: :drag, onto: none, .. }
+    and (press.reach <= 3 or any j in attempt.start..attempt.end {
+      presses.get(j) is some(other)
+        and other.button == :left
+        and other.target?.id == attempt.intention.target
+        and other.reach > 2 * press.reach
+    })
 }
 
 // Says whether press i puts an icon back but would be no drag, though the left press before it
@@ -53,6 +69,7 @@ spec fn counts(
 ) -> Bool {
   0 <= i < presses.size == effects.size
     and works(attempt, i, presses[i], effects[i])
+    and not is_wobble(attempt, presses, presses[i])
     and (effects[i] == :drag or roles.get(i) != :put_back)
     and (effects[i] != :double_start or roles.get(i + 1) != :put_back)
     and every earlier in attempt.start..i {
@@ -85,6 +102,23 @@ pub fn is_blocked_put_back(presses: [Press], roles: [Role], effects: [Effect?], 
     and effects[fling] == :drag
 }
 
+// Returns how far a press has to move to be what the attempt meant. Only a drag that he was asked
+// for, with no destination to judge it by, needs any distance.
+fn least_reach(presses: [Press], attempt: Attempt) -> Int {
+  meant = attempt.intention
+  if attempt.source == :guess or meant.gesture != :drag or meant.onto is not none { return 0 }
+
+  var least = max_wobble + 1
+  for i in attempt.start..attempt.end {
+    press = presses[i]
+    if press.button == :left and press.target_id() == meant.target {
+      least = max(least, press.reach.ceil_div(2))
+    }
+  }
+
+  least
+}
+
 // Says whether press i of an attempt does what the attempt was for.
 fn does_what_was_meant(
   presses: [Press],
@@ -109,10 +143,11 @@ fn outcome(presses: [Press], roles: [Role], effects: [Effect?], attempt: Attempt
   require attempt.end <= presses.size, effects.size == presses.size
   claim result == verdict(attempt, presses, roles, effects)
 
+  least = least_reach(presses, attempt)
   for i in attempt.start..attempt.end {
     // The icon would be left where he flung it, and his later presses wouldn't have been the same.
     if is_blocked_put_back(presses, roles, effects, i) { return :failed }
-    if does_what_was_meant(presses, roles, effects, attempt, i) {
+    if presses[i].reach >= least and does_what_was_meant(presses, roles, effects, attempt, i) {
       return if i == attempt.start { :first_time } else { :on_retry }
     }
   }
