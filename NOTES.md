@@ -2,10 +2,7 @@
 
 ## Open questions
 
-1. **Is a joined click blocked if another press of its attempt works (rule 8)?** For now it isn't.
-   If it worked first time, it's listed under "Would now need a retry", and advice may do that to a
-   click in practice. If it failed because it bounced, the bounce becomes its click, and it counts
-   as helped. The alternative is to fail both attempts whenever their clicks are joined.
+None.
 
 ## Rules that must always hold
 
@@ -17,7 +14,8 @@
    and never block a click or double-click that worked in it.
 6. A log that can't be understood is refused, and no advice is given from a part of it.
 7. A cured click is never counted as harmed because of a retry that's left out.
-8. Two separately meant clicks that a longer delay would join are listed as blocked.
+8. Two separately meant clicks that a longer delay would join are listed as blocked, except that a
+   joined click isn't blocked if another press of its attempt still works, even a bounce.
 9. Replaying the log's own settings helps and harms nothing.
 10. No limit is raised on the evidence of one practice value alone.
 11. Settings are never said to help an attempt through a press that puts an icon back, or through
@@ -32,8 +30,7 @@ Reading and replaying:
   is a drag, even if it comes back.
 - A click that's released outside its target's outline doesn't work.
 - A third quick click starts afresh. A press of another button keeps two clicks apart.
-- The whole log is replayed in order, so a long delay can join clicks from two attempts. If one of
-  those attempts has another press that still works, that attempt isn't blocked.
+- The whole log is replayed in order, so a long delay can join clicks from two attempts.
 - Presses after the one that works don't count against an attempt. Unless a cure leaves them out,
   they're still replayed, and can make a double-click with the press before or after them.
 - A cured press can still make a double-click with the next press that remains, if that's a bounce

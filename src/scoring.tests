@@ -77,6 +77,12 @@ test "a joined click isn't blocked if another press of its attempt still works" 
   expect judged([events.join("\n")], delay: 700) == [:failed, :on_retry]
 }
 
+test "a joined click isn't blocked if its bounce then works" {
+  events = "{press(0, 520)}\n{press(700, 520)}\n{press(830, 520)}"
+  expect judged([events], delay: 699) == [:first_time, :failed]
+  expect judged([events], delay: 700) == [:failed, :on_retry]
+}
+
 // A press after he's asked to drag mail. It may come back to where it began.
 data Pull { px: Pixels, is_on_mail: Bool, is_left: Bool, comes_back: Bool }
 type Pixels = Int where 0 <= it <= 20
