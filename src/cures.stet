@@ -122,7 +122,7 @@ pub fn replay(
   attempts: [Attempt],
   settings: Settings,
 ) -> List<Effect?> {
-  proved require are_in_order(attempts, log.presses.size)
+  proved require are_in_order(attempts, log.presses.size), roles.size == log.presses.size
   spec may_cure = settings.drag_distance > log.settings.drag_distance
 
   claim result.size == log.presses.size
@@ -243,7 +243,7 @@ pub proof fn matches_desktop(
   attempts: [Attempt],
   settings: Settings,
 ) {
-  require are_in_order(attempts, log.presses.size)
+  require are_in_order(attempts, log.presses.size), roles.size == log.presses.size
   require settings.drag_distance <= log.settings.drag_distance
 
   claim every i in 0..log.presses.size {

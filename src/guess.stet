@@ -29,6 +29,8 @@ pub data Grouping {
 // The guesses depend on what he saw happen under the log's own settings. They're made once, so no
 // other settings can change what he's taken to have meant.
 pub fn group(log: PointerLog, hand: Hand) -> Grouping {
+  claim result.roles.size == log.presses.size
+
   Chords { mains, chord_of } = find_chords(log.presses)
   presses = mains.map(i => log.presses[i])
   replayed = desktop.replay(log.presses, log.settings)

@@ -95,6 +95,8 @@ pub spec fn verdict(
 
 // Says whether he'd still drag an icon away, but press i, which put it back, would be no drag.
 pub fn is_blocked_put_back(presses: [Press], roles: [Role], effects: [Effect?], i: Size) -> Bool {
+  claim if effects.size == presses.size { result == fails_to_put_back(presses, roles, effects, i) }
+
   roles[i] == :put_back
     and effects[i] is some(effect)
     and effect != :drag
@@ -105,6 +107,8 @@ pub fn is_blocked_put_back(presses: [Press], roles: [Role], effects: [Effect?], 
 // Returns how far a press has to move to be what the attempt meant. Only a drag that he was asked
 // for, with no destination to judge it by, needs any distance.
 fn least_reach(presses: [Press], attempt: Attempt) -> Int {
+  claim every press in presses { (press.reach < result) == is_wobble(attempt, presses, press) }
+
   meant = attempt.intention
   if attempt.source == :guess or meant.gesture != :drag or meant.onto is not none { return 0 }
 
@@ -140,7 +144,7 @@ fn does_what_was_meant(
 
 // What follows the press that works doesn't count, since he'd have had no reason to go on.
 fn outcome(presses: [Press], roles: [Role], effects: [Effect?], attempt: Attempt) -> Outcome {
-  require attempt.end <= presses.size, effects.size == presses.size
+  require attempt.end <= presses.size, effects.size == presses.size, roles.size == presses.size
   claim result == verdict(attempt, presses, roles, effects)
 
   least = least_reach(presses, attempt)
@@ -161,7 +165,7 @@ pub fn outcomes(
   attempts: [Attempt],
   settings: Settings,
 ) -> List<Outcome> {
-  proved require are_in_order(attempts, log.presses.size)
+  proved require are_in_order(attempts, log.presses.size), roles.size == log.presses.size
   claim result.size == attempts.size
 
   effects = cures.replay(log, roles, attempts, settings)

@@ -17,6 +17,7 @@ pub type Session {
   // Every press belongs to exactly one attempt.
   claim every i in 0..@log.presses.size { @attempts.count(attempt => attempt.owns(i)) == 1 }
   claim are_in_order(@attempts, @log.presses.size)
+  claim @roles.size == @log.presses.size
   // A press in practice means what was asked.
   claim every attempt in @attempts {
     every i in attempt.start..attempt.end { agrees_with_practice(attempt, @log.presses[i]) }
