@@ -26,10 +26,20 @@ pub data Grouping {
   roles: List<Role>,  // There's one for each press.
 }
 
+// Says whether each press that's taken to put an icon back was a drag under the log's own settings.
+pub spec fn put_backs_were_drags(roles: [Role], log: PointerLog) -> Bool {
+  every i, press in log.presses {
+    if roles.get(i) == :put_back {
+      press.button == :left and press.reach > log.settings.drag_distance
+    }
+  }
+}
+
 // The guesses depend on what he saw happen under the log's own settings. They're made once, so no
 // other settings can change what he's taken to have meant.
 pub fn group(log: PointerLog, hand: Hand) -> Grouping {
   claim result.roles.size == log.presses.size
+  claim put_backs_were_drags(result.roles, log)
 
   Chords { mains, chord_of } = find_chords(log.presses)
   presses = mains.map(i => log.presses[i])
@@ -149,6 +159,10 @@ fn could_follow_up(earlier: Press, later: Press) -> Bool {
 }
 
 fn Clues.roles(self) -> List<Role> {
+  claim every i, role in result {
+    if role == :put_back { @effects.get(i) == :drag }
+  }
+
   var roles = List<Role>(), is_over = false
   for i in 0..@presses.size {
     role: Role = if i == 0 { :first } else { @role(i, roles[i - 1], is_over) }

@@ -17,7 +17,7 @@ pub table Outcome | points: u8 | words: Str {
 
 // Says whether `press`, which is at position i, does what the attempt was for if it has this
 // effect.
-spec fn works(attempt: Attempt, i: Int, press: Press, effect: Effect?) -> Bool {
+pub spec fn works(attempt: Attempt, i: Int, press: Press, effect: Effect?) -> Bool {
   meant = attempt.intention
   if press.target?.id != meant.target { return false }
   if meant.onto is some(destination) and press.dropped_on != destination { return false }

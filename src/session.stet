@@ -18,6 +18,7 @@ pub type Session {
   claim every i in 0..@log.presses.size { @attempts.count(attempt => attempt.owns(i)) == 1 }
   claim are_in_order(@attempts, @log.presses.size)
   claim @roles.size == @log.presses.size
+  claim guess.put_backs_were_drags(@roles, @log)
   // A press in practice means what was asked.
   claim every attempt in @attempts {
     every i in attempt.start..attempt.end { agrees_with_practice(attempt, @log.presses[i]) }
@@ -136,4 +137,24 @@ pub proof fn cured_click_works(session: Session, k: Size, i: Size, settings: Set
   }
 
   prove if is_cured { replayed[i] == :click }
+}
+
+// Settings help an attempt only through a press that puts nothing back, doesn't make a double-click
+// with one that does, and doesn't come after one that would fail to.
+pub proof fn put_backs_never_help(session: Session, k: Size, settings: Settings) {
+  require k < session.attempts.size
+
+  spec attempt = session.attempts[k]
+  spec presses = session.log.presses
+  spec replayed = cures.replay(session.log, session.roles, session.attempts, settings)
+  claim if session.outcomes(settings)[k].points > session.outcomes(session.log.settings)[k].points {
+    any i in attempt.start..attempt.end {
+      scoring.works(attempt, i, presses[i], replayed[i])
+        and session.roles[i] != :put_back
+        and (replayed[i] != :double_start or session.roles[i + 1] != :put_back)
+        and every j in attempt.start..i {
+          not scoring.fails_to_put_back(presses, session.roles, replayed, j)
+        }
+    }
+  }
 }
