@@ -224,11 +224,11 @@ fn is_cured(
   tried: Settings,
 ) -> Bool {
   attempt.intention.gesture == :click
-    and role != :put_back
     and press.reach > recorded.drag_distance
     and desktop.effect(previous, press, [], tried) == :click
     and press.goes_where_meant(attempt.intention)
     and not press.slid_off()
+    and role != :put_back
 }
 
 // He can't help a bounce, so it would have come even after a click that worked.

@@ -133,13 +133,15 @@ fn does_what_was_meant(
 ) -> Bool {
   if roles[i] == :put_back and effects[i] != :drag { return false }
   press = presses[i]
-  press.goes_where_meant(attempt.intention) and match attempt.intention.gesture {
+  is_right_gesture = match attempt.intention.gesture {
     :click => effects[i] == :click and not press.slid_off()
     :double_click =>
       effects[i] == :double_start and i + 1 < attempt.end and roles[i + 1] != :put_back
     :drag => effects[i] == :drag
     :other_button => effects[i] == :other_button
   }
+
+  is_right_gesture and press.goes_where_meant(attempt.intention)
 }
 
 // What follows the press that works doesn't count, since he'd have had no reason to go on.
@@ -151,7 +153,7 @@ fn outcome(presses: [Press], roles: [Role], effects: [Effect?], attempt: Attempt
   for i in attempt.start..attempt.end {
     // The icon would be left where he flung it, and his later presses wouldn't have been the same.
     if is_blocked_put_back(presses, roles, effects, i) { return :failed }
-    if presses[i].reach >= least and does_what_was_meant(presses, roles, effects, attempt, i) {
+    if does_what_was_meant(presses, roles, effects, attempt, i) and presses[i].reach >= least {
       return if i == attempt.start { :first_time } else { :on_retry }
     }
   }
