@@ -151,6 +151,11 @@ fn outcome(presses: [Press], roles: [Role], effects: [Effect?], attempt: Attempt
 
   least = least_reach(presses, attempt)
   for i in attempt.start..attempt.end {
+    invariant every j in attempt.start..i {
+      not fails_to_put_back(presses, roles, effects, j)
+        and not counts(attempt, presses, roles, effects, j)
+    }
+
     // The icon would be left where he flung it, and his later presses wouldn't have been the same.
     if is_blocked_put_back(presses, roles, effects, i) { return :failed }
     if does_what_was_meant(presses, roles, effects, attempt, i) and presses[i].reach >= least {
