@@ -159,6 +159,7 @@ pub fn replay(
     }
   }
 
+  // The prover can find some of these invariants itself. They stay to show why the pairs are right.
   spec var last = -1
   var effects = List<Effect?>.filled(log.presses.size, none), previous: Effect? = none
   for at, attempt in attempts {

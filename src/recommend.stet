@@ -117,6 +117,7 @@ fn candidates(current: Settings) -> List<Settings> {
     invariant has_pairs(all, distances[..row], delays, current)
 
     for column, double_click_delay in delays {
+      // The earlier rows are whole, and this one is done as far as `column`.
       invariant has_pairs(all, distances[..row], delays, current)
       invariant has_pairs(all, [drag_distance], delays[..column], current)
 
