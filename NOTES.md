@@ -9,17 +9,22 @@ None.
 1. Every button press belongs to exactly one attempt.
 2. What he was asked to do in practice is what he meant, whatever the presses look like.
 3. The recommended settings never score worse on the recorded attempts than the current ones.
-4. Every deliberate action that the recommended settings would block is listed.
+4. Every deliberate action that the recommended settings would block is listed, whichever setting
+   blocks it.
 5. Guesses can't outvote practice: the recommended settings never score worse on the practice alone,
    and never block a click or double-click that worked in it.
 6. A log that can't be understood is refused, and no advice is given from a part of it.
 7. A cured click is never counted as harmed because of a retry that's left out.
-8. Two separately meant clicks that a longer delay would join are listed as blocked, except that a
-   joined click isn't blocked if another press of its attempt still works, even a bounce.
+8. Two separately meant clicks that a longer delay or double-click distance would join are listed as
+   blocked, except that a joined click isn't blocked if another press of its attempt still works,
+   even a bounce.
 9. Replaying the log's own settings helps and harms nothing.
 10. No limit is raised on the evidence of one practice value alone.
 11. Settings are never said to help an attempt through a press that puts an icon back, or through
     any press after one that would fail to.
+12. Neither suggestion has a value that wasn't offered, other than the log's own, and no allowed
+    combination of the offered values beats it. Rules 3 to 5 hold whatever is offered.
+13. Keeping a setting spares an attempt exactly when its row says so.
 
 ## Other rules
 
@@ -45,7 +50,22 @@ Reading and replaying:
   task with no presses is no attempt.
 - An approach begins when the pointer moves after a release, or after more than 300 ms of rest.
 - A report's times count from the log's first timed line.
-- In choosing the smallest change, 1 px counts as much as 50 ms.
+
+Advising and reporting:
+
+- In choosing the smallest change, 1 px of either distance counts as much as 50 ms. A remaining tie
+  goes to the smaller drag distance, then the shorter delay, then the smaller double-click distance.
+- The log's own value counts toward an option's 100 values only if the option gives it too.
+- Both ends of a range have to be values that `replay` accepts, even a HIGH that no step lands on. A
+  number may begin with `+`, as for `replay`. `keep` stands alone, and VALUES has no spaces.
+- If an option is given twice, the last one counts, in `recommend` as in `replay`.
+- A wrong option is reported before the log is read.
+- "Change to" names just the settings that change. "To harm nothing, use" names each one that either
+  suggestion changes.
+- Keeping a setting spares an attempt only if it then loses no points. So one that worked the first
+  time isn't spared if it would still need a retry.
+- "Clicked after 300 ms" adds "and 7 px away" if that press went down farther than the log's own
+  double-click distance from where the left press before it went down.
 
 Guessing:
 
