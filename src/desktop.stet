@@ -1,10 +1,19 @@
 // A model of how a desktop turns button presses into clicks, double-clicks and drags.
+import ./log_lines { SettingName }
 import ./presses { Press }
 
 pub data Settings {
   drag_distance: Size,          // A press that moves more pixels than this is a drag.
   double_click_delay: Size,     // Two clicks are a double-click if they start within this many ms,
   double_click_distance: Size,  // and within this many pixels.
+}
+
+pub fn Settings.get(self, name: SettingName) -> Size {
+  match name {
+    :drag_distance => @drag_distance
+    :double_click_delay => @double_click_delay
+    :double_click_distance => @double_click_distance
+  }
 }
 
 // What the desktop makes of one press.

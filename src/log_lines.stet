@@ -10,10 +10,11 @@ pub table Gesture | word: Str {
   other_button    | "right- or middle-click"
 }
 
-pub table SettingName   | word: Str {
-  drag_distance         | "drag-distance"
-  double_click_delay    | "double-click-delay"
-  double_click_distance | "double-click-distance"
+// A log spells a setting as `word`, and a report calls it `label`. Reports keep to this order.
+pub table SettingName   | word: Str               | label: Str              | unit: Str {
+  drag_distance         | "drag-distance"         | "drag distance"         | "px"
+  double_click_delay    | "double-click-delay"    | "double-click delay"    | "ms"
+  double_click_distance | "double-click-distance" | "double-click distance" | "px"
 }
 
 pub type Line = blank | setting(SettingName, Size) | event(time: Size, Event)

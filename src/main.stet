@@ -15,23 +15,30 @@ type Command =
   | replay(log: cli.FileOrDash, Trial)  // show what settings of your choice would do
 
 data Trial {
-  drag_distance: Size?,       // in pixels, if not the log's own
-  double_click_delay: Size?,  // in milliseconds, if not the log's own
+  drag_distance: Size?,          // in pixels, if not the log's own
+  double_click_delay: Size?,     // in milliseconds, if not the log's own
+  double_click_distance: Size?,  // in pixels, if not the log's own
 }
 
 Command is cli.Cli
 
 Trial is cli.Cli {
-  drag_distance as "--drag-distance PX", double_click_delay as "--double-click-delay MS"
+  drag_distance as "--drag-distance PX",
+  double_click_delay as "--double-click-delay MS",
+  double_click_distance as "--double-click-distance PX"
 }
 
 fn Trial.applied_to(self, current: Settings) -> Settings {
-  claim if @drag_distance is none and @double_click_delay is none { result == current }
+  claim if @drag_distance is none
+      and @double_click_delay is none
+      and @double_click_distance is none {
+    result == current
+  }
 
   Settings {
-    ..current,
     drag_distance: @drag_distance else current.drag_distance,
     double_click_delay: @double_click_delay else current.double_click_delay,
+    double_click_distance: @double_click_distance else current.double_click_distance,
   }
 }
 

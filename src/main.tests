@@ -54,6 +54,26 @@ test "replay lists what the chosen settings would block" with scenarios {
   })
 }
 
+test "replay tries a double-click distance" with scenarios {
+  events = ["0 ask double-click mail", samples.press(1000, 110), samples.press(1300, 127)]
+  expect_output("replay - --double-click-distance 17", events, """
+    2 presses in 1 attempt (1 from practice, 0 guessed).
+
+                           Current   Tried
+    drag distance             4 px    4 px
+    double-click delay      500 ms  500 ms
+    double-click distance    16 px   17 px
+    works first time             0       1
+    needs a retry                0       0
+    doesn't work                 1       0
+    score                        0       3
+
+    Helps 1 attempt (1 from practice, 0 guessed).
+    Harms 0 attempts.
+
+    """)
+}
+
 test "replay lists an attempt that would need a retry" with scenarios {
   log = samples.log_text([
     "0 ask drag photo",
@@ -157,13 +177,14 @@ test "recommend cures a slip, though his retry came within the new delay" with s
 
     Change to a drag distance of 8 px and a double-click delay of 800 ms.
 
-                        Current  Recommended
-    drag distance          4 px         8 px
-    double-click delay   500 ms       800 ms
-    works first time          0            2
-    needs a retry             1            0
-    doesn't work              1            0
-    score                     2            6
+                           Current  Recommended
+    drag distance             4 px         8 px
+    double-click delay      500 ms       800 ms
+    double-click distance    16 px        16 px
+    works first time             0            2
+    needs a retry                1            0
+    doesn't work                 1            0
+    score                        2            6
 
     Helps 2 attempts (2 from practice, 0 guessed).
     Harms 0 attempts.
@@ -183,13 +204,14 @@ test "replay doesn't call a cured slip blocked" with scenarios {
   expect_output("replay - --drag-distance 10 --double-click-delay 800", events, """
     4 presses in 2 attempts (2 from practice, 0 guessed).
 
-                        Current   Tried
-    drag distance          4 px   10 px
-    double-click delay   500 ms  800 ms
-    works first time          0       2
-    needs a retry             1       0
-    doesn't work              1       0
-    score                     2       6
+                           Current   Tried
+    drag distance             4 px   10 px
+    double-click delay      500 ms  800 ms
+    double-click distance    16 px   16 px
+    works first time             0       2
+    needs a retry                1       0
+    doesn't work                 1       0
+    score                        2       6
 
     Helps 2 attempts (2 from practice, 0 guessed).
     Harms 0 attempts.
@@ -206,13 +228,14 @@ test "a retry that's cured leaves out the retry after it" with scenarios {
   expect_output("replay - --drag-distance 6 --double-click-delay 800", events, """
     3 presses in 1 attempt (0 from practice, 1 guessed).
 
-                        Current   Tried
-    drag distance          4 px    6 px
-    double-click delay   500 ms  800 ms
-    works first time          0       0
-    needs a retry             1       1
-    doesn't work              0       0
-    score                     2       2
+                           Current   Tried
+    drag distance             4 px    6 px
+    double-click delay      500 ms  800 ms
+    double-click distance    16 px   16 px
+    works first time             0       0
+    needs a retry                1       1
+    doesn't work                 0       0
+    score                        2       2
 
     Helps 0 attempts.
     Harms 0 attempts.
@@ -231,13 +254,14 @@ test "a retry that's left out doesn't join the next attempt's click" with scenar
   expect_output("replay - --drag-distance 10 --double-click-delay 900", events, """
     3 presses in 2 attempts (2 from practice, 0 guessed).
 
-                        Current   Tried
-    drag distance          4 px   10 px
-    double-click delay   500 ms  900 ms
-    works first time          1       2
-    needs a retry             1       0
-    doesn't work              0       0
-    score                     5       6
+                           Current   Tried
+    drag distance             4 px   10 px
+    double-click delay      500 ms  900 ms
+    double-click distance    16 px   16 px
+    works first time             1       2
+    needs a retry                1       0
+    doesn't work                 0       0
+    score                        5       6
 
     Helps 1 attempt (1 from practice, 0 guessed).
     Harms 0 attempts.
@@ -257,13 +281,14 @@ test "a bounce within 50 ms still spoils a cured slip" with scenarios {
   expect_output("replay - --drag-distance 10 --double-click-delay 500", events, """
     4 presses in 2 attempts (2 from practice, 0 guessed).
 
-                        Current   Tried
-    drag distance          4 px   10 px
-    double-click delay   500 ms  500 ms
-    works first time          0       1
-    needs a retry             2       0
-    doesn't work              0       1
-    score                     4       3
+                           Current   Tried
+    drag distance             4 px   10 px
+    double-click delay      500 ms  500 ms
+    double-click distance    16 px   16 px
+    works first time             0       1
+    needs a retry                2       0
+    doesn't work                 0       1
+    score                        4       3
 
     Helps 1 attempt (1 from practice, 0 guessed).
     Harms 1 attempt (1 from practice, 0 guessed).
@@ -280,13 +305,14 @@ test "a slip that comes up outside its target still needs its retry" with scenar
   expect_output("replay - --drag-distance 10 --double-click-delay 800", events, """
     2 presses in 1 attempt (1 from practice, 0 guessed).
 
-                        Current   Tried
-    drag distance          4 px   10 px
-    double-click delay   500 ms  800 ms
-    works first time          0       0
-    needs a retry             1       1
-    doesn't work              0       0
-    score                     2       2
+                           Current   Tried
+    drag distance             4 px   10 px
+    double-click delay      500 ms  800 ms
+    double-click distance    16 px   16 px
+    works first time             0       0
+    needs a retry                1       1
+    doesn't work                 0       0
+    score                        2       2
 
     Helps 0 attempts.
     Harms 0 attempts.
@@ -305,13 +331,14 @@ test "a slip that would finish a double-click still needs its retry" with scenar
   expect_output("replay - --drag-distance 10 --double-click-delay 800", events, """
     3 presses in 2 attempts (2 from practice, 0 guessed).
 
-                        Current   Tried
-    drag distance          4 px   10 px
-    double-click delay   500 ms  800 ms
-    works first time          1       0
-    needs a retry             1       1
-    doesn't work              0       1
-    score                     5       2
+                           Current   Tried
+    drag distance             4 px   10 px
+    double-click delay      500 ms  800 ms
+    double-click distance    16 px   16 px
+    works first time             1       0
+    needs a retry                1       1
+    doesn't work                 0       1
+    score                        5       2
 
     Helps 0 attempts.
     Harms 1 attempt (1 from practice, 0 guessed).
@@ -334,13 +361,14 @@ test "two clicks that were each meant are still blocked, beside a guessed slip t
   expect_output("replay - --drag-distance 10 --double-click-delay 800", events, """
     4 presses in 3 attempts (0 from practice, 3 guessed).
 
-                        Current   Tried
-    drag distance          4 px   10 px
-    double-click delay   500 ms  800 ms
-    works first time          2       1
-    needs a retry             1       0
-    doesn't work              0       2
-    score                     8       3
+                           Current   Tried
+    drag distance             4 px   10 px
+    double-click delay      500 ms  800 ms
+    double-click distance    16 px   16 px
+    works first time             2       1
+    needs a retry                1       0
+    doesn't work                 0       2
+    score                        8       3
 
     Helps 1 attempt (0 from practice, 1 guessed).
     Harms 2 attempts (0 from practice, 2 guessed).
@@ -365,13 +393,14 @@ test "a drag that would be blocked is listed, though another button was held thr
   expect_output("replay - --drag-distance 10", events, """
     3 presses in 2 attempts (0 from practice, 2 guessed).
 
-                        Current   Tried
-    drag distance          4 px   10 px
-    double-click delay   500 ms  500 ms
-    works first time          2       1
-    needs a retry             0       0
-    doesn't work              0       1
-    score                     6       3
+                           Current   Tried
+    drag distance             4 px   10 px
+    double-click delay      500 ms  500 ms
+    double-click distance    16 px   16 px
+    works first time             2       1
+    needs a retry                0       0
+    doesn't work                 0       1
+    score                        6       3
 
     Helps 0 attempts.
     Harms 1 attempt (0 from practice, 1 guessed).
@@ -397,13 +426,14 @@ test "recommend says when he could still fling an icon, but no longer put it bac
 
     Change to a drag distance of 14 px and a double-click delay of 500 ms.
 
-                        Current  Recommended
-    drag distance          4 px        14 px
-    double-click delay   500 ms       500 ms
-    works first time          0            1
-    needs a retry             0            0
-    doesn't work              2            1
-    score                     0            3
+                           Current  Recommended
+    drag distance             4 px        14 px
+    double-click delay      500 ms       500 ms
+    double-click distance    16 px        16 px
+    works first time             0            1
+    needs a retry                0            0
+    doesn't work                 2            1
+    score                        0            3
 
     Helps 1 attempt (1 from practice, 0 guessed).
     Harms 0 attempts.
@@ -441,13 +471,14 @@ test "one fling in practice doesn't hide his real drags" with scenarios {
 
     Keep a drag distance of 4 px and a double-click delay of 500 ms.
 
-                        Current  Recommended
-    drag distance          4 px         4 px
-    double-click delay   500 ms       500 ms
-    works first time          2            2
-    needs a retry             0            0
-    doesn't work              1            1
-    score                     6            6
+                           Current  Recommended
+    drag distance             4 px         4 px
+    double-click delay      500 ms       500 ms
+    double-click distance    16 px        16 px
+    works first time             2            2
+    needs a retry                0            0
+    doesn't work                 1            1
+    score                        6            6
 
     Helps 0 attempts.
     Harms 0 attempts.
@@ -499,13 +530,14 @@ test "a task whose done line may be missing is pointed out" with scenarios {
 
     Change to a drag distance of 8 px and a double-click delay of 500 ms.
 
-                        Current  Recommended
-    drag distance          4 px         8 px
-    double-click delay   500 ms       500 ms
-    works first time          1            2
-    needs a retry             1            0
-    doesn't work              0            0
-    score                     5            6
+                           Current  Recommended
+    drag distance             4 px         8 px
+    double-click delay      500 ms       500 ms
+    double-click distance    16 px        16 px
+    works first time             1            2
+    needs a retry                1            0
+    doesn't work                 0            0
+    score                        5            6
 
     Helps 1 attempt (1 from practice, 0 guessed).
     Harms 0 attempts.
@@ -524,13 +556,14 @@ test "being unable to put an icon back is no help, and blocks the click after it
   expect_wide_output("replay - --drag-distance 14 --double-click-delay 500", events, """
     5 presses in 2 attempts (0 from practice, 2 guessed).
 
-                        Current   Tried
-    drag distance          4 px   14 px
-    double-click delay   500 ms  500 ms
-    works first time          0       0
-    needs a retry             1       0
-    doesn't work              1       2
-    score                     2       0
+                           Current   Tried
+    drag distance             4 px   14 px
+    double-click delay      500 ms  500 ms
+    double-click distance    16 px   16 px
+    works first time             0       0
+    needs a retry                1       0
+    doesn't work                 1       2
+    score                        2       0
 
     Helps 0 attempts.
     Harms 1 attempt (0 from practice, 1 guessed).
@@ -569,13 +602,14 @@ test "recommend passes over a distance at which he could fling an icon but not p
 
     Change to a drag distance of 20 px and a double-click delay of 500 ms.
 
-                        Current  Recommended
-    drag distance          4 px        20 px
-    double-click delay   500 ms       500 ms
-    works first time          0            1
-    needs a retry             2            1
-    doesn't work              0            0
-    score                     4            5
+                           Current  Recommended
+    drag distance             4 px        20 px
+    double-click delay      500 ms       500 ms
+    double-click distance    16 px        16 px
+    works first time             0            1
+    needs a retry                2            1
+    doesn't work                 0            0
+    score                        4            5
 
     Helps 1 attempt (1 from practice, 0 guessed).
     Harms 0 attempts.
@@ -596,13 +630,14 @@ test "a wobble before the drag that he was asked for is no reason to lower the d
 
     Keep a drag distance of 4 px and a double-click delay of 500 ms.
 
-                        Current  Recommended
-    drag distance          4 px         4 px
-    double-click delay   500 ms       500 ms
-    works first time          0            0
-    needs a retry             1            1
-    doesn't work              0            0
-    score                     2            2
+                           Current  Recommended
+    drag distance             4 px         4 px
+    double-click delay      500 ms       500 ms
+    double-click distance    16 px        16 px
+    works first time             0            0
+    needs a retry                1            1
+    doesn't work                 0            0
+    score                        2            2
 
     Helps 0 attempts.
     Harms 0 attempts.
@@ -642,13 +677,14 @@ test "the drag that he was asked for goes more than 3 px, whatever the distance"
   expect_wide_output("replay - --drag-distance 1 --double-click-delay 500", events, """
     2 presses in 2 attempts (2 from practice, 0 guessed).
 
-                        Current   Tried
-    drag distance          4 px    1 px
-    double-click delay   500 ms  500 ms
-    works first time          0       1
-    needs a retry             0       0
-    doesn't work              2       1
-    score                     0       3
+                           Current   Tried
+    drag distance             4 px    1 px
+    double-click delay      500 ms  500 ms
+    double-click distance    16 px   16 px
+    works first time             0       1
+    needs a retry                0       0
+    doesn't work                 2       1
+    score                        0       3
 
     Helps 1 attempt (1 from practice, 0 guessed).
     Harms 0 attempts.

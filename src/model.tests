@@ -56,9 +56,14 @@ table Slip     | px: Int | held: Int | button: Str {
 fn Slip.reach(self) -> Int { @px.abs() }
 
 // The log's own settings. The second delay isn't one of the search's steps.
-table Desktop | distance: Int | delay: Int {
-  usual       | 4             | 500
-  generous    | 10            | 730
+table Desktop | distance: Size | delay: Size | spread: Size {
+  usual       | 4              | 500         | 10
+  generous    | 10             | 730         | 10
+  strict      | 4              | 500         | 4
+}
+
+fn Desktop.settings(self) -> Settings {
+  Settings { drag_distance: @distance, double_click_delay: @delay, double_click_distance: @spread }
 }
 
 // Any other drag distance treats the generated slips as one of these does, and is a larger change.
@@ -74,7 +79,7 @@ data Recording { desktop: Desktop, presses: List<Timed> }
 
 fn record(desktop: Desktop, pushes: [Push]) -> (Session, Recording) {
   var text = "drag-distance {desktop.distance}\ndouble-click-delay {desktop.delay}\n"
-  text.add("{samples.desk.lines()[2..].join("\n")}\n")
+  text.add("double-click-distance {desktop.spread}\n{samples.desk.lines()[3..].join("\n")}\n")
   guessed = Aim { line: 0, source: "guess", verb: "", icon: none }
   var presses = List<Timed>(), time = 0, aim = copy guessed
   for push in pushes {
@@ -118,18 +123,18 @@ fn icon_at(x: Int) -> Icon? {
 }
 
 // Returns the verb for what each press does, or "" if it's nothing that he could have meant.
-fn actions(timed: [Timed], distance: Int, delay: Int) -> List<Str> {
+fn actions(timed: [Timed], settings: Settings) -> List<Str> {
   var did = List<Str>()
   for i, now in timed {
     if now.slip.button != "left" {
       did.push("right- or middle-click")
-    } else if now.slip.reach() > distance {
+    } else if now.slip.reach() > settings.drag_distance {
       did.push("drag")
     } else if i > 0
         and did[i - 1] == "click"
         and icon_at(timed[i - 1].x) == icon_at(now.x)
-        and (timed[i - 1].x - now.x).abs() <= 10
-        and now.time - timed[i - 1].time <= delay {
+        and (timed[i - 1].x - now.x).abs() <= settings.double_click_distance
+        and now.time - timed[i - 1].time <= settings.double_click_delay {
       did[i - 1] = if timed[i - 1].aim == now.aim { "double-click" } else { "" }
       did.push("")
     } else {
@@ -159,7 +164,7 @@ fn is_wobble(press: Timed, all: [Timed]) -> Bool {
 }
 
 // Returns the presses that he'd still have made under these settings.
-fn remaining(recording: Recording, distance: Int, delay: Int) -> List<Timed> {
+fn remaining(recording: Recording, settings: Settings) -> List<Timed> {
   var kept = List<Timed>(), left_out = List<Timed>()
   for now in recording.presses {
     if left_out.has(now) { continue }
@@ -167,7 +172,7 @@ fn remaining(recording: Recording, distance: Int, delay: Int) -> List<Timed> {
     is_cured = now.aim.verb == "click"
       and not now.puts_back
       and now.slip.reach() > recording.desktop.distance
-      and does_the_job(now, actions(kept, distance, delay)[kept.size - 1])
+      and does_the_job(now, actions(kept, settings)[kept.size - 1])
     if not is_cured { continue }
 
     later = recording.presses.filter(
@@ -184,9 +189,9 @@ fn remaining(recording: Recording, distance: Int, delay: Int) -> List<Timed> {
 // He's stuck if he'd still drag an icon away, but couldn't put it back.
 data Judged { aim: Aim, points: Int, is_stuck: Bool = false }
 
-fn judge(recording: Recording, distance: Int, delay: Int) -> List<Judged> {
-  timed = remaining(recording, distance, delay)
-  did = actions(timed, distance, delay)
+fn judge(recording: Recording, settings: Settings) -> List<Judged> {
+  timed = remaining(recording, settings)
+  did = actions(timed, settings)
   var judged = List<Judged>(), has_dragged = false
   for i, now in timed {
     is_first = now.line == now.aim.line
@@ -209,8 +214,8 @@ fn judge(recording: Recording, distance: Int, delay: Int) -> List<Judged> {
 data Change { aim: Aim, before: Int, after: Int, is_stuck: Bool }
 
 fn changes(recording: Recording, settings: Settings) -> List<Change> {
-  before = judge(recording, recording.desktop.distance, recording.desktop.delay)
-  after = judge(recording, settings.drag_distance, settings.double_click_delay)
+  before = judge(recording, recording.desktop.settings())
+  after = judge(recording, settings)
   List.filled_by(before.size, i => Change {
     aim: before[i].aim,
     before: before[i].points,
@@ -348,12 +353,14 @@ test "advice that has a cost matches the model" (pushes: Pushes) {
 fn expect_replays(desktop: Desktop, pushes: [Push]) {
   (session, recording) = record(desktop, pushes)
   for drag_distance in distances + [200] {
-    for delay in [100, 200, 500, 800, 2000, 5000] {
-      settings = Settings { ..session.log.settings, drag_distance, double_click_delay: delay }
-      all = changes(recording, settings)
-      expect session.outcomes(settings).map(outcome => Int(outcome.points))
-        == all.map(each => each.after)
-      expect_comparison(report.replay(session, settings), all)
+    for double_click_delay in [100, 200, 500, 800, 2000, 5000] {
+      for double_click_distance in [desktop.spread, 0, 15] {
+        settings = Settings { drag_distance, double_click_delay, double_click_distance }
+        all = changes(recording, settings)
+        expect session.outcomes(settings).map(outcome => Int(outcome.points))
+          == all.map(each => each.after)
+        expect_comparison(report.replay(session, settings), all)
+      }
     }
   }
 }
@@ -370,7 +377,7 @@ test "the replays around a slip match the model" (
     prompt: :click,
     place: :mail,
     pause,
-    slip: if desktop == :usual { :shaky } else { :shakier },
+    slip: if desktop == :generous { :shakier } else { :shaky },
   }
 
   expect_replays(desktop, earlier + [slip] + later)

@@ -2,6 +2,7 @@
 import unicode
 import ./attempts { Attempt }
 import ./desktop { Settings }
+import ./log_lines { SettingName }
 import ./presses { Intention }
 import ./recommend { Advice }
 import ./scoring { Outcome }
@@ -70,6 +71,10 @@ fn describe_settings(settings: Settings) -> Text {
     + "and a double-click delay of {settings.double_click_delay} ms"
 }
 
+fn describe_value(settings: Settings, name: SettingName) -> Text {
+  "{settings.get(name)} {name.unit}"
+}
+
 // Returns a report's first line, and a warning below it for each task that runs on.
 fn summary(session: Session) -> Text {
   presses = session.log.presses.size.with_noun("press", "presses")
@@ -103,11 +108,11 @@ fn comparison(session: Session, settings: Settings, title: Str) -> Text {
   after = session.outcomes(settings)
   changes = scoring.compare(before, after)
 
-  var rows: List<List<Text>> = [
-    ["", "Current", title],
-    ["drag distance", "{current.drag_distance} px", "{settings.drag_distance} px"],
-    ["double-click delay", "{current.double_click_delay} ms", "{settings.double_click_delay} ms"],
-  ]
+  var rows: List<List<Text>> = [["", "Current", title]]
+  for name in SettingName.all {
+    rows.push([name.label, describe_value(current, name), describe_value(settings, name)])
+  }
+
   for outcome in Outcome.all {
     rows.push([
       outcome.words,

@@ -2,13 +2,14 @@
 
 Change to a drag distance of 10 px and a double-click delay of 700 ms.
 
-                    Current  Recommended
-drag distance          4 px        10 px
-double-click delay   500 ms       700 ms
-works first time          5            9
-needs a retry             4            2
-doesn't work              4            2
-score                    23           31
+                       Current  Recommended
+drag distance             4 px        10 px
+double-click delay      500 ms       700 ms
+double-click distance    16 px        16 px
+works first time             5            9
+needs a retry                4            2
+doesn't work                 4            2
+score                       23           31
 
 Helps 6 attempts (4 from practice, 2 guessed).
 Harms 1 attempt (0 from practice, 1 guessed).

@@ -1,12 +1,13 @@
 24 presses in 13 attempts (5 from practice, 8 guessed).
 
-                    Current    Tried
-drag distance          4 px    40 px
-double-click delay   500 ms  1000 ms
-works first time          5        7
-needs a retry             4        2
-doesn't work              4        4
-score                    23       25
+                       Current    Tried
+drag distance             4 px    40 px
+double-click delay      500 ms  1000 ms
+double-click distance    16 px    16 px
+works first time             5        7
+needs a retry                4        2
+doesn't work                 4        4
+score                       23       25
 
 Helps 6 attempts (4 from practice, 2 guessed).
 Harms 3 attempts (0 from practice, 3 guessed).
