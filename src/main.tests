@@ -695,3 +695,75 @@ test "the drag that he was asked for goes more than 3 px, whatever the distance"
 
     """)
 }
+
+fn expect_report(command: Str, log: Str, stdout: Str) {
+  with_tool(() => {
+    expect run_command(command, input: log) == CommandResult { stdout }
+  })
+}
+
+// His clicks slip, and his double-clicks are slow and land apart. Two clicks and a nudge follow.
+const three_troubles = """
+  drag-distance 4
+  double-click-delay 500
+  double-click-distance 4
+  0 target mail 100 100 48 48
+  0 target next 300 100 90 32
+  0 target volume 300 300 16 24
+  1000 ask click mail
+  2000 down left 120 120
+  2100 up left 129 120
+  5000 ask click mail
+  6000 down left 120 120
+  6100 up left 126 120
+  9000 ask click mail
+  10000 down left 120 120
+  10100 up left 128 120
+  13000 ask double-click mail
+  14000 down left 120 120
+  14100 up left 120 120
+  14680 down left 130 120
+  14780 up left 130 120
+  17000 ask double-click mail
+  18000 down left 120 120
+  18100 up left 120 120
+  18700 down left 120 129
+  18800 up left 120 129
+  21000 ask double-click mail
+  22000 down left 120 120
+  22100 up left 120 120
+  22660 down left 111 120
+  22760 up left 111 120
+  25000 ask double-click mail
+  26000 down left 120 120
+  26100 up left 120 120
+  26560 down left 124 120
+  26660 up left 124 120
+  28000 done
+  40000 down left 320 110
+  40100 up left 320 110
+  40650 down left 327 110
+  40750 up left 327 110
+  50000 down left 305 310
+  50800 up left 312 310
+  """
+
+test "attempts says how far away a second click landed" with scenarios {
+  expect_report("attempts -", three_troubles, """
+    14 presses in 10 attempts (7 from practice, 3 guessed).
+    A guessed click moves up to 12 px in up to 600 ms. A guessed double-click takes up to 1020 ms.
+
+    Line    Time  Source    Meant              Now               What happened
+       8  0:02.0  practice  click mail         doesn't work      dragged 9 px
+      11  0:06.0  practice  click mail         doesn't work      dragged 6 px
+      14  0:10.0  practice  click mail         doesn't work      dragged 8 px
+      17  0:14.0  practice  double-click mail  doesn't work      clicked, clicked after 680 ms and 10 px away
+      22  0:18.0  practice  double-click mail  doesn't work      clicked, clicked after 700 ms and 9 px away
+      27  0:22.0  practice  double-click mail  doesn't work      clicked, clicked after 660 ms and 9 px away
+      32  0:26.0  practice  double-click mail  doesn't work      clicked, clicked after 560 ms
+      37  0:40.0  guess     click next         works first time  clicked
+      39  0:40.6  guess     click next         works first time  clicked
+      41  0:50.0  guess     drag volume        works first time  dragged 7 px
+
+    """)
+}

@@ -225,7 +225,10 @@ fn describe_press(session: Session, attempt: Attempt, i: Int) -> Text? {
     :click if role == :second => {
       first = session.log.presses[..i].last_where(each => each.button == :left)
         else panic("a second click follows a first")
+      apart = first.from.distance_to(press.from)
+      is_too_far = apart > session.log.settings.double_click_distance
       "clicked after {press.down_at - first.down_at} ms"
+        + if is_too_far { " and {apart} px away" } else { "" }
     }
     :click => "clicked"
   }

@@ -17,6 +17,24 @@ test "a slow double-click is timed from its first click, and not from a stray bu
   ]) == "clicked, stray right button, clicked after 700 ms"
 }
 
+test "a second click is called far away only beyond the log's own double-click distance" {
+  first = "0 ask double-click mail\n{press(0, 120, slip: 4)}"
+  expect what_happened([first, press(700, 130)]) == "clicked, clicked after 700 ms"
+  expect what_happened([first, press(300, 131)]) == "clicked, clicked after 300 ms and 11 px away"
+  expect what_happened([first, "300 down left 125 108", "400 up left 125 112"])
+    == "clicked, clicked after 300 ms and 12 px away"
+}
+
+test "a second click's distance is from the left press before it, and not from a stray button" {
+  expect what_happened([
+    "0 ask double-click mail",
+    "0 down left 120 120",
+    press(50, 124, held: 10, button: "right"),
+    "100 up left 120 120",
+    press(300, 132),
+  ]) == "clicked, stray right button, clicked after 300 ms and 12 px away"
+}
+
 test "the click that he was asked for isn't called a stray" {
   expect what_happened([
     "0 ask click mail",
