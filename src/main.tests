@@ -85,8 +85,8 @@ test "replay lists an attempt that would need a retry" with scenarios {
       Harms 1 attempt (1 from practice, 0 guessed).
 
       Would now need a retry:
-      Line    Time  Source    Meant       Now               What happened
-         8  0:00.0  practice  drag photo  works first time  dragged 8 px, dragged 16 px
+      Line    Time  Source    Meant       Now               Spared by keeping  What happened
+         8  0:00.0  practice  drag photo  works first time  drag distance      dragged 8 px, dragged 16 px
 
       """)
   })
@@ -294,8 +294,8 @@ test "a bounce within 50 ms still spoils a cured slip" with scenarios {
     Harms 1 attempt (1 from practice, 0 guessed).
 
     Deliberate actions that would be blocked:
-    Line    Time  Source    Meant       Now            What happened
-       7  0:01.0  practice  click mail  needs a retry  dragged 8 px, bounced
+    Line    Time  Source    Meant       Now            Spared by keeping  What happened
+       7  0:01.0  practice  click mail  needs a retry  drag distance      dragged 8 px, bounced
 
     """)
 }
@@ -344,8 +344,8 @@ test "a slip that would finish a double-click still needs its retry" with scenar
     Harms 1 attempt (1 from practice, 0 guessed).
 
     Deliberate actions that would be blocked:
-    Line    Time  Source    Meant       Now               What happened
-       7  0:01.0  practice  click mail  works first time  clicked
+    Line    Time  Source    Meant       Now               Spared by keeping                    What happened
+       7  0:01.0  practice  click mail  works first time  drag distance or double-click delay  clicked
 
     """)
 }
@@ -374,9 +374,9 @@ test "two clicks that were each meant are still blocked, beside a guessed slip t
     Harms 2 attempts (0 from practice, 2 guessed).
 
     Deliberate actions that would be blocked:
-    Line    Time  Source  Meant       Now               What happened
-       6  0:01.0  guess   click mail  works first time  clicked
-       8  0:01.7  guess   click mail  works first time  clicked
+    Line    Time  Source  Meant       Now               Spared by keeping   What happened
+       6  0:01.0  guess   click mail  works first time  double-click delay  clicked
+       8  0:01.7  guess   click mail  works first time  double-click delay  clicked
 
     """)
 }
@@ -406,8 +406,8 @@ test "a drag that would be blocked is listed, though another button was held thr
     Harms 1 attempt (0 from practice, 1 guessed).
 
     Deliberate actions that would be blocked:
-    Line    Time  Source  Meant        Now               What happened
-       9  0:09.0  guess   drag photos  works first time  dragged 8 px
+    Line    Time  Source  Meant        Now               Spared by keeping  What happened
+       9  0:09.0  guess   drag photos  works first time  drag distance      dragged 8 px
 
     """)
 }
@@ -569,8 +569,8 @@ test "being unable to put an icon back is no help, and blocks the click after it
     Harms 1 attempt (0 from practice, 1 guessed).
 
     Deliberate actions that would be blocked:
-    Line    Time  Source  Meant         Now            What happened
-      10  0:10.0  guess   click photos  needs a retry  dragged 20 px, put it back, clicked
+    Line    Time  Source  Meant         Now            Spared by keeping  What happened
+      10  0:10.0  guess   click photos  needs a retry  drag distance      dragged 20 px, put it back, clicked
 
     Would still be dragged, but putting it back would be blocked:
     Line    Time  Source  Meant         Now            What happened
@@ -766,4 +766,62 @@ test "attempts says how far away a second click landed" with scenarios {
       41  0:50.0  guess     drag volume        works first time  dragged 7 px
 
     """)
+}
+
+const wide_double_clicks = """
+  drag-distance 4
+  double-click-delay 500
+  double-click-distance 16
+  0 target mail 100 100 48 48
+  1000 ask double-click mail
+  2000 down left 120 120
+  2100 up left 120 120
+  2450 down left 130 120
+  2550 up left 130 120
+  5000 ask double-click mail
+  6000 down left 120 120
+  6100 up left 120 120
+  6400 down left 129 120
+  6500 up left 129 120
+  7500 down left 120 120
+  7600 up left 120 120
+  7800 down left 128 120
+  7900 up left 128 120
+  9000 ask double-click mail
+  10000 down left 120 120
+  10100 up left 120 120
+  10300 down left 122 120
+  10400 up left 122 120
+  11000 done
+  """
+
+test "replay says which setting to keep, or that no single one would do" with scenarios {
+  expect_report(
+    "replay - --double-click-delay 400 --double-click-distance 8",
+    wide_double_clicks,
+    """
+      8 presses in 3 attempts (3 from practice, 0 guessed).
+
+                             Current   Tried
+      drag distance             4 px    4 px
+      double-click delay      500 ms  400 ms
+      double-click distance    16 px    8 px
+      works first time             3       1
+      needs a retry                0       1
+      doesn't work                 0       1
+      score                        9       5
+
+      Helps 0 attempts.
+      Harms 2 attempts (2 from practice, 0 guessed).
+
+      Deliberate actions that would be blocked:
+      Line    Time  Source    Meant              Now               Spared by keeping  What happened
+         6  0:02.0  practice  double-click mail  works first time  no single setting  double-clicked
+
+      Would now need a retry:
+      Line    Time  Source    Meant              Now               Spared by keeping      What happened
+        11  0:06.0  practice  double-click mail  works first time  double-click distance  double-clicked, double-clicked
+
+      """,
+  )
 }

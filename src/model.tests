@@ -266,8 +266,11 @@ fn cells(row: Str) -> List<Str> {
 fn listed(printed: Str, heading: Str) -> List<Text> {
   listing = printed.cut_text("\n{heading}:\n").1 else return []
   listing.cut_text("\n\n").0.lines()[1..].map(row => {
-    [line, _, source, meant, now, _] = cells(row) else panic("a row has six cells")
-    "{line}|{source}|{meant}|{now}"
+    match cells(row) {
+      [line, _, source, meant, now, _] => "{line}|{source}|{meant}|{now}"
+      [line, _, source, meant, now, spared, _] => "{line}|{source}|{meant}|{now}|{spared}"
+      else => panic("a row has six or seven cells")
+    }
   })
 }
 
@@ -277,12 +280,32 @@ fn stuck_rows(all: [Change]) -> List<Text> {
   all.filter(each => each.is_stuck).map(each => each.row())
 }
 
-fn expect_comparison(printed: Str, all: [Change]) {
+// Returns the row of an attempt that's harmed, which ends with the settings that would spare it.
+fn harmed_row(recording: Recording, tried: Settings, harmed: Change) -> Text {
+  own = recording.desktop
+  var names = List<Str>()
+  for (name, kept) in [
+    ("drag distance", Settings { ..tried, drag_distance: own.distance }),
+    ("double-click delay", Settings { ..tried, double_click_delay: own.delay }),
+    ("double-click distance", Settings { ..tried, double_click_distance: own.spread }),
+  ] {
+    if judge(recording, kept).any(each => each.aim == harmed.aim and each.points >= harmed.before) {
+      names.push(name)
+    }
+  }
+
+  "{harmed.row()}|{if names.is_empty() { "no single setting" } else { names.join(" or ") }}"
+}
+
+fn expect_comparison(printed: Str, recording: Recording, settings: Settings) {
+  all = changes(recording, settings)
   expect listed(printed, stuck_heading) == stuck_rows(all)
   expect listed(printed, "Deliberate actions that would be blocked")
-    == all.filter(each => each.is_blocked()).map(each => each.row())
+    == all.filter(each => each.is_blocked()).map(each => harmed_row(recording, settings, each))
   expect listed(printed, "Would now need a retry")
-    == all.filter(each => each.before == 3 and each.after == 2).map(each => each.row())
+    == all
+      .filter(each => each.before == 3 and each.after == 2)
+      .map(each => harmed_row(recording, settings, each))
   expect listed(printed, "Still wouldn't work")
     == all.filter(each => each.before == 0 and each.after == 0).map(each => each.row())
 
@@ -322,7 +345,7 @@ fn expect_advice(desktop: Desktop, pushes: [Push]) {
   expect printed.contains("\n{verb} {described(advice.recommended)}.\n")
   all = changes(recording, advice.recommended)
   (comparison, rest) = printed.cut_text("\nTo harm nothing, ")
-  expect_comparison(comparison, all)
+  expect_comparison(comparison, recording, advice.recommended)
 
   harmless = changes(recording, advice.harmless)
   helped = harmless.filter(each => each.after > each.before)
@@ -356,10 +379,9 @@ fn expect_replays(desktop: Desktop, pushes: [Push]) {
     for double_click_delay in [100, 200, 500, 800, 2000, 5000] {
       for double_click_distance in [desktop.spread, 0, 15] {
         settings = Settings { drag_distance, double_click_delay, double_click_distance }
-        all = changes(recording, settings)
         expect session.outcomes(settings).map(outcome => Int(outcome.points))
-          == all.map(each => each.after)
-        expect_comparison(report.replay(session, settings), all)
+          == changes(recording, settings).map(each => each.after)
+        expect_comparison(report.replay(session, settings), recording, settings)
       }
     }
   }

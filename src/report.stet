@@ -18,7 +18,7 @@ pub spec fn lists_blocked(text: [u8], session: Session, settings: Settings) -> B
   now = session.outcomes(session.log.settings)
   blocked = scoring.newly_failing(now, session.outcomes(settings))
   heading = "\nDeliberate actions that would be blocked:\n"
-  blocked.is_empty() or text.contains(heading.bytes + attempt_table(session, blocked, now).bytes)
+  blocked.is_empty() or text.contains(heading.bytes + harm_table(session, settings, blocked).bytes)
 }
 
 // Lists every attempt, as it went under the log's own settings.
@@ -126,9 +126,11 @@ fn comparison(session: Session, settings: Settings, title: Str) -> Text {
   var text = unicode.format_table(rows, [:left, :right, :right])
   text.add("\nHelps {count_attempts(session, changes.helped)}.\n")
   text.add("Harms {count_attempts(session, changes.blocked + changes.slowed)}.\n")
-  text.add(section(session, "Deliberate actions that would be blocked", changes.blocked, before))
+  text.add(
+    harm_section(session, "Deliberate actions that would be blocked", settings, changes.blocked)
+  )
   text.add(put_back_section(session, settings))
-  text.add(section(session, "Would now need a retry", changes.slowed, before))
+  text.add(harm_section(session, "Would now need a retry", settings, changes.slowed))
   text.add(section(session, "Still wouldn't work", changes.still_failing, before))
   text
 }
@@ -145,6 +147,42 @@ fn section(session: Session, heading: Str, positions: [Int], outcomes: [Outcome]
   } else {
     "\n{heading}:\n{attempt_table(session, positions, outcomes)}"
   }
+}
+
+fn harm_section(session: Session, heading: Str, settings: Settings, positions: [Int]) -> Text {
+  if positions.is_empty() { "" } else { "\n{heading}:\n{harm_table(session, settings, positions)}" }
+}
+
+fn harm_table(session: Session, settings: Settings, positions: [Int]) -> Text {
+  claim result == unicode.format_table(harm_rows(session, settings, positions), [:right, :right])
+
+  unicode.format_table(harm_rows(session, settings, positions), [:right, :right])
+}
+
+// Returns the rows of attempts that these settings harm, which also say what would spare each.
+fn harm_rows(session: Session, settings: Settings, positions: [Int]) -> List<List<Text>> {
+  claim result.size == positions.size + 1
+  claim every k, position in positions {
+    attempt = session.attempts[position]
+    result[k + 1] is [line, _, _, meant, now, spared, _]
+      and line == "{session.log.presses[attempt.start].line}"
+      and meant == describe_intention(session, attempt.intention)
+      and now == session.outcomes(session.log.settings)[position].words
+      and spared == describe_spared(session.spared_by(settings, positions)[k])
+  }
+
+  column = 5
+  var rows = attempt_rows(session, positions, session.outcomes(session.log.settings))
+  rows[0].insert(column, "Spared by keeping")
+  for k, names in session.spared_by(settings, positions) {
+    rows[k + 1].insert(column, describe_spared(names))
+  }
+
+  rows
+}
+
+fn describe_spared(names: [SettingName]) -> Text {
+  if names.is_empty() { "no single setting" } else { names.map(name => name.label).join(" or ") }
 }
 
 fn attempt_table(session: Session, positions: [Int], outcomes: [Outcome]) -> Text {

@@ -169,3 +169,23 @@ test "every report begins by pointing out just the tasks that run on" (stretches
     expect printed.count("The task on line") == warnings.size
   }
 }
+
+test "any one of the three settings may be enough to spare an attempt" {
+  session = Session(read([press(0, 120), "700 ask click mail", press(700, 131, slip: 5)]))
+  settings = Settings { drag_distance: 5, double_click_delay: 700, double_click_distance: 11 }
+  expect replay(session, settings)
+    .contains("  drag distance or double-click delay or double-click distance  clicked\n")
+}
+
+test "a setting doesn't spare an attempt that would still need a retry" {
+  session = Session(read([
+    "0 ask double-click mail",
+    press(0, 120),
+    press(450, 130),
+    press(3000, 120),
+    press(3450, 120),
+  ]))
+  settings = Settings { drag_distance: 4, double_click_delay: 400, double_click_distance: 8 }
+  expect session.outcomes(Settings { ..settings, double_click_delay: 500 }) == [:on_retry]
+  expect replay(session, settings).contains("works first time  no single setting  ")
+}

@@ -4,6 +4,7 @@ import ./cures
 import ./desktop { Effect, Settings, is_still, would_join }
 import ./guess { Role }
 import ./hand { Hand }
+import ./log_lines { SettingName }
 import ./pointer_log { PointerLog }
 import ./scoring { Outcome, verdict }
 
@@ -75,6 +76,32 @@ pub fn Session.blocked_put_backs(self, settings: Settings) -> List<Int> {
   }
 
   blocked
+}
+
+// Returns, for each of the attempts at these positions, the changed settings that would spare it if
+// just that one were kept at the log's own value.
+pub fn Session.spared_by(self, settings: Settings, positions: [Int]) -> List<List<SettingName>> {
+  claim result.size == positions.size
+  claim every k, position in positions {
+    every name in SettingName.all {
+      kept = @outcomes(settings.keeping(name, @log.settings))
+      result[k].has(name)
+        == (settings.get(name) != @log.settings.get(name)
+          and kept[position].points >= @outcomes(@log.settings)[position].points)
+    }
+  }
+
+  now = @outcomes(@log.settings)
+  var spared = List.filled(positions.size, List<SettingName>())
+  for name in SettingName.all {
+    if settings.get(name) == @log.settings.get(name) { continue }
+    kept = @outcomes(settings.keeping(name, @log.settings))
+    for k, position in positions {
+      if kept[position].points >= now[position].points { spared[k].push(name) }
+    }
+  }
+
+  spared
 }
 
 // Says whether the attempt is at a click, and no press of it but press i could be that click.

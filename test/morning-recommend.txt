@@ -15,8 +15,8 @@ Helps 6 attempts (4 from practice, 2 guessed).
 Harms 1 attempt (0 from practice, 1 guessed).
 
 Deliberate actions that would be blocked:
-Line    Time  Source  Meant        Now               What happened
-  70  1:25.0  guess   drag volume  works first time  dragged 8 px
+Line    Time  Source  Meant        Now               Spared by keeping  What happened
+  70  1:25.0  guess   drag volume  works first time  drag distance      dragged 8 px
 
 Still wouldn't work:
 Line    Time  Source  Meant            Now           What happened

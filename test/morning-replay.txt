@@ -13,10 +13,10 @@ Helps 6 attempts (4 from practice, 2 guessed).
 Harms 3 attempts (0 from practice, 3 guessed).
 
 Deliberate actions that would be blocked:
-Line    Time  Source  Meant            Now               What happened
-  64  1:10.0  guess   click next-page  works first time  clicked
-  66  1:10.9  guess   click next-page  works first time  clicked
-  70  1:25.0  guess   drag volume      works first time  dragged 8 px
+Line    Time  Source  Meant            Now               Spared by keeping   What happened
+  64  1:10.0  guess   click next-page  works first time  double-click delay  clicked
+  66  1:10.9  guess   click next-page  works first time  double-click delay  clicked
+  70  1:25.0  guess   drag volume      works first time  drag distance       dragged 8 px
 
 Still wouldn't work:
 Line    Time  Source  Meant            Now           What happened
