@@ -31,7 +31,7 @@ test "recommend says when there's little to go on, or nothing to gain" with scen
       1 press in 1 attempt (0 from practice, 1 guessed).
       There's no practice in this log, so all of this rests on guesses.
 
-      Keep a drag distance of 4 px and a double-click delay of 500 ms.
+      Keep the current settings.
       """)
     expect run_command("recommend -", input: costly).stdout
       .ends_with("\nTo harm nothing, keep the current settings.\n")
@@ -424,7 +424,7 @@ test "recommend says when he could still fling an icon, but no longer put it bac
   expect_output("recommend -", events, """
     3 presses in 2 attempts (1 from practice, 1 guessed).
 
-    Change to a drag distance of 14 px and a double-click delay of 500 ms.
+    Change to a drag distance of 14 px.
 
                            Current  Recommended
     drag distance             4 px        14 px
@@ -469,7 +469,7 @@ test "one fling in practice doesn't hide his real drags" with scenarios {
   expect_wide_output("recommend -", events, """
     3 presses in 3 attempts (1 from practice, 2 guessed).
 
-    Keep a drag distance of 4 px and a double-click delay of 500 ms.
+    Keep the current settings.
 
                            Current  Recommended
     drag distance             4 px         4 px
@@ -528,7 +528,7 @@ test "a task whose done line may be missing is pointed out" with scenarios {
     4 presses in 2 attempts (2 from practice, 0 guessed).
     The task on line 11 runs for more than 30 s. Check that its done line isn't missing.
 
-    Change to a drag distance of 8 px and a double-click delay of 500 ms.
+    Change to a drag distance of 8 px.
 
                            Current  Recommended
     drag distance             4 px         8 px
@@ -600,7 +600,7 @@ test "recommend passes over a distance at which he could fling an icon but not p
   expect_wide_output("recommend -", events, """
     5 presses in 2 attempts (1 from practice, 1 guessed).
 
-    Change to a drag distance of 20 px and a double-click delay of 500 ms.
+    Change to a drag distance of 20 px.
 
                            Current  Recommended
     drag distance             4 px        20 px
@@ -628,7 +628,7 @@ test "a wobble before the drag that he was asked for is no reason to lower the d
   expect_wide_output("recommend -", events, """
     2 presses in 1 attempt (1 from practice, 0 guessed).
 
-    Keep a drag distance of 4 px and a double-click delay of 500 ms.
+    Keep the current settings.
 
                            Current  Recommended
     drag distance             4 px         4 px

@@ -320,9 +320,22 @@ fn expect_comparison(printed: Str, recording: Recording, settings: Settings) {
   }
 }
 
-fn described(settings: Settings) -> Text {
-  "a drag distance of {settings.drag_distance} px "
-    + "and a double-click delay of {settings.double_click_delay} ms"
+// Names the settings that either `settings` or `other` changes, with their values in `settings`.
+fn described(settings: Settings, other: Settings, own: Desktop) -> Text {
+  var parts = List<Text>()
+  if settings.drag_distance != own.distance or other.drag_distance != own.distance {
+    parts.push("a drag distance of {settings.drag_distance} px")
+  }
+
+  if settings.double_click_delay != own.delay or other.double_click_delay != own.delay {
+    parts.push("a double-click delay of {settings.double_click_delay} ms")
+  }
+
+  if settings.double_click_distance != own.spread or other.double_click_distance != own.spread {
+    parts.push("a double-click distance of {settings.double_click_distance} px")
+  }
+
+  if parts is [drag, delay, spread] { "{drag}, {delay} and {spread}" } else { parts.join(" and ") }
 }
 
 fn expect_advice(desktop: Desktop, pushes: [Push]) {
@@ -341,8 +354,14 @@ fn expect_advice(desktop: Desktop, pushes: [Push]) {
   }
 
   printed = report.recommendation(session, advice)
-  verb = if advice.recommended == current { "Keep" } else { "Change to" }
-  expect printed.contains("\n{verb} {described(advice.recommended)}.\n")
+  expect printed.contains(
+    if advice.recommended == current {
+      "\nKeep the current settings.\n"
+    } else {
+      "\nChange to {described(advice.recommended, current, desktop)}.\n"
+    }
+  )
+
   all = changes(recording, advice.recommended)
   (comparison, rest) = printed.cut_text("\nTo harm nothing, ")
   expect_comparison(comparison, recording, advice.recommended)
@@ -354,7 +373,7 @@ fn expect_advice(desktop: Desktop, pushes: [Push]) {
   } else if advice.harmless == current {
     "keep the current settings.\n"
   } else {
-    "use {described(advice.harmless)}.\nThat helps {counted(helped)}.\n"
+    "use {described(advice.harmless, advice.recommended, desktop)}.\nThat helps {counted(helped)}.\n"
   }
 
   expect (rest else "").cut_text("\n{stuck_heading}:\n").0 == offer

@@ -49,26 +49,40 @@ pub fn recommendation(session: Session, advice: Advice) -> Text {
     text.add("There's no practice in this log, so all of this rests on guesses.\n")
   }
 
-  verdict = if advice.recommended == session.log.settings { "Keep" } else { "Change to" }
-  text.add("\n{verdict} {describe_settings(advice.recommended)}.\n\n")
+  changed = changed_by([advice.recommended], session.log.settings)
+  if changed.is_empty() {
+    text.add("\nKeep the current settings.\n\n")
+  } else {
+    text.add("\nChange to {describe_settings(advice.recommended, changed)}.\n\n")
+  }
+
   text.add(comparison(session, advice.recommended, "Recommended"))
-  if advice.harmless != advice.recommended { text.add(harmless_choice(session, advice.harmless)) }
+  if advice.harmless != advice.recommended { text.add(harmless_choice(session, advice)) }
   text
 }
 
-fn harmless_choice(session: Session, harmless: Settings) -> Text {
+fn harmless_choice(session: Session, advice: Advice) -> Text {
   current = session.log.settings
+  harmless = advice.harmless
   if harmless == current { return "\nTo harm nothing, keep the current settings.\n" }
 
   helped = scoring.compare(session.outcomes(current), session.outcomes(harmless)).helped
-  "\nTo harm nothing, use {describe_settings(harmless)}.\n"
+  changed = changed_by([advice.recommended, harmless], current)
+  "\nTo harm nothing, use {describe_settings(harmless, changed)}.\n"
     + "That helps {count_attempts(session, helped)}.\n"
     + put_back_section(session, harmless)
 }
 
-fn describe_settings(settings: Settings) -> Text {
-  "a drag distance of {settings.drag_distance} px "
-    + "and a double-click delay of {settings.double_click_delay} ms"
+fn changed_by(suggestions: [Settings], current: Settings) -> List<SettingName> {
+  SettingName.all.filter(name => suggestions.any(each => each.get(name) != current.get(name)))
+}
+
+fn describe_settings(settings: Settings, names: [SettingName]) -> Text {
+  require not names.is_empty()
+
+  var parts = names.map(name => "a {name.label} of {describe_value(settings, name)}")
+  last = parts.remove(parts.size - 1)
+  if parts.is_empty() { last } else { "{parts.join(", ")} and {last}" }
 }
 
 fn describe_value(settings: Settings, name: SettingName) -> Text {

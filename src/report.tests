@@ -189,3 +189,16 @@ test "a setting doesn't spare an attempt that would still need a retry" {
   expect session.outcomes(Settings { ..settings, double_click_delay: 500 }) == [:on_retry]
   expect replay(session, settings).contains("works first time  no single setting  ")
 }
+
+test "the advice names what it changes, and the harmless advice what either one changes" {
+  session = Session(read([press(0, 120)]))
+  current = session.log.settings
+  recommended = Settings { ..current, drag_distance: 9, double_click_distance: 12 }
+  harmless = Settings { ..current, double_click_delay: 600 }
+  lines = recommendation(session, Advice { recommended, harmless }).lines().map(line => "{line}")
+  expect lines.has("Change to a drag distance of 9 px and a double-click distance of 12 px.")
+  expect lines.has(
+    "To harm nothing, use a drag distance of 4 px, a double-click delay of 600 ms "
+      + "and a double-click distance of 10 px."
+  )
+}
