@@ -10,7 +10,7 @@ import ./session { Session }
 
 // Finds the mouse settings that suit a shaky hand. LOG is a pointer log, or - for standard input.
 type Command =
-  | recommend(log: cli.FileOrDash)      // find the best drag distance and double-click delay
+  | recommend(log: cli.FileOrDash)      // find the best drag and double-click settings
   | attempts(log: cli.FileOrDash)       // list what each group of presses was meant to do
   | replay(log: cli.FileOrDash, Trial)  // show what settings of your choice would do
 

@@ -825,3 +825,78 @@ test "replay says which setting to keep, or that no single one would do" with sc
       """,
   )
 }
+
+test "recommend changes all three settings, and says which to keep for each blocked action"
+    with scenarios {
+  expect_report("recommend -", three_troubles, """
+    14 presses in 10 attempts (7 from practice, 3 guessed).
+
+    Change to a drag distance of 9 px, a double-click delay of 700 ms and a double-click distance of 12 px.
+
+                           Current  Recommended
+    drag distance             4 px         9 px
+    double-click delay      500 ms       700 ms
+    double-click distance     4 px        12 px
+    works first time             3            7
+    needs a retry                0            0
+    doesn't work                 7            3
+    score                        9           21
+
+    Helps 7 attempts (7 from practice, 0 guessed).
+    Harms 3 attempts (0 from practice, 3 guessed).
+
+    Deliberate actions that would be blocked:
+    Line    Time  Source  Meant        Now               Spared by keeping                            What happened
+      37  0:40.0  guess   click next   works first time  double-click delay or double-click distance  clicked
+      39  0:40.6  guess   click next   works first time  double-click delay or double-click distance  clicked
+      41  0:50.0  guess   drag volume  works first time  drag distance                                dragged 7 px
+
+    To harm nothing, use a drag distance of 6 px, a double-click delay of 600 ms and a double-click distance of 4 px.
+    That helps 2 attempts (2 from practice, 0 guessed).
+
+    """)
+}
+
+const far_second_clicks = """
+  drag-distance 4
+  double-click-delay 500
+  double-click-distance 4
+  0 target mail 100 100 48 48
+  1000 ask double-click mail
+  2000 down left 120 120
+  2100 up left 120 120
+  2300 down left 127 122
+  2400 up left 127 122
+  5000 ask double-click mail
+  6000 down left 120 120
+  6100 up left 120 120
+  6350 down left 118 130
+  6450 up left 118 130
+  9000 ask double-click mail
+  10000 down left 120 120
+  10100 up left 120 120
+  10300 down left 124 116
+  10400 up left 124 116
+  11000 done
+  """
+
+test "recommend widens the double-click distance where no delay would help" with scenarios {
+  expect_report("recommend -", far_second_clicks, """
+    6 presses in 3 attempts (3 from practice, 0 guessed).
+
+    Change to a double-click distance of 12 px.
+
+                           Current  Recommended
+    drag distance             4 px         4 px
+    double-click delay      500 ms       500 ms
+    double-click distance     4 px        12 px
+    works first time             1            3
+    needs a retry                0            0
+    doesn't work                 2            0
+    score                        3            9
+
+    Helps 2 attempts (2 from practice, 0 guessed).
+    Harms 0 attempts.
+
+    """)
+}

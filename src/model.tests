@@ -68,6 +68,7 @@ fn Desktop.settings(self) -> Settings {
 
 // Any other drag distance treats the generated slips as one of these does, and is a larger change.
 const distances: List<Size> = [2, 4, 7, 8, 10, 12, 17, 30]
+const usual_spreads: List<Size> = [8, 12, 16, 24, 32]
 
 data Push { prompt: Prompt?, place: Place, pause: Pause, slip: Slip }
 type Pushes = List<Push> where it.size <= 10
@@ -227,7 +228,7 @@ fn changes(recording: Recording, settings: Settings) -> List<Change> {
 fn Change.is_blocked(self) -> Bool { @before > 0 and @after == 0 }
 
 // A lower rank is better. It's none for settings that may not be suggested.
-fn rank(recording: Recording, settings: Settings, may_harm: Bool) -> (Int, Int, Int)? {
+fn rank(recording: Recording, settings: Settings, may_harm: Bool) -> List<Int>? {
   all = changes(recording, settings)
   practice = all.filter(each => each.aim.source == "practice")
   harmed = all.count(each => each.after < each.before)
@@ -237,7 +238,16 @@ fn rank(recording: Recording, settings: Settings, may_harm: Bool) -> (Int, Int, 
 
   change = 50 * (settings.drag_distance - recording.desktop.distance).abs()
     + (settings.double_click_delay - recording.desktop.delay).abs()
-  (-all.sum(each => each.after), harmed, change)
+    + 50 * (settings.double_click_distance - recording.desktop.spread).abs()
+  Settings { drag_distance, double_click_delay, double_click_distance } = settings
+  [
+    -all.sum(each => each.after),
+    harmed,
+    change,
+    drag_distance,
+    double_click_delay,
+    double_click_distance,
+  ]
 }
 
 fn counted(changed: [Change]) -> Text {
@@ -344,8 +354,15 @@ fn expect_advice(desktop: Desktop, pushes: [Push]) {
   advice = recommend.advise(session)
 
   delays = List.filled_by(37, step => Size(200 + 50 * step)) + [current.double_click_delay]
+  spreads = [desktop.spread] + usual_spreads.filter(px => px > desktop.spread)
   choices = distances.flat_map(drag_distance => {
-    delays.map(double_click_delay => Settings { ..current, drag_distance, double_click_delay })
+    delays.flat_map(double_click_delay => {
+      spreads.map(double_click_distance => Settings {
+        drag_distance,
+        double_click_delay,
+        double_click_distance,
+      })
+    })
   })
 
   for (chosen, may_harm) in [(advice.recommended, true), (advice.harmless, false)] {

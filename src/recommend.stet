@@ -9,6 +9,7 @@ const max_drag_distance = 100
 const min_delay = 200
 const max_delay = 2000
 const delay_step = 50
+const double_click_distances: List<Size> = [8, 12, 16, 24, 32]
 
 pub data Advice {
   recommended: Settings,
@@ -21,18 +22,30 @@ type Caution = may_harm | harms_nothing
 // Says whether the search should try these settings. The numbers are README.md's.
 spec fn is_in_range(settings: Settings, current: Settings) -> Bool {
   delay = settings.double_click_delay
+  apart = settings.double_click_distance
   (settings.drag_distance == current.drag_distance or 1 <= settings.drag_distance <= 100)
     and (delay == current.double_click_delay or (200 <= delay <= 2000 and delay % 50 == 0))
-    and settings.double_click_distance == current.double_click_distance
+    and (apart == current.double_click_distance
+      or (apart > current.double_click_distance and apart is 8 | 12 | 16 | 24 | 32))
 }
 
 spec fn size_of_change(settings: Settings, current: Settings) -> Int {
   50 * (settings.drag_distance - current.drag_distance).abs()
     + (settings.double_click_delay - current.double_click_delay).abs()
+    + 50 * (settings.double_click_distance - current.double_click_distance).abs()
 }
 
-spec fn is_nearer(one: Settings, other: Settings, current: Settings) -> Bool {
-  size_of_change(one, current) < size_of_change(other, current)
+// Says whether one choice is a smaller change than another, or else has the smaller values.
+spec fn wins_tie(one: Settings, other: Settings, current: Settings) -> Bool {
+  if size_of_change(one, current) != size_of_change(other, current) {
+    size_of_change(one, current) < size_of_change(other, current)
+  } else if one.drag_distance != other.drag_distance {
+    one.drag_distance < other.drag_distance
+  } else if one.double_click_delay != other.double_click_delay {
+    one.double_click_delay < other.double_click_delay
+  } else {
+    one.double_click_distance < other.double_click_distance
+  }
 }
 
 spec fn harmed(before: [Outcome], after: [Outcome]) -> Int {
@@ -41,14 +54,14 @@ spec fn harmed(before: [Outcome], after: [Outcome]) -> Int {
   range_list(0, before.size).count(i => after[i].points < before[i].points)
 }
 
-// Says whether one choice scores more than another, or else harms fewer attempts, or else is a
-// smaller change.
-spec fn beats(one: [Outcome], other: [Outcome], now: [Outcome], is_smaller_change: Bool) -> Bool {
+// Says whether one choice scores more than another, or else harms fewer attempts, or else wins
+// the tie.
+spec fn beats(one: [Outcome], other: [Outcome], now: [Outcome], wins_the_tie: Bool) -> Bool {
   require one.size == now.size, other.size == now.size
 
   if score(one) != score(other) { return score(one) > score(other) }
   if harmed(now, one) != harmed(now, other) { return harmed(now, one) < harmed(now, other) }
-  is_smaller_change
+  wins_the_tie
 }
 
 pub fn advise(session: Session) -> Advice {
@@ -78,7 +91,7 @@ pub fn advise(session: Session) -> Advice {
         session.outcomes(other),
         recommended,
         now,
-        is_nearer(other, result.recommended, current),
+        wins_tie(other, result.recommended, current),
       )
     }
   }
@@ -86,7 +99,7 @@ pub fn advise(session: Session) -> Advice {
   claim every other: Settings {
     if is_in_range(other, current)
         and is_allowed(session.attempts, now, session.outcomes(other), :harms_nothing) {
-      not beats(session.outcomes(other), harmless, now, is_nearer(other, result.harmless, current))
+      not beats(session.outcomes(other), harmless, now, wins_tie(other, result.harmless, current))
     }
   }
 
@@ -97,8 +110,8 @@ pub fn advise(session: Session) -> Advice {
   }
 }
 
-// Returns the settings to try, with the smallest changes first. A pixel counts as one step of
-// delay.
+// Returns the settings to try, with the smallest changes first, and then the smallest values. A
+// pixel counts as one step of delay.
 fn candidates(current: Settings) -> List<Settings> {
   claim every settings in result { is_in_range(settings, current) }
   claim every settings: Settings {
@@ -106,38 +119,46 @@ fn candidates(current: Settings) -> List<Settings> {
   }
 
   claim every j in 0..result.size {
-    every i in 0..j { not is_nearer(result[j], result[i], current) }
+    every i in 0..j { not wins_tie(result[j], result[i], current) }
   }
 
-  distances = distances_to_try(current.drag_distance)
-  delays = delays_to_try(current.double_click_delay)
-  var all = List<Settings>()
-  for row, drag_distance in distances {
-    invariant every settings in all { is_in_range(settings, current) }
-    invariant has_pairs(all, distances[..row], delays, current)
-
-    for column, double_click_delay in delays {
-      // The earlier rows are whole, and this one is done as far as `column`.
-      invariant has_pairs(all, distances[..row], delays, current)
-      invariant has_pairs(all, [drag_distance], delays[..column], current)
-
-      all.push(Settings { ..current, drag_distance, double_click_delay })
-    }
-  }
-
-  prove every settings: Settings {
-    if is_in_range(settings, current) { all.has(settings) }
-  }
+  var all = combinations(
+    drag_distances_to_try(current.drag_distance),
+    delays_to_try(current.double_click_delay),
+    double_click_distances_to_try(current.double_click_distance),
+  )
 
   all.sort_by(settings => {
-    (settings.drag_distance - current.drag_distance).abs() * delay_step
-      + (settings.double_click_delay - current.double_click_delay).abs()
+    pixels = (settings.drag_distance - current.drag_distance).abs()
+      + (settings.double_click_distance - current.double_click_distance).abs()
+    change = pixels * delay_step + (settings.double_click_delay - current.double_click_delay).abs()
+    (change, settings.drag_distance, settings.double_click_delay, settings.double_click_distance)
   })
 
   all
 }
 
-fn distances_to_try(current: Size) -> List<Size> {
+fn combinations(drags: [Size], delays: [Size], distances: [Size]) -> List<Settings> {
+  claim every settings: Settings {
+    result.has(settings)
+      == (drags.has(settings.drag_distance)
+        and delays.has(settings.double_click_delay)
+        and distances.has(settings.double_click_distance))
+  }
+
+  var all = List<Settings>()
+  for drag_distance in drags {
+    for double_click_delay in delays {
+      for double_click_distance in distances {
+        all.push(Settings { drag_distance, double_click_delay, double_click_distance })
+      }
+    }
+  }
+
+  all
+}
+
+fn drag_distances_to_try(current: Size) -> List<Size> {
   claim every px: Size {
     result.has(px) == (px == current or 1 <= px <= max_drag_distance)
   }
@@ -163,12 +184,8 @@ fn delays_to_try(current: Size) -> List<Size> {
   delays
 }
 
-spec fn has_pairs(all: [Settings], distances: [Size], delays: [Size], current: Settings) -> Bool {
-  every drag_distance in distances {
-    every double_click_delay in delays {
-      all.has(Settings { ..current, drag_distance, double_click_delay })
-    }
-  }
+fn double_click_distances_to_try(current: Size) -> List<Size> {
+  [current] + double_click_distances.filter(distance => distance > current)
 }
 
 // Returns the allowed choice that scores best, or the current settings if none beats them. Of
@@ -191,17 +208,12 @@ fn best(session: Session, choices: [Settings], caution: Caution) -> Settings {
   // Given the smallest changes first, it also breaks ties as it should.
   spec current = session.log.settings
   spec are_sorted = every j in 0..choices.size {
-    every i in 0..j { not is_nearer(choices[j], choices[i], current) }
+    every i in 0..j { not wins_tie(choices[j], choices[i], current) }
   }
 
   claim every other in choices {
     if is_allowed(session.attempts, now, session.outcomes(other), caution) {
-      not beats(
-        session.outcomes(other),
-        then,
-        now,
-        are_sorted and is_nearer(other, result, current),
-      )
+      not beats(session.outcomes(other), then, now, are_sorted and wins_tie(other, result, current))
     }
   }
 
@@ -225,7 +237,7 @@ fn best(session: Session, choices: [Settings], caution: Caution) -> Settings {
           session.outcomes(other),
           session.outcomes(chosen),
           before,
-          are_sorted and is_nearer(other, chosen, current),
+          are_sorted and wins_tie(other, chosen, current),
         )
       }
     }

@@ -76,3 +76,35 @@ test "the search reaches the ends of its range, and goes no farther" {
   expect advice_for([quick, press(201, 120)]).0 == (4, 200)
   expect advice_for([quick, press(200, 120)]).0 == (4, 500)
 }
+
+// Returns the double-click distance that's recommended for a double-click that lands `apart`.
+fn distance_for(own: Int, apart: Int) -> Size {
+  desk = samples.desk.replace("double-click-distance 10", "double-click-distance {own}")
+  log = samples.read_text(
+    "{desk}\n0 ask double-click mail\n{press(0, 100)}\n{press(300, 100 + apart)}"
+  )
+  advise(Session(log)).recommended.double_click_distance
+}
+
+test distance_for {
+  4, 4   => 4
+  4, 5   => 8
+  4, 9   => 12
+  4, 13  => 16
+  4, 17  => 24
+  4, 32  => 32
+  4, 33  => 4
+  13, 14 => 16
+}
+
+test "a double-click distance below the log's own isn't tried by default" {
+  // The clicks are 200 ms and 10 px apart, so only a smaller distance would part them.
+  session =
+    Session(read(["0 ask click mail", press(0, 120), "100 ask click mail", press(200, 130)]))
+  expect advise(session).recommended == session.log.settings
+}
+
+test "a tie goes to the smaller drag distance, even if that's the one that changes" {
+  // A drag distance of 3 px makes a drag of the second press, and a delay of 450 ms parts the two.
+  expect advice_for(["0 ask click mail", press(0, 120), press(480, 120, slip: 4)]).0 == (3, 500)
+}
