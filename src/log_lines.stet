@@ -10,11 +10,12 @@ pub table Gesture | word: Str {
   other_button    | "right- or middle-click"
 }
 
-// A log spells a setting as `word`, and a report calls it `label`. Reports keep to this order.
-pub table SettingName   | word: Str               | label: Str              | unit: Str {
-  drag_distance         | "drag-distance"         | "drag distance"         | "px"
-  double_click_delay    | "double-click-delay"    | "double-click delay"    | "ms"
-  double_click_distance | "double-click-distance" | "double-click distance" | "px"
+// A log spells a setting as `word`, and a report calls it `label`. Reports keep to this order. A
+// range of values goes up by `step`.
+pub table SettingName   | word: Str               | label: Str              | unit: Str | step: Size {
+  drag_distance         | "drag-distance"         | "drag distance"         | "px"      | 1
+  double_click_delay    | "double-click-delay"    | "double-click delay"    | "ms"      | 50
+  double_click_distance | "double-click-distance" | "double-click distance" | "px"      | 1
 }
 
 pub type Line = blank | setting(SettingName, Size) | event(time: Size, Event)
