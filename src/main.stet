@@ -3,6 +3,8 @@ import cli
 import io
 import system
 import ./desktop { Settings }
+import ./log_lines { SettingName }
+import ./offers { Offer }
 import ./pointer_log { PointerLog }
 import ./recommend
 import ./report
@@ -10,9 +12,15 @@ import ./session { Session }
 
 // Finds the mouse settings that suit a shaky hand. LOG is a pointer log, or - for standard input.
 type Command =
-  | recommend(log: cli.FileOrDash)      // find the best drag and double-click settings
-  | attempts(log: cli.FileOrDash)       // list what each group of presses was meant to do
-  | replay(log: cli.FileOrDash, Trial)  // show what settings of your choice would do
+  | recommend(log: cli.FileOrDash, Choices)  // find the best drag and double-click settings
+  | attempts(log: cli.FileOrDash)            // list what each group of presses was meant to do
+  | replay(log: cli.FileOrDash, Trial)       // show what settings of your choice would do
+
+data Choices {
+  drag_distance: Text?,          // the pixels that his desktop offers, as in 2-20,30, or keep
+  double_click_delay: Text?,     // the milliseconds, as in 200-600,900 (in steps of 50), or keep
+  double_click_distance: Text?,  // the pixels, as in 4-16,24, or keep
+}
 
 data Trial {
   drag_distance: Size?,          // in pixels, if not the log's own
@@ -22,10 +30,28 @@ data Trial {
 
 Command is cli.Cli
 
+Choices is cli.Cli {
+  drag_distance as "--drag-distance VALUES",
+  double_click_delay as "--double-click-delay VALUES",
+  double_click_distance as "--double-click-distance VALUES"
+}
+
 Trial is cli.Cli {
   drag_distance as "--drag-distance PX",
   double_click_delay as "--double-click-delay MS",
   double_click_distance as "--double-click-distance PX"
+}
+
+fn Choices.offer(self) -> Offer {
+  Offer {
+    drag_distances: read_values(:drag_distance, @drag_distance),
+    delays: read_values(:double_click_delay, @double_click_delay),
+    double_click_distances: read_values(:double_click_distance, @double_click_distance),
+  }
+}
+
+fn read_values(name: SettingName, option: Text?) -> List<Size>? {
+  offers.parse_values(name, try option)
 }
 
 fn Trial.applied_to(self, current: Settings) -> Settings {
@@ -59,7 +85,8 @@ fn run(command: Command) -> Text {
     any read_log(_) returned log {
       session = Session(log)
       match command {
-        :recommend(_) => result == report.recommendation(session, recommend.advise(session))
+        :recommend(_, choices) =>
+          result == report.recommendation(session, recommend.advise(session, choices.offer()))
         :attempts(_) => result == report.attempts(session)
         :replay(_, trial) => result == report.replay(session, trial.applied_to(log.settings))
       }
@@ -67,9 +94,10 @@ fn run(command: Command) -> Text {
   }
 
   match command {
-    :recommend(log) => {
+    :recommend(log, choices) => {
+      offer = choices.offer()
       session = Session(read_log(log))
-      report.recommendation(session, recommend.advise(session))
+      report.recommendation(session, recommend.advise(session, offer))
     }
     :attempts(log) => report.attempts(Session(read_log(log)))
     :replay(log, trial) => {
@@ -94,6 +122,7 @@ fn main() -> u8 {
   command = cli.read<Command>("meant") catch e { return cli.report(e) }
   output = run(command) catch e {
     return match e {
+      offers.BadValues(bad) => complain(2, bad.message)
       pointer_log.BadLog(bad) => complain(1, bad.message)
       io.Error(reason) => complain(2, "{reason}")
     }

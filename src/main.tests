@@ -140,7 +140,13 @@ test "the largest times, positions and settings are handled" with scenarios {
     {most} up left 2147483647 2147483647
     {most} down left 2147483647 -2147483648
     """
-  command = each("recommend -", "attempts -", "replay - --drag-distance 0")
+  ends = "0,{most}"
+  command = each(
+    "recommend -",
+    "recommend - --drag-distance {ends} --double-click-delay {ends} --double-click-distance {ends}",
+    "attempts -",
+    "replay - --drag-distance 0",
+  )
   with_tool(() => {
     run = run_command(command, input: log)
     expect run.exit_code == 0 and run.stdout.starts_with("2 presses in 1 attempt")
@@ -899,4 +905,127 @@ test "recommend widens the double-click distance where no delay would help" with
     Harms 0 attempts.
 
     """)
+}
+
+test "recommend keeps to what his desktop offers" with scenarios {
+  command = "recommend - --drag-distance keep --double-click-delay 230-600,900 "
+    + "--double-click-distance 6,20"
+  expect_report(command, three_troubles, """
+    14 presses in 10 attempts (7 from practice, 3 guessed).
+
+    Change to a double-click delay of 900 ms and a double-click distance of 20 px.
+
+                           Current  Recommended
+    drag distance             4 px         4 px
+    double-click delay      500 ms       900 ms
+    double-click distance     4 px        20 px
+    works first time             3            5
+    needs a retry                0            0
+    doesn't work                 7            5
+    score                        9           15
+
+    Helps 4 attempts (4 from practice, 0 guessed).
+    Harms 2 attempts (0 from practice, 2 guessed).
+
+    Deliberate actions that would be blocked:
+    Line    Time  Source  Meant       Now               Spared by keeping                            What happened
+      37  0:40.0  guess   click next  works first time  double-click delay or double-click distance  clicked
+      39  0:40.6  guess   click next  works first time  double-click delay or double-click distance  clicked
+
+    Still wouldn't work:
+    Line    Time  Source    Meant       Now           What happened
+       8  0:02.0  practice  click mail  doesn't work  dragged 9 px
+      11  0:06.0  practice  click mail  doesn't work  dragged 6 px
+      14  0:10.0  practice  click mail  doesn't work  dragged 8 px
+
+    To harm nothing, use a double-click delay of 580 ms and a double-click distance of 4 px.
+    That helps 1 attempt (1 from practice, 0 guessed).
+
+    """)
+}
+
+test "recommend keeps the current settings if nothing on offer helps" with scenarios {
+  expect_report("recommend - --double-click-distance 2-6", far_second_clicks, """
+    6 presses in 3 attempts (3 from practice, 0 guessed).
+
+    Keep the current settings.
+
+                           Current  Recommended
+    drag distance             4 px         4 px
+    double-click delay      500 ms       500 ms
+    double-click distance     4 px         4 px
+    works first time             1            1
+    needs a retry                0            0
+    doesn't work                 2            2
+    score                        3            3
+
+    Helps 0 attempts.
+    Harms 0 attempts.
+
+    Still wouldn't work:
+    Line    Time  Source    Meant              Now           What happened
+       6  0:02.0  practice  double-click mail  doesn't work  clicked, clicked after 300 ms and 7 px away
+      11  0:06.0  practice  double-click mail  doesn't work  clicked, clicked after 350 ms and 10 px away
+
+    """)
+}
+
+// One more pixel of either distance, or 50 ms more, would each make one of his tries work.
+const three_near_misses = """
+  drag-distance 4
+  double-click-delay 500
+  double-click-distance 4
+  0 target mail 100 100 48 48
+  1000 ask double-click mail
+  2000 down left 90 120
+  2100 up left 90 120
+  3000 down left 120 120
+  3100 up left 120 120
+  3550 down left 120 120
+  3650 up left 120 120
+  6000 down left 120 120
+  6100 up left 120 120
+  6300 down left 125 120
+  6400 up left 125 120
+  9000 down left 120 120
+  9100 up left 125 120
+  9300 down left 120 120
+  9400 up left 120 120
+  10000 done
+  """
+
+test "a tie goes to the smaller drag distance, and then the shorter delay" with scenarios {
+  expect_report("recommend - --double-click-distance 1-100", three_near_misses, """
+    7 presses in 1 attempt (1 from practice, 0 guessed).
+
+    Change to a double-click distance of 5 px.
+
+                           Current  Recommended
+    drag distance             4 px         4 px
+    double-click delay      500 ms       500 ms
+    double-click distance     4 px         5 px
+    works first time             0            0
+    needs a retry                0            1
+    doesn't work                 1            0
+    score                        0            2
+
+    Helps 1 attempt (1 from practice, 0 guessed).
+    Harms 0 attempts.
+
+    """)
+}
+
+test "wrong values are refused by their option's name, whatever the log is" with scenarios {
+  option = each("--drag-distance", "--double-click-delay", "--double-click-distance")
+  (values, reason) = each(
+    ("900-200", "has the range 900-200, which goes backward"),
+    ("0-5000", "has more than 100 different values"),
+    ("72057594037927937", "has the value 72057594037927937, which is too large"),
+    ("-1", "takes `keep`, or whole numbers and ranges such as `200-600,900`"),
+  )
+  input = each(far_second_clicks, "not a log")
+  with_tool(() => {
+    expect run_command("recommend - {option} {values}", input: input)
+      == CommandResult { exit_code: 2, stderr: "meant: {option} {reason}\n" }
+  })
 }

@@ -2,6 +2,7 @@
 // written from README.md. All that it takes from the program is what was guessed outside practice,
 // and which presses put an icon back.
 import ./desktop { Settings }
+import ./offers { Offer }
 import ./recommend
 import ./report
 import ./samples
@@ -348,14 +349,16 @@ fn described(settings: Settings, other: Settings, own: Desktop) -> Text {
   if parts is [drag, delay, spread] { "{drag}, {delay} and {spread}" } else { parts.join(" and ") }
 }
 
-fn expect_advice(desktop: Desktop, pushes: [Push]) {
+fn expect_advice(desktop: Desktop, pushes: [Push], offer: Offer = Offer {}) {
   (session, recording) = record(desktop, pushes)
   current = session.log.settings
-  advice = recommend.advise(session)
+  advice = recommend.advise(session, offer)
 
-  delays = List.filled_by(37, step => Size(200 + 50 * step)) + [current.double_click_delay]
-  spreads = [desktop.spread] + usual_spreads.filter(px => px > desktop.spread)
-  choices = distances.flat_map(drag_distance => {
+  drags = [desktop.distance] + (offer.drag_distances else distances)
+  delays = [desktop.delay] + (offer.delays else List.filled_by(37, step => Size(200 + 50 * step)))
+  spreads = [desktop.spread]
+    + (offer.double_click_distances else usual_spreads.filter(px => px > desktop.spread))
+  choices = drags.flat_map(drag_distance => {
     delays.flat_map(double_click_delay => {
       spreads.map(double_click_distance => Settings {
         drag_distance,
@@ -385,7 +388,7 @@ fn expect_advice(desktop: Desktop, pushes: [Push]) {
 
   harmless = changes(recording, advice.harmless)
   helped = harmless.filter(each => each.after > each.before)
-  offer = if all.all(each => each.after >= each.before) {
+  second_choice = if all.all(each => each.after >= each.before) {
     ""
   } else if advice.harmless == current {
     "keep the current settings.\n"
@@ -393,7 +396,7 @@ fn expect_advice(desktop: Desktop, pushes: [Push]) {
     "use {described(advice.harmless, advice.recommended, desktop)}.\nThat helps {counted(helped)}.\n"
   }
 
-  expect (rest else "").cut_text("\n{stuck_heading}:\n").0 == offer
+  expect (rest else "").cut_text("\n{stuck_heading}:\n").0 == second_choice
   if rest is some(text) { expect listed(text, stuck_heading) == stuck_rows(harmless) }
 }
 
@@ -407,6 +410,33 @@ test "advice that has a cost matches the model" (pushes: Pushes) {
   set_time_limit(120s)
   slip = Push { prompt: :done, place: :mail, pause: :away, slip: :shakier }
   expect_advice(:usual, pushes + [slip, Push { ..slip, slip: :nudge }, slip, slip])
+}
+
+// A few values for one setting, or none to leave it its default ones.
+type Notch = Int where 0 <= it <= 16
+type Notches = List<Notch> where it.size <= 4
+
+fn scaled(notches: Notches?, scale: Int) -> List<Size>? {
+  (try notches).map(notch => Size(scale * notch))
+}
+
+// A double-click that lands apart is seldom drawn, so this adds one.
+test "the advice within an offer matches the model" (
+  desktop: Desktop,
+  pushes: Pushes,
+  pause: Pause,
+  drags: Notches?,
+  delays: Notches?,
+  spreads: Notches?,
+) {
+  set_time_limit(120s)
+  first = Push { prompt: :double_click, place: :mail, pause: :away, slip: :still }
+  second = Push { prompt: none, place: :mail_edge, pause, slip: :small }
+  expect_advice(desktop, pushes + [first, second], Offer {
+    drag_distances: scaled(drags, 1),
+    delays: scaled(delays, 75),
+    double_click_distances: scaled(spreads, 1),
+  })
 }
 
 fn expect_replays(desktop: Desktop, pushes: [Push]) {

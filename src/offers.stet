@@ -3,6 +3,13 @@ import ./log_lines { SettingName }
 
 const max_values = 100
 
+// Each list replaces a setting's default values. It's none if the helper didn't give one.
+pub data Offer {
+  drag_distances: List<Size>? = none,
+  delays: List<Size>? = none,
+  double_click_distances: List<Size>? = none,
+}
+
 // Says why an option's values are refused.
 pub data BadValues { message: Text }
 

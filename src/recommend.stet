@@ -1,10 +1,12 @@
 // Searches for the settings under which the recorded attempts go best.
 import ./attempts { Attempt }
 import ./desktop { Settings }
+import ./offers { Offer }
 import ./scoring { Outcome, score }
 import ./session { Session }
 
-// The search covers these values, and the current ones. They take in what desktops usually offer.
+// The search covers these values unless others are offered. They take in what desktops usually
+// offer. The current values are always tried too.
 const max_drag_distance = 100
 const min_delay = 200
 const max_delay = 2000
@@ -20,13 +22,19 @@ pub data Advice {
 type Caution = may_harm | harms_nothing
 
 // Says whether the search should try these settings. The numbers are README.md's.
-spec fn is_in_range(settings: Settings, current: Settings) -> Bool {
+spec fn is_in_range(settings: Settings, current: Settings, offer: Offer) -> Bool {
+  drag = settings.drag_distance
   delay = settings.double_click_delay
   apart = settings.double_click_distance
-  (settings.drag_distance == current.drag_distance or 1 <= settings.drag_distance <= 100)
-    and (delay == current.double_click_delay or (200 <= delay <= 2000 and delay % 50 == 0))
-    and (apart == current.double_click_distance
-      or (apart > current.double_click_distance and apart is 8 | 12 | 16 | 24 | 32))
+  is_usual_delay = 200 <= delay <= 2000 and delay % 50 == 0
+  is_usual_apart = apart > current.double_click_distance and apart is 8 | 12 | 16 | 24 | 32
+  is_tried(drag, current.drag_distance, offer.drag_distances, 1 <= drag <= 100)
+    and is_tried(delay, current.double_click_delay, offer.delays, is_usual_delay)
+    and is_tried(apart, current.double_click_distance, offer.double_click_distances, is_usual_apart)
+}
+
+spec fn is_tried(value: Size, current: Size, offered: List<Size>?, is_default: Bool) -> Bool {
+  value == current or if offered is some(values) { values.has(value) } else { is_default }
 }
 
 spec fn size_of_change(settings: Settings, current: Settings) -> Int {
@@ -64,7 +72,7 @@ spec fn beats(one: [Outcome], other: [Outcome], now: [Outcome], wins_the_tie: Bo
   wins_the_tie
 }
 
-pub fn advise(session: Session) -> Advice {
+pub fn advise(session: Session, offer: Offer = Offer {}) -> Advice {
   spec now = session.outcomes(session.log.settings)
   spec recommended = session.outcomes(result.recommended)
   spec harmless = session.outcomes(result.harmless)
@@ -83,9 +91,10 @@ pub fn advise(session: Session) -> Advice {
 
   // Each suggestion is in the range, and nothing there that it could have been is better.
   spec current = session.log.settings
-  claim is_in_range(result.recommended, current) and is_in_range(result.harmless, current)
+  claim is_in_range(result.recommended, current, offer)
+    and is_in_range(result.harmless, current, offer)
   claim every other: Settings {
-    if is_in_range(other, current)
+    if is_in_range(other, current, offer)
         and is_allowed(session.attempts, now, session.outcomes(other), :may_harm) {
       not beats(
         session.outcomes(other),
@@ -97,13 +106,13 @@ pub fn advise(session: Session) -> Advice {
   }
 
   claim every other: Settings {
-    if is_in_range(other, current)
+    if is_in_range(other, current, offer)
         and is_allowed(session.attempts, now, session.outcomes(other), :harms_nothing) {
       not beats(session.outcomes(other), harmless, now, wins_tie(other, result.harmless, current))
     }
   }
 
-  choices = candidates(session.log.settings)
+  choices = candidates(session.log.settings, offer)
   Advice {
     recommended: best(session, choices, :may_harm),
     harmless: best(session, choices, :harms_nothing),
@@ -112,22 +121,25 @@ pub fn advise(session: Session) -> Advice {
 
 // Returns the settings to try, with the smallest changes first, and then the smallest values. A
 // pixel counts as one step of delay.
-fn candidates(current: Settings) -> List<Settings> {
-  claim every settings in result { is_in_range(settings, current) }
+fn candidates(current: Settings, offer: Offer) -> List<Settings> {
+  claim every settings in result { is_in_range(settings, current, offer) }
   claim every settings: Settings {
-    if is_in_range(settings, current) { result.has(settings) }
+    if is_in_range(settings, current, offer) { result.has(settings) }
   }
 
   claim every j in 0..result.size {
     every i in 0..j { not wins_tie(result[j], result[i], current) }
   }
 
-  var all = combinations(
-    drag_distances_to_try(current.drag_distance),
-    delays_to_try(current.double_click_delay),
-    double_click_distances_to_try(current.double_click_distance),
-  )
+  var drags = offer.drag_distances else default_drag_distances()
+  var delays = offer.delays else default_delays()
+  var distances = offer.double_click_distances
+    else double_click_distances.filter(distance => distance > current.double_click_distance)
+  drags.push_unique(current.drag_distance)
+  delays.push_unique(current.double_click_delay)
+  distances.push_unique(current.double_click_distance)
 
+  var all = combinations(drags, delays, distances)
   all.sort_by(settings => {
     pixels = (settings.drag_distance - current.drag_distance).abs()
       + (settings.double_click_distance - current.double_click_distance).abs()
@@ -158,34 +170,28 @@ fn combinations(drags: [Size], delays: [Size], distances: [Size]) -> List<Settin
   all
 }
 
-fn drag_distances_to_try(current: Size) -> List<Size> {
-  claim every px: Size {
-    result.has(px) == (px == current or 1 <= px <= max_drag_distance)
-  }
+fn default_drag_distances() -> List<Size> {
+  claim every px: Size { result.has(px) == (1 <= px <= max_drag_distance) }
 
-  var distances: List<Size> = [current]
-  for distance in 1..=max_drag_distance { distances.push_unique(distance) }
+  var distances = List<Size>()
+  for distance in 1..=max_drag_distance { distances.push(distance) }
 
   distances
 }
 
-fn delays_to_try(current: Size) -> List<Size> {
+fn default_delays() -> List<Size> {
   claim every ms: Size {
-    result.has(ms) == (ms == current or (min_delay <= ms <= max_delay and ms % delay_step == 0))
+    result.has(ms) == (min_delay <= ms <= max_delay and ms % delay_step == 0)
   }
 
-  var delays: List<Size> = [current]
+  var delays = List<Size>()
   for delay in min_delay..=max_delay by delay_step {
     invariant delay % delay_step == 0
 
-    delays.push_unique(delay)
+    delays.push(delay)
   }
 
   delays
-}
-
-fn double_click_distances_to_try(current: Size) -> List<Size> {
-  [current] + double_click_distances.filter(distance => distance > current)
 }
 
 // Returns the allowed choice that scores best, or the current settings if none beats them. Of

@@ -108,3 +108,31 @@ test "a tie goes to the smaller drag distance, even if that's the one that chang
   // A drag distance of 3 px makes a drag of the second press, and a delay of 450 ms parts the two.
   expect advice_for(["0 ask click mail", press(0, 120), press(480, 120, slip: 4)]).0 == (3, 500)
 }
+
+test "an offer may be 0 or below the log's own, and a last tie goes to the smaller distance" {
+  // 9 px would part the two clicks, and 11 px would join the double-click. Each is worth 6 points.
+  var events = "0 ask click mail\n{press(0, 120)}\n100 ask click mail\n{press(200, 130)}"
+  for time in [5000, 9000] {
+    events.add("\n{time} ask double-click bin\n{press(time, 520)}\n{press(time + 200, 531)}")
+  }
+
+  session = Session(read([events]))
+  (offered, chosen) = each(([11, 9], 9), ([9, 11], 9), ([0, 11], 11), ([0, 10], 0))
+  offer = Offer { double_click_distances: offered.map(px => Size(px)) }
+  expect advise(session, offer).recommended.double_click_distance == chosen
+}
+
+test "guesses can't outvote practice over a double-click distance that's offered" {
+  var events = "0 ask double-click bin\n{press(0, 520)}\n{press(200, 525)}\n400 done"
+  for time in 10_000..=90_000 by 10_000 {
+    events.add("\n{press(time, 120)}\n{press(time + 130, 125)}")
+  }
+
+  // A distance of 0 would stop each bounce from spoiling its click.
+  session = Session(read([events]))
+  current = session.log.settings
+  narrow = Settings { ..current, double_click_distance: 0 }
+  expect score(session.outcomes(narrow)) > score(session.outcomes(current))
+  offer = Offer { delays: [], double_click_distances: [0] }
+  expect advise(session, offer) == Advice { recommended: current, harmless: current }
+}
