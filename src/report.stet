@@ -175,6 +175,8 @@ fn harm_table(session: Session, settings: Settings, positions: [Int]) -> Text {
 
 // Returns the rows of attempts that these settings harm, which also say what would spare each.
 fn harm_rows(session: Session, settings: Settings, positions: [Int]) -> List<List<Text>> {
+  require every position in positions { 0 <= position < session.attempts.size }
+
   claim result.size == positions.size + 1
   claim every k, position in positions {
     attempt = session.attempts[position]

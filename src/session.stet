@@ -81,6 +81,8 @@ pub fn Session.blocked_put_backs(self, settings: Settings) -> List<Int> {
 // Returns, for each of the attempts at these positions, the changed settings that would spare it if
 // just that one were kept at the log's own value.
 pub fn Session.spared_by(self, settings: Settings, positions: [Int]) -> List<List<SettingName>> {
+  require every position in positions { 0 <= position < @attempts.size }
+
   claim result.size == positions.size
   claim every k, position in positions {
     every name in SettingName.all {
@@ -92,16 +94,11 @@ pub fn Session.spared_by(self, settings: Settings, positions: [Int]) -> List<Lis
   }
 
   now = @outcomes(@log.settings)
-  var spared = List.filled(positions.size, List<SettingName>())
-  for name in SettingName.all {
-    if settings.get(name) == @log.settings.get(name) { continue }
-    kept = @outcomes(settings.keeping(name, @log.settings))
-    for k, position in positions {
-      if kept[position].points >= now[position].points { spared[k].push(name) }
-    }
-  }
-
-  spared
+  if_kept = SettingName.all.map(name => @outcomes(settings.keeping(name, @log.settings)))
+  positions.map(position => SettingName.all.filter(name => {
+    settings.get(name) != @log.settings.get(name)
+      and if_kept[Int(name)][position].points >= now[position].points
+  }))
 }
 
 // Says whether the attempt is at a click, and no press of it but press i could be that click.
