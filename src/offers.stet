@@ -13,30 +13,64 @@ pub data Offer {
 // Says why an option's values are refused.
 pub data BadValues { message: Text }
 
-// Reads `keep`, or numbers and ranges such as `200-600,900`. Each value is in the result once.
+// A number by itself is a range from that number to itself.
+data Range { low: Size, high: Size }
+
+// Reads `keep`, or numbers and ranges such as `200-600,900`.
 pub fn parse_values(name: SettingName, text: Str) -> List<Size> {
-  claim if succeeds { result.size <= 100 }
+  if text == "keep" { return [] }
+  values_in(name, text.split(',').map(part => parse_range(name, part)))
+}
+
+spec fn Range.offers(self, name: SettingName, value: Size) -> Bool {
+  @low <= value <= @high and (name != :double_click_delay or (value - @low) % 50 == 0)
+}
+
+// This stops at the limit, so a huge range takes no longer than a small one.
+fn values_in(name: SettingName, ranges: [Range]) -> List<Size> {
+  claim if succeeds {
+    result.size <= 100 and every value: Size {
+      result.has(value) == ranges.any(range => range.offers(name, value))
+    }
+  }
 
   var values = List<Size>()
-  if text == "keep" { return values }
-  for part in text.split(',') {
-    (first, last) = part.cut('-')
-    low = parse_value(name, first)
-    high = parse_value(name, last else first)
-    if low > high {
-      fail refused(name, "has the range {low}-{high}, which goes backward")
+  for at, range in ranges {
+    invariant every other: Size {
+      values.has(other) == ranges[..at].any(done => done.offers(name, other))
     }
 
-    // This stops at the limit, so a huge range takes no longer than a small one.
-    for value in low..=high by name.step {
-      values.push_unique(value)
+    var value: Int = range.low
+    while value <= range.high {
+      invariant range.low <= value
+        and (name != :double_click_delay or (value - range.low) % 50 == 0)
+      invariant every other: Size {
+        values.has(other)
+          == (ranges[..at].any(done => done.offers(name, other))
+            or (range.offers(name, other) and other < value))
+      }
+
+      values.push_unique(Size(value))
       if values.size > max_values {
         fail refused(name, "has more than {max_values} different values")
       }
+
+      value += name.step
     }
   }
 
   values
+}
+
+fn parse_range(name: SettingName, text: Str) -> Range {
+  (first, last) = text.cut('-')
+  low = parse_value(name, first)
+  high = parse_value(name, last else first)
+  if low > high {
+    fail refused(name, "has the range {low}-{high}, which goes backward")
+  }
+
+  Range { low, high }
 }
 
 // A plus sign is allowed because `replay` allows one.
