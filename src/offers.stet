@@ -36,6 +36,7 @@ fn values_in(name: SettingName, ranges: [Range]) -> List<Size> {
 
   var values = List<Size>()
   for at, range in ranges {
+    // The earlier ranges are whole here. In the loop below, this one is done as far as `value`.
     invariant every other: Size {
       values.has(other) == ranges[..at].any(done => done.offers(name, other))
     }

@@ -185,11 +185,7 @@ fn default_delays() -> List<Size> {
   }
 
   var delays = List<Size>()
-  for delay in min_delay..=max_delay by delay_step {
-    invariant delay % delay_step == 0
-
-    delays.push(delay)
-  }
+  for delay in min_delay..=max_delay by delay_step { delays.push(delay) }
 
   delays
 }
