@@ -2,7 +2,14 @@
 
 ## Open questions
 
-None.
+1. **Should `--rows` shorten the lists of what would be blocked?** Its ticket asks for every list,
+   but SPEC.md and rules 4 and 8 say that those actions are listed, and it doesn't name them. For
+   now the rules win where they clash, so a report can still run past a page:
+   - `recommend` never shortens "Deliberate actions that would be blocked", nor "Would still be
+     dragged, but putting it back would be blocked" under either suggestion (rule 4).
+   - `replay` recommends nothing, so it shortens both. But it shows the first in full if a longer
+     delay or double-click distance is tried, and a row that would be left out has a press that
+     would be half of a double-click (rule 8).
 
 ## Rules that must always hold
 
@@ -25,6 +32,9 @@ None.
 12. Neither suggestion has a value that wasn't offered, other than the log's own, and no allowed
     combination of the offered values beats it. Rules 3 to 5 hold whatever is offered.
 13. Keeping a setting spares an attempt exactly when its row says so.
+14. `--rows` never changes which settings are suggested, or any score or count.
+15. In each list, the rows shown and the number left out add up to the rows that it has without
+    `--rows`.
 
 ## Other rules
 
@@ -60,6 +70,7 @@ Advising and reporting:
   number may begin with `+`, as for `replay`. `keep` stands alone, and VALUES has no spaces.
 - If an option is given twice, the last one counts, in `recommend` as in `replay`.
 - A wrong option is reported before the log is read.
+- The N of `--rows` may begin with `+`, and has to fit in a signed 64-bit integer.
 - "Change to" names just the settings that change. "To harm nothing, use" names each one that either
   suggestion changes.
 - Keeping a setting spares an attempt only if it then loses no points. So one that worked the first
