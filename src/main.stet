@@ -7,7 +7,7 @@ import ./log_lines { SettingName }
 import ./offers { Offer }
 import ./pointer_log { PointerLog }
 import ./recommend
-import ./report
+import ./report { MaxRows }
 import ./session { Session }
 
 // Finds the mouse settings that suit a shaky hand. LOG is a pointer log, or - for standard input.
@@ -20,6 +20,7 @@ data Choices {
   drag_distance: Text?,          // the pixels that his desktop offers, as in 2-20,30, or keep
   double_click_delay: Text?,     // the milliseconds, as in 200-600,900 (in steps of 50), or keep
   double_click_distance: Text?,  // the pixels, as in 4-16,24, or keep
+  rows: MaxRows?,                // the most rows in a list, unless it has blocked actions
 }
 
 data Trial {
@@ -33,7 +34,8 @@ Command is cli.Cli
 Choices is cli.Cli {
   drag_distance as "--drag-distance VALUES",
   double_click_delay as "--double-click-delay VALUES",
-  double_click_distance as "--double-click-distance VALUES"
+  double_click_distance as "--double-click-distance VALUES",
+  rows as "--rows N"
 }
 
 Trial is cli.Cli {
@@ -85,8 +87,11 @@ fn run(command: Command) -> Text {
     any read_log(_) returned log {
       session = Session(log)
       match command {
-        :recommend(_, choices) =>
-          result == report.recommendation(session, recommend.advise(session, choices.offer()))
+        :recommend(_, choices) => result == report.recommendation(
+          session,
+          recommend.advise(session, choices.offer()),
+          choices.rows,
+        )
         :attempts(_) => result == report.attempts(session)
         :replay(_, trial) => result == report.replay(session, trial.applied_to(log.settings))
       }
@@ -97,7 +102,7 @@ fn run(command: Command) -> Text {
     :recommend(log, choices) => {
       offer = choices.offer()
       session = Session(read_log(log))
-      report.recommendation(session, recommend.advise(session, offer))
+      report.recommendation(session, recommend.advise(session, offer), choices.rows)
     }
     :attempts(log) => report.attempts(Session(read_log(log)))
     :replay(log, trial) => {

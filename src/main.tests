@@ -1029,3 +1029,213 @@ test "wrong values are refused by their option's name, whatever the log is" with
       == CommandResult { exit_code: 2, stderr: "meant: {option} {reason}\n" }
   })
 }
+
+const four_slow_double_clicks = """
+  drag-distance 4
+  double-click-delay 500
+  double-click-distance 4
+  0 target mail 100 100 64 64
+  0 target photos 300 100 64 64
+  0 target volume 500 100 64 64
+  0 target crossword-puzzles 700 100 64 64
+  10000 ask click mail
+  10500 down left 132 132
+  10600 up left 140 132
+  16000 done
+  20000 ask double-click mail
+  20500 down left 132 132
+  20600 up left 132 132
+  21300 down left 132 132
+  21400 up left 132 132
+  26000 done
+  30000 ask double-click photos
+  30500 down left 332 132
+  30600 up left 332 132
+  31400 down left 332 132
+  31500 up left 332 132
+  36000 done
+  40000 ask double-click crossword-puzzles
+  40500 down left 732 132
+  40600 up left 732 132
+  41700 down left 732 132
+  41800 up left 732 132
+  46000 done
+  50000 ask double-click mail
+  50500 down left 132 132
+  50600 up left 132 132
+  51200 down left 132 132
+  51300 up left 132 132
+  56000 done
+  """
+
+test "recommend shortens a list, and fits its columns to the rows that are shown" with scenarios {
+  expect_report("recommend - --double-click-delay keep --rows 2", four_slow_double_clicks, """
+    9 presses in 5 attempts (5 from practice, 0 guessed).
+
+    Change to a drag distance of 8 px.
+
+                           Current  Recommended
+    drag distance             4 px         8 px
+    double-click delay      500 ms       500 ms
+    double-click distance     4 px         4 px
+    works first time             0            1
+    needs a retry                0            0
+    doesn't work                 5            4
+    score                        0            3
+
+    Helps 1 attempt (1 from practice, 0 guessed).
+    Harms 0 attempts.
+
+    Still wouldn't work:
+    Line    Time  Source    Meant                Now           What happened
+      13  0:20.5  practice  double-click mail    doesn't work  clicked, clicked after 800 ms
+      19  0:30.5  practice  double-click photos  doesn't work  clicked, clicked after 900 ms
+    And 2 more.
+
+    """)
+}
+
+test "a list with just as many rows as were asked for is whole" with scenarios {
+  expect_report("recommend - --double-click-delay keep --rows 4", four_slow_double_clicks, """
+    9 presses in 5 attempts (5 from practice, 0 guessed).
+
+    Change to a drag distance of 8 px.
+
+                           Current  Recommended
+    drag distance             4 px         8 px
+    double-click delay      500 ms       500 ms
+    double-click distance     4 px         4 px
+    works first time             0            1
+    needs a retry                0            0
+    doesn't work                 5            4
+    score                        0            3
+
+    Helps 1 attempt (1 from practice, 0 guessed).
+    Harms 0 attempts.
+
+    Still wouldn't work:
+    Line    Time  Source    Meant                           Now           What happened
+      13  0:20.5  practice  double-click mail               doesn't work  clicked, clicked after 800 ms
+      19  0:30.5  practice  double-click photos             doesn't work  clicked, clicked after 900 ms
+      25  0:40.5  practice  double-click crossword-puzzles  doesn't work  clicked, clicked after 1200 ms
+      31  0:50.5  practice  double-click mail               doesn't work  clicked, clicked after 700 ms
+
+    """)
+}
+
+const slips_and_a_nudge = """
+  drag-distance 4
+  double-click-delay 500
+  double-click-distance 4
+  0 target mail 100 100 64 64
+  0 target photos 300 100 64 64
+  0 target volume 500 100 64 64
+  0 target crossword-puzzles 700 100 64 64
+  10000 ask click mail
+  10500 down left 132 132
+  10600 up left 138 132
+  16000 done
+  20000 ask click photos
+  20500 down left 332 132
+  20600 up left 342 132
+  26000 done
+  30000 ask click mail
+  30500 down left 132 132
+  30600 up left 141 132
+  36000 done
+  40500 down left 532 132
+  41500 up left 540 132
+  50000 ask double-click mail
+  50500 down left 132 132
+  50600 up left 132 132
+  51300 down left 132 132
+  51400 up left 132 132
+  56000 done
+  60000 ask double-click photos
+  60500 down left 332 132
+  60600 up left 332 132
+  61400 down left 332 132
+  61500 up left 332 132
+  66000 done
+  70000 ask double-click mail
+  70500 down left 132 132
+  70600 up left 132 132
+  71200 down left 132 132
+  71300 up left 132 132
+  76000 done
+  """
+
+test "the advice that harms nothing follows a shortened list" with scenarios {
+  expect_report("recommend - --double-click-delay keep --rows 1", slips_and_a_nudge, """
+    10 presses in 7 attempts (6 from practice, 1 guessed).
+
+    Change to a drag distance of 10 px.
+
+                           Current  Recommended
+    drag distance             4 px        10 px
+    double-click delay      500 ms       500 ms
+    double-click distance     4 px         4 px
+    works first time             1            3
+    needs a retry                0            0
+    doesn't work                 6            4
+    score                        3            9
+
+    Helps 3 attempts (3 from practice, 0 guessed).
+    Harms 1 attempt (0 from practice, 1 guessed).
+
+    Deliberate actions that would be blocked:
+    Line    Time  Source  Meant        Now               Spared by keeping  What happened
+      20  0:40.5  guess   drag volume  works first time  drag distance      dragged 8 px
+
+    Still wouldn't work:
+    Line    Time  Source    Meant              Now           What happened
+      23  0:50.5  practice  double-click mail  doesn't work  clicked, clicked after 800 ms
+    And 2 more.
+
+    To harm nothing, use a drag distance of 6 px.
+    That helps 1 attempt (1 from practice, 0 guessed).
+
+    """)
+}
+
+test "recommend lists all that either suggestion would block, however few rows are asked for"
+    with scenarios {
+  // Curing the six slips blocks two nudges, and two drags that put an icon back.
+  var events = List<Text>()
+  for i in 0..2 {
+    events.push(samples.press(20_000 * i, 120, slip: 8, held: 900))
+    events.push(samples.press(20_000 * i + 10_000, 120, slip: 12))
+    events.push(samples.press(20_000 * i + 11_000, 120, slip: -7, held: 900))
+  }
+
+  for i in 0..6 {
+    events.push(samples.press(40_000 + 10_000 * i, 320, slip: if i < 3 { 7 } else { 10 }))
+  }
+
+  log = samples.log_text(events)
+  with_tool(() => {
+    whole = run_command("recommend - --drag-distance 7,10", input: log).stdout
+    short = run_command("recommend - --drag-distance 7,10 --rows 1", input: log).stdout
+    expect whole.count("  dragged 8 px\n") == 2 and whole.count(", put it back\n") == 6
+
+    // Only "Still wouldn't work" loses a row.
+    (above, below) = whole.cut_text("Still wouldn't work:\n")
+    rest = (below else "").lines()
+    expect short
+      == "{above}Still wouldn't work:\n{rest[..2].join("\n")}\nAnd 1 more.\n{rest[3..].join("\n")}\n"
+  })
+}
+
+test "a wrong number of rows is refused by the option's name, whatever the log is" with scenarios {
+  (rows, reason) = each(
+    ("0", "--rows: has to be 1 or more"),
+    ("-1", "--rows: has to be 1 or more"),
+    ("few", "--rows has to be an integer"),
+    ("1.5", "--rows has to be an integer"),
+  )
+  input = each(four_slow_double_clicks, "not a log")
+  with_tool(() => {
+    expect run_command("recommend - --rows {rows}", input: input)
+      == CommandResult { exit_code: 2, stderr: "meant: {reason} (see --help)\n" }
+  })
+}

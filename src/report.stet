@@ -12,6 +12,9 @@ import ./session { Session }
 // A task whose presses go on for longer than this may have swallowed what he did after it.
 const long_task_ms = 30_000
 
+// The most rows that a list of attempts shows. Where it's none, the list shows them all.
+pub type MaxRows = Int where it >= 1, "has to be 1 or more"
+
 // Says whether a report has a table of just the attempts that these settings would block, if there
 // are any.
 pub spec fn lists_blocked(text: [u8], session: Session, settings: Settings) -> Bool {
@@ -34,10 +37,11 @@ pub fn attempts(session: Session) -> Text {
 pub fn replay(session: Session, settings: Settings) -> Text {
   claim lists_blocked(result, session, settings)
 
-  "{summary(session)}\n\n{comparison(session, settings, "Tried")}"
+  "{summary(session)}\n\n{comparison(session, settings, "Tried", none)}"
 }
 
-pub fn recommendation(session: Session, advice: Advice) -> Text {
+// Whatever either suggestion would block is listed in full, so `max_rows` is for the other lists.
+pub fn recommendation(session: Session, advice: Advice, max_rows: MaxRows? = none) -> Text {
   claim lists_blocked(result, session, advice.recommended)
 
   if session.attempts.is_empty() {
@@ -56,7 +60,7 @@ pub fn recommendation(session: Session, advice: Advice) -> Text {
     text.add("\nChange to {describe_settings(advice.recommended, changed)}.\n\n")
   }
 
-  text.add(comparison(session, advice.recommended, "Recommended"))
+  text.add(comparison(session, advice.recommended, "Recommended", max_rows))
   if advice.harmless != advice.recommended { text.add(harmless_choice(session, advice)) }
   text
 }
@@ -114,7 +118,7 @@ fn count_attempts(session: Session, positions: [Int]) -> Text {
   "{total} ({known.with_commas()} from practice, {(positions.size - known).with_commas()} guessed)"
 }
 
-fn comparison(session: Session, settings: Settings, title: Str) -> Text {
+fn comparison(session: Session, settings: Settings, title: Str, max_rows: MaxRows?) -> Text {
   claim lists_blocked(result, session, settings)
 
   current = session.log.settings
@@ -141,30 +145,57 @@ fn comparison(session: Session, settings: Settings, title: Str) -> Text {
   text.add("\nHelps {count_attempts(session, changes.helped)}.\n")
   text.add("Harms {count_attempts(session, changes.blocked + changes.slowed)}.\n")
   text.add(
-    harm_section(session, "Deliberate actions that would be blocked", settings, changes.blocked)
+    harm_section(
+      session,
+      "Deliberate actions that would be blocked",
+      settings,
+      changes.blocked,
+      none,
+    )
   )
   text.add(put_back_section(session, settings))
-  text.add(harm_section(session, "Would now need a retry", settings, changes.slowed))
-  text.add(section(session, "Still wouldn't work", changes.still_failing, before))
+  text.add(harm_section(session, "Would now need a retry", settings, changes.slowed, max_rows))
+  text.add(section(session, "Still wouldn't work", changes.still_failing, before, max_rows))
   text
 }
 
 fn put_back_section(session: Session, settings: Settings) -> Text {
   heading = "Would still be dragged, but putting it back would be blocked"
   now = session.outcomes(session.log.settings)
-  section(session, heading, session.blocked_put_backs(settings), now)
+  section(session, heading, session.blocked_put_backs(settings), now, none)
 }
 
-fn section(session: Session, heading: Str, positions: [Int], outcomes: [Outcome]) -> Text {
-  if positions.is_empty() {
-    ""
+fn section(
+  session: Session,
+  heading: Str,
+  positions: [Int],
+  outcomes: [Outcome],
+  max_rows: MaxRows?,
+) -> Text {
+  if positions.is_empty() { return "" }
+  (shown, last_line) = shorten(positions, max_rows)
+  "\n{heading}:\n{attempt_table(session, shown, outcomes)}{last_line}"
+}
+
+fn harm_section(
+  session: Session,
+  heading: Str,
+  settings: Settings,
+  positions: [Int],
+  max_rows: MaxRows?,
+) -> Text {
+  if positions.is_empty() { return "" }
+  (shown, last_line) = shorten(positions, max_rows)
+  "\n{heading}:\n{harm_table(session, settings, shown)}{last_line}"
+}
+
+// Returns the attempts that a list shows, and the line that counts the rest, if there are any.
+fn shorten(positions: [Int], max_rows: MaxRows?) -> ([Int], Text) {
+  if max_rows is some(most) and positions.size > most {
+    (positions[..most], "And {(positions.size - most).with_commas()} more.\n")
   } else {
-    "\n{heading}:\n{attempt_table(session, positions, outcomes)}"
+    (positions, "")
   }
-}
-
-fn harm_section(session: Session, heading: Str, settings: Settings, positions: [Int]) -> Text {
-  if positions.is_empty() { "" } else { "\n{heading}:\n{harm_table(session, settings, positions)}" }
 }
 
 fn harm_table(session: Session, settings: Settings, positions: [Int]) -> Text {
