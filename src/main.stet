@@ -27,6 +27,7 @@ data Trial {
   drag_distance: Size?,          // in pixels, if not the log's own
   double_click_delay: Size?,     // in milliseconds, if not the log's own
   double_click_distance: Size?,  // in pixels, if not the log's own
+  rows: MaxRows?,                // the most rows in a list, unless that would hide joined clicks
 }
 
 Command is cli.Cli
@@ -41,7 +42,8 @@ Choices is cli.Cli {
 Trial is cli.Cli {
   drag_distance as "--drag-distance PX",
   double_click_delay as "--double-click-delay MS",
-  double_click_distance as "--double-click-distance PX"
+  double_click_distance as "--double-click-distance PX",
+  rows as "--rows N"
 }
 
 fn Choices.offer(self) -> Offer {
@@ -93,7 +95,8 @@ fn run(command: Command) -> Text {
           choices.rows,
         )
         :attempts(_) => result == report.attempts(session)
-        :replay(_, trial) => result == report.replay(session, trial.applied_to(log.settings))
+        :replay(_, trial) =>
+          result == report.replay(session, trial.applied_to(log.settings), trial.rows)
       }
     }
   }
@@ -107,7 +110,7 @@ fn run(command: Command) -> Text {
     :attempts(log) => report.attempts(Session(read_log(log)))
     :replay(log, trial) => {
       session = Session(read_log(log))
-      report.replay(session, trial.applied_to(session.log.settings))
+      report.replay(session, trial.applied_to(session.log.settings), trial.rows)
     }
   }
 }

@@ -1233,9 +1233,122 @@ test "a wrong number of rows is refused by the option's name, whatever the log i
     ("few", "--rows has to be an integer"),
     ("1.5", "--rows has to be an integer"),
   )
+  command = each("recommend", "replay")
   input = each(four_slow_double_clicks, "not a log")
   with_tool(() => {
-    expect run_command("recommend - --rows {rows}", input: input)
+    expect run_command("{command} - --rows {rows}", input: input)
       == CommandResult { exit_code: 2, stderr: "meant: {reason} (see --help)\n" }
+  })
+}
+
+test "replay shortens a list" with scenarios {
+  expect_report("replay - --double-click-delay 700 --rows 3", four_slow_double_clicks, """
+    9 presses in 5 attempts (5 from practice, 0 guessed).
+
+                           Current   Tried
+    drag distance             4 px    4 px
+    double-click delay      500 ms  700 ms
+    double-click distance     4 px    4 px
+    works first time             0       1
+    needs a retry                0       0
+    doesn't work                 5       4
+    score                        0       3
+
+    Helps 1 attempt (1 from practice, 0 guessed).
+    Harms 0 attempts.
+
+    Still wouldn't work:
+    Line    Time  Source    Meant                Now           What happened
+       9  0:10.5  practice  click mail           doesn't work  dragged 8 px
+      13  0:20.5  practice  double-click mail    doesn't work  clicked, clicked after 800 ms
+      19  0:30.5  practice  double-click photos  doesn't work  clicked, clicked after 900 ms
+    And 1 more.
+
+    """)
+}
+
+const drags_tried_twice = """
+  drag-distance 4
+  double-click-delay 500
+  double-click-distance 4
+  0 target mail 100 100 64 64
+  0 target photos 300 100 64 64
+  0 target volume 500 100 64 64
+  0 target crossword-puzzles 700 100 64 64
+  10000 ask drag volume
+  10500 down left 532 132
+  11500 up left 540 132
+  14000 down left 532 132
+  15000 up left 546 132
+  16000 done
+  20000 ask drag volume
+  20500 down left 532 132
+  21500 up left 541 132
+  24000 down left 532 132
+  25000 up left 546 132
+  26000 done
+  30000 ask drag photos
+  30500 down left 332 132
+  31500 up left 342 132
+  34000 down left 332 132
+  35000 up left 346 132
+  36000 done
+  40000 ask double-click mail
+  40500 down left 132 132
+  40600 up left 132 132
+  41300 down left 132 132
+  41400 up left 132 132
+  46000 done
+  50000 ask double-click photos
+  50500 down left 332 132
+  50600 up left 332 132
+  51400 down left 332 132
+  51500 up left 332 132
+  56000 done
+  """
+
+test "each list is counted by itself" with scenarios {
+  expect_report("replay - --drag-distance 10 --rows 1", drags_tried_twice, """
+    10 presses in 5 attempts (5 from practice, 0 guessed).
+
+                           Current   Tried
+    drag distance             4 px   10 px
+    double-click delay      500 ms  500 ms
+    double-click distance     4 px    4 px
+    works first time             3       0
+    needs a retry                0       3
+    doesn't work                 2       2
+    score                        9       6
+
+    Helps 0 attempts.
+    Harms 3 attempts (3 from practice, 0 guessed).
+
+    Would now need a retry:
+    Line    Time  Source    Meant        Now               Spared by keeping  What happened
+       9  0:10.5  practice  drag volume  works first time  drag distance      dragged 8 px, dragged 14 px
+    And 2 more.
+
+    Still wouldn't work:
+    Line    Time  Source    Meant              Now           What happened
+      27  0:40.5  practice  double-click mail  doesn't work  clicked, clicked after 800 ms
+    And 1 more.
+
+    """)
+}
+
+test "the last --rows counts, wherever it stands" with scenarios {
+  command = each("recommend", "replay")
+  log = four_slow_double_clicks
+  with_tool(() => {
+    once = run_command("{command} - --double-click-delay 600 --rows 2", input: log)
+    expect once.stdout.ends_with(" more.\n")
+    expect run_command("{command} --rows 1 --double-click-delay 600 --rows 2 -", input: log) == once
+  })
+}
+
+test "attempts doesn't take --rows" with scenarios {
+  with_tool(() => {
+    expect run_command("attempts morning.log --rows 1")
+      == CommandResult { exit_code: 2, stderr: "meant: unknown option --rows (see --help)\n" }
   })
 }

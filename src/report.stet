@@ -15,13 +15,23 @@ const long_task_ms = 30_000
 // The most rows that a list of attempts shows. Where it's none, the list shows them all.
 pub type MaxRows = Int where it >= 1, "has to be 1 or more"
 
+// Each list has a limit of its own, since some have to be shown in full.
+data RowLimits { blocked: MaxRows?, put_backs: MaxRows?, others: MaxRows? }
+
 // Says whether a report has a table of just the attempts that these settings would block, if there
-// are any.
-pub spec fn lists_blocked(text: [u8], session: Session, settings: Settings) -> Bool {
+// are any. If there are more than `max_rows`, it has the first ones, and then counts the rest.
+pub spec fn lists_blocked(
+  text: [u8],
+  session: Session,
+  settings: Settings,
+  max_rows: MaxRows?,
+) -> Bool {
   now = session.outcomes(session.log.settings)
   blocked = scoring.newly_failing(now, session.outcomes(settings))
   heading = "\nDeliberate actions that would be blocked:\n"
-  blocked.is_empty() or text.contains(heading.bytes + harm_table(session, settings, blocked).bytes)
+  (shown, last_line) = shorten(blocked, max_rows)
+  blocked.is_empty()
+    or text.contains(heading.bytes + harm_table(session, settings, shown).bytes + last_line.bytes)
 }
 
 // Lists every attempt, as it went under the log's own settings.
@@ -34,15 +44,32 @@ pub fn attempts(session: Session) -> Text {
 }
 
 // Says what other settings would do to the recorded attempts.
-pub fn replay(session: Session, settings: Settings) -> Text {
-  claim lists_blocked(result, session, settings)
+pub fn replay(session: Session, settings: Settings, max_rows: MaxRows? = none) -> Text {
+  claim if would_hide_join(session, settings, max_rows) {
+    lists_blocked(result, session, settings, none)
+  } else {
+    lists_blocked(result, session, settings, max_rows)
+  }
 
-  "{summary(session)}\n\n{comparison(session, settings, "Tried", none)}"
+  blocked = if would_hide_join(session, settings, max_rows) { none } else { max_rows }
+  limits = RowLimits { blocked, put_backs: max_rows, others: max_rows }
+  "{summary(session)}\n\n{comparison(session, settings, "Tried", limits)}"
+}
+
+// Says whether shortening the list of blocked actions could leave out a click that a longer delay
+// or double-click distance would join to another. Those always have to be listed.
+fn would_hide_join(session: Session, settings: Settings, max_rows: MaxRows?) -> Bool {
+  most = max_rows else return false
+  current = session.log.settings
+  is_longer = settings.double_click_delay > current.double_click_delay
+    or settings.double_click_distance > current.double_click_distance
+  blocked = scoring.compare(session.outcomes(current), session.outcomes(settings)).blocked
+  is_longer and blocked.size > most and session.would_double_click(settings, blocked[most..])
 }
 
 // Whatever either suggestion would block is listed in full, so `max_rows` is for the other lists.
 pub fn recommendation(session: Session, advice: Advice, max_rows: MaxRows? = none) -> Text {
-  claim lists_blocked(result, session, advice.recommended)
+  claim lists_blocked(result, session, advice.recommended, none)
 
   if session.attempts.is_empty() {
     return "The log has no presses, so keep the current settings.\n"
@@ -60,7 +87,8 @@ pub fn recommendation(session: Session, advice: Advice, max_rows: MaxRows? = non
     text.add("\nChange to {describe_settings(advice.recommended, changed)}.\n\n")
   }
 
-  text.add(comparison(session, advice.recommended, "Recommended", max_rows))
+  limits = RowLimits { blocked: none, put_backs: none, others: max_rows }
+  text.add(comparison(session, advice.recommended, "Recommended", limits))
   if advice.harmless != advice.recommended { text.add(harmless_choice(session, advice)) }
   text
 }
@@ -74,7 +102,7 @@ fn harmless_choice(session: Session, advice: Advice) -> Text {
   changed = changed_by([advice.recommended, harmless], current)
   "\nTo harm nothing, use {describe_settings(harmless, changed)}.\n"
     + "That helps {count_attempts(session, helped)}.\n"
-    + put_back_section(session, harmless)
+    + put_back_section(session, harmless, none)
 }
 
 fn changed_by(suggestions: [Settings], current: Settings) -> List<SettingName> {
@@ -118,8 +146,8 @@ fn count_attempts(session: Session, positions: [Int]) -> Text {
   "{total} ({known.with_commas()} from practice, {(positions.size - known).with_commas()} guessed)"
 }
 
-fn comparison(session: Session, settings: Settings, title: Str, max_rows: MaxRows?) -> Text {
-  claim lists_blocked(result, session, settings)
+fn comparison(session: Session, settings: Settings, title: Str, limits: RowLimits) -> Text {
+  claim lists_blocked(result, session, settings, limits.blocked)
 
   current = session.log.settings
   before = session.outcomes(current)
@@ -144,25 +172,19 @@ fn comparison(session: Session, settings: Settings, title: Str, max_rows: MaxRow
   var text = unicode.format_table(rows, [:left, :right, :right])
   text.add("\nHelps {count_attempts(session, changes.helped)}.\n")
   text.add("Harms {count_attempts(session, changes.blocked + changes.slowed)}.\n")
-  text.add(
-    harm_section(
-      session,
-      "Deliberate actions that would be blocked",
-      settings,
-      changes.blocked,
-      none,
-    )
-  )
-  text.add(put_back_section(session, settings))
-  text.add(harm_section(session, "Would now need a retry", settings, changes.slowed, max_rows))
-  text.add(section(session, "Still wouldn't work", changes.still_failing, before, max_rows))
+
+  heading = "Deliberate actions that would be blocked"
+  text.add(harm_section(session, heading, settings, changes.blocked, limits.blocked))
+  text.add(put_back_section(session, settings, limits.put_backs))
+  text.add(harm_section(session, "Would now need a retry", settings, changes.slowed, limits.others))
+  text.add(section(session, "Still wouldn't work", changes.still_failing, before, limits.others))
   text
 }
 
-fn put_back_section(session: Session, settings: Settings) -> Text {
+fn put_back_section(session: Session, settings: Settings, max_rows: MaxRows?) -> Text {
   heading = "Would still be dragged, but putting it back would be blocked"
   now = session.outcomes(session.log.settings)
-  section(session, heading, session.blocked_put_backs(settings), now, none)
+  section(session, heading, session.blocked_put_backs(settings), now, max_rows)
 }
 
 fn section(

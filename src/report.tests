@@ -202,3 +202,37 @@ test "the advice names what it changes, and the harmless advice what either one 
       + "and a double-click distance of 10 px."
   )
 }
+
+test "replay shortens the blocked actions, unless that would hide a click that's joined" {
+  // Two clicks that were each meant lie among three nudges.
+  session = Session(read([
+    press(0, 320, slip: 8, held: 900),
+    press(10_000, 120),
+    press(10_700, 120),
+    press(20_000, 320, slip: 8, held: 900),
+    press(30_000, 320, slip: 8, held: 900),
+  ]))
+  apart = Settings { ..session.log.settings, drag_distance: 8 }
+  expect lines_called_blocked(replay(session, apart, 1)) == [7]
+  expect replay(session, apart, 1).ends_with("dragged 8 px\nAnd 2 more.\n")
+
+  joined = Settings { ..apart, double_click_delay: 700 }
+  expect lines_called_blocked(replay(session, joined)) == [7, 9, 11, 13, 15]
+  expect replay(session, joined, 1) == replay(session, joined)
+  expect replay(session, joined, 2) == replay(session, joined)
+  expect lines_called_blocked(replay(session, joined, 3)) == [7, 9, 11]
+  expect replay(session, joined, 3).ends_with("clicked\nAnd 2 more.\n")
+}
+
+test "replay lists both clicks that a longer double-click distance would join" {
+  session = Session(read([press(0, 120), "300 ask click mail", press(300, 131)]))
+  settings = Settings { ..session.log.settings, double_click_distance: 11 }
+  expect lines_called_blocked(replay(session, settings, 1)) == [7, 10]
+}
+
+test "the rows that are left out are counted with commas" {
+  events = List.filled_by(1251, i => press(10_000 * i, 320, slip: 8, held: 900))
+  session = Session(read([events.join("\n")]))
+  expect replay(session, Settings { ..session.log.settings, drag_distance: 8 }, 1)
+    .ends_with("dragged 8 px\nAnd 1,250 more.\n")
+}

@@ -78,6 +78,15 @@ pub fn Session.blocked_put_backs(self, settings: Settings) -> List<Int> {
   blocked
 }
 
+// Says whether any attempt at these positions has a press that would be half of a double-click.
+pub fn Session.would_double_click(self, settings: Settings, positions: [Int]) -> Bool {
+  replayed = cures.replay(@log, @roles, @attempts, settings)
+  positions.any(position => {
+    attempt = @attempts[position]
+    replayed[attempt.start..attempt.end].any(effect => effect is some(:double_start | :double_end))
+  })
+}
+
 // Returns, for each of the attempts at these positions, the changed settings that would spare it if
 // just that one were kept at the log's own value.
 pub fn Session.spared_by(self, settings: Settings, positions: [Int]) -> List<List<SettingName>> {
