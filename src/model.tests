@@ -1,6 +1,7 @@
 // Compares the whole path from a log's text to the report with a slow, plain model. The model is
 // written from README.md. All that it takes from the program is what was guessed outside practice,
 // and which presses put an icon back.
+import unicode
 import ./desktop { Settings }
 import ./offers { Offer }
 import ./recommend
@@ -285,6 +286,7 @@ fn listed(printed: Str, heading: Str) -> List<Text> {
   })
 }
 
+const blocked_heading = "Deliberate actions that would be blocked"
 const stuck_heading = "Would still be dragged, but putting it back would be blocked"
 
 fn stuck_rows(all: [Change]) -> List<Text> {
@@ -311,7 +313,7 @@ fn harmed_row(recording: Recording, tried: Settings, harmed: Change) -> Text {
 fn expect_comparison(printed: Str, recording: Recording, settings: Settings) {
   all = changes(recording, settings)
   expect listed(printed, stuck_heading) == stuck_rows(all)
-  expect listed(printed, "Deliberate actions that would be blocked")
+  expect listed(printed, blocked_heading)
     == all.filter(each => each.is_blocked()).map(each => harmed_row(recording, settings, each))
   expect listed(printed, "Would now need a retry")
     == all
@@ -329,6 +331,40 @@ fn expect_comparison(printed: Str, recording: Recording, settings: Settings) {
     before = all.count(each => each.before == points)
     expect rows.has("{verdict(points)}|{before}|{all.count(each => each.after == points)}")
   }
+}
+
+// Cuts each list of a whole report down to `rows`, unless its heading is one of those to keep.
+fn shortened(whole: Str, rows: Int, keep: [Str]) -> Text {
+  parts = whole.trim_suffix("\n").split_text("\n\n").map(part => {
+    lines = part.lines()
+    left_out = lines.size - 2 - rows
+    if left_out <= 0 or not lines[0].ends_with(":") or keep.has(lines[0].trim_suffix(":")) {
+      return "{part}"
+    }
+
+    shown = lines[1..rows + 2].map(row => cells(row).map(cell => "{cell}"))
+    "{lines[0]}\n{unicode.format_table(shown, [:right, :right])}And {left_out} more."
+  })
+
+  "{parts.join("\n\n")}\n"
+}
+
+// Says whether a longer delay or distance would join a blocked click that's past the first `rows`.
+fn hides_join(recording: Recording, settings: Settings, rows: Int) -> Bool {
+  own = recording.desktop
+  if settings.double_click_delay <= own.delay and settings.double_click_distance <= own.spread {
+    return false
+  }
+
+  blocked = changes(recording, settings).filter(each => each.is_blocked()).map(each => each.aim)
+  timed = remaining(recording, settings)
+  for i, did in actions(timed, settings) {
+    if did is "" | "double-click" and blocked.find(timed[i].aim) is some(at) and at >= rows {
+      return true
+    }
+  }
+
+  false
 }
 
 // Names the settings that either `settings` or `other` changes, with their values in `settings`.
@@ -381,6 +417,11 @@ fn expect_advice(desktop: Desktop, pushes: [Push], offer: Offer = Offer {}) {
       "\nChange to {described(advice.recommended, current, desktop)}.\n"
     }
   )
+
+  for rows in 1..=3 {
+    expect report.recommendation(session, advice, rows)
+      == shortened(printed, rows, [blocked_heading, stuck_heading])
+  }
 
   all = changes(recording, advice.recommended)
   (comparison, rest) = printed.cut_text("\nTo harm nothing, ")
@@ -501,4 +542,33 @@ test "the replays around a put-back match the model" (
 test "the advice after a put-back matches the model" (prompt: Prompt, fling: Fling, later: Pushes) {
   set_time_limit(120s)
   expect_advice(:usual, fling.pushes(prompt, :slow) + later)
+}
+
+// Long lists are seldom drawn, so this does everything twice.
+test "a shortened replay matches the model" (
+  desktop: Desktop,
+  pushes: Pushes,
+  prompt: Prompt,
+  fling: Fling,
+) {
+  set_time_limit(120s)
+  round = pushes + fling.pushes(prompt, :slow)
+  (session, recording) = record(desktop, round + round)
+  for drag_distance in [2, desktop.distance, 10, 17] {
+    for double_click_delay in [100, desktop.delay, 2000] {
+      for double_click_distance in [desktop.spread, 15] {
+        settings = Settings { drag_distance, double_click_delay, double_click_distance }
+        whole = report.replay(session, settings)
+        for rows in 1..=3 {
+          keep: List<Str> = if hides_join(recording, settings, rows) {
+            [blocked_heading]
+          } else {
+            []
+          }
+
+          expect report.replay(session, settings, rows) == shortened(whole, rows, keep)
+        }
+      }
+    }
+  }
 }
