@@ -84,19 +84,23 @@ fn read_log(file: cli.FileOrDash) -> PointerLog {
 }
 
 fn run(command: Command) -> Text {
-  // The report is on the log that was read, and on the settings that were found or asked for.
+  // The report is on the log that was read, and on the settings that were found or asked for. Those
+  // are the same as without --rows.
   claim if succeeds {
     any read_log(_) returned log {
       session = Session(log)
       match command {
         :recommend(_, choices) => result == report.recommendation(
           session,
-          recommend.advise(session, choices.offer()),
+          recommend.advise(session, Choices { ..choices, rows: none }.offer()),
           choices.rows,
         )
         :attempts(_) => result == report.attempts(session)
-        :replay(_, trial) =>
-          result == report.replay(session, trial.applied_to(log.settings), trial.rows)
+        :replay(_, trial) => result == report.replay(
+          session,
+          Trial { ..trial, rows: none }.applied_to(log.settings),
+          trial.rows,
+        )
       }
     }
   }

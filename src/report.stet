@@ -28,10 +28,10 @@ pub spec fn lists_blocked(
 ) -> Bool {
   now = session.outcomes(session.log.settings)
   blocked = scoring.newly_failing(now, session.outcomes(settings))
-  heading = "\nDeliberate actions that would be blocked:\n"
+  heading = "Deliberate actions that would be blocked"
   (shown, last_line) = shorten(blocked, max_rows)
   blocked.is_empty()
-    or text.contains(heading.bytes + harm_table(session, settings, shown).bytes + last_line.bytes)
+    or text.contains("\n{heading}:\n{harm_table(session, settings, shown)}{last_line}")
 }
 
 // Lists every attempt, as it went under the log's own settings.
@@ -59,6 +59,15 @@ pub fn replay(session: Session, settings: Settings, max_rows: MaxRows? = none) -
 // Says whether shortening the list of blocked actions could leave out a click that a longer delay
 // or double-click distance would join to another. Those always have to be listed.
 fn would_hide_join(session: Session, settings: Settings, max_rows: MaxRows?) -> Bool {
+  spec own = session.log.settings
+  spec all_blocked = scoring.newly_failing(session.outcomes(own), session.outcomes(settings))
+
+  claim result
+    == ((settings.double_click_delay > own.double_click_delay
+        or settings.double_click_distance > own.double_click_distance)
+      and max_rows is some(shown)
+      and any k in shown..all_blocked.size { session.has_double_click(all_blocked[k], settings) })
+
   most = max_rows else return false
   current = session.log.settings
   is_longer = settings.double_click_delay > current.double_click_delay
@@ -213,6 +222,15 @@ fn harm_section(
 
 // Returns the attempts that a list shows, and the line that counts the rest, if there are any.
 fn shorten(positions: [Int], max_rows: MaxRows?) -> ([Int], Text) {
+  claim result.0 == positions.first_items(max_rows else positions.size)
+
+  // The rows that are shown and the number left out add up to the whole list.
+  claim if result.0.size == positions.size {
+    result.1 == ""
+  } else {
+    result.1 == "And {(positions.size - result.0.size).with_commas()} more.\n"
+  }
+
   if max_rows is some(most) and positions.size > most {
     (positions[..most], "And {(positions.size - most).with_commas()} more.\n")
   } else {

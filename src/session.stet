@@ -78,8 +78,17 @@ pub fn Session.blocked_put_backs(self, settings: Settings) -> List<Int> {
   blocked
 }
 
-// Says whether any attempt at these positions has a press that would be half of a double-click.
+// Says whether this attempt has a press that would be half of a double-click.
+pub spec fn Session.has_double_click(self, position: Int, settings: Settings) -> Bool {
+  replayed = cures.replay(@log, @roles, @attempts, settings)
+  @attempts.get(position) is some(attempt)
+    and any i in attempt.start..attempt.end { replayed[i] is some(:double_start | :double_end) }
+}
+
+// Says whether any attempt at these positions has such a press.
 pub fn Session.would_double_click(self, settings: Settings, positions: [Int]) -> Bool {
+  claim result == positions.any(position => @has_double_click(position, settings))
+
   replayed = cures.replay(@log, @roles, @attempts, settings)
   positions.any(position => {
     attempt = @attempts[position]
