@@ -52,3 +52,10 @@ done
 
 "$PROGRAM" replay long.log --drag-distance 300 > tried
 [ "$(grep -c 'guess  *drag icon' tried)" = "$rounds" ] || { echo "a drag isn't listed"; exit 1; }
+
+"$PROGRAM" replay long.log --drag-distance 300 --rows 3 > short
+[ "$(grep -c 'guess  *drag icon' short)" = 3 ] || { echo "the drags aren't cut to 3"; exit 1; }
+
+[ "$(sed '/^Harms/q' short)" = "$(sed '/^Harms/q' tried)" ] || { echo "a count changed"; exit 1; }
+tr -d , < short > plain
+expect_line plain "^And $((rounds - 3)) more\.$"
