@@ -108,3 +108,110 @@ yet it says "Harms 0 attempts" and lists nothing. Those logs have settings of 4 
    `up left 120 12`, a click becomes a 108 px drag, with no warning about the missing line end.
 6. **`--rows` can still leave a report longer than a page** (question 1 in NOTES.md). The blocked
    list was the only one that ran past N in the random logs, in `replay` as well as `recommend`.
+
+## 2027-01-09, a second review, at faae391
+
+The code is the same as in the review above, so its three bugs are still open. I looked elsewhere,
+and tried these on the built program:
+
+- Put-backs in and out of practice, on each side of the limits on time, distance and wandering.
+- Drags with a destination, a bounce inside a drag or a double-click, and three buttons at once.
+- Logs that are recorded under a longer drag distance, as they would be after taking the advice.
+- 1,000 random logs with diagonal slips and icons that move. Mirroring one, swapping its axes, or
+  moving it to the edge of the coordinates and to today's clock changed no report. With its tasks
+  taken out, repeating it changed no advice.
+- A 209 MB log of 10 million lines, nearly all moves, which took under a second and 14 MB. A
+  recorder that samples a resting pointer, huge settings in the log, and control characters in
+  names.
+
+The logs below begin with `drag-distance 4`, `double-click-delay 500`, `double-click-distance 16`,
+`0 target mail 100 100 48 48` and `0 target photos 300 100 48 48`.
+
+### Bug 4: a put-back in practice is missed if he takes over 2 s, so the advice blocks it unlisted
+
+Asked to click mail, he flings it 20 px. He takes 2.5 s to react, drags it 14 px back, and clicks
+it.
+
+    1000 ask click photos
+    2000 down left 320 120
+    2200 up left 334 120
+    5000 ask click mail
+    6000 down left 140 120
+    6200 up left 160 120
+    6200 target mail 120 100 48 48
+    8700 down left 160 120
+    9600 up left 146 120
+    9600 target mail 106 100 48 48
+    10500 down left 130 120
+    10600 up left 130 120
+    11000 done
+
+**Right:** a drag distance of 20 px, as the program says if 8700 is 8200. At 14 px he'd still fling
+mail and couldn't put it back, which blocks that click (rules 4 and 11). By NOTES.md, "a brief drag
+is an accident if the next press drags the same target more than halfway back". Its 2 s limit is on
+joining an attempt, and these presses are one attempt already, in which he's known to mean a click.
+
+**Seen:** "Change to a drag distance of 14 px" and "Harms 0 attempts", with nothing listed. The row
+in `attempts` says "dragged 20 px, dragged 14 px, clicked". Without the last click, it says "Helps 2
+attempts", and the second is helped only through the put-back, which rule 11 forbids.
+
+With 8200 for 8700, each of these changes brings back the same advice of 14 px, with nothing listed:
+
+- The put-back is quicker, and comes up at 8800. His own two slips have raised the slip limit to
+  21 px, so this isn't confined to small drags.
+- The pointer wanders in between: `7000 move 270 120`.
+- The fling lasts until 6700, or it bounces, with a press at 160 120 from 6220 to 6250. These two
+  are outside the words of NOTES.md, but the task shows that the fling was an accident.
+
+### Bug 5 (minor): a right-click is called a stray of a click that comes 8 s later
+
+He catches the middle button during a right-click, and it stays down.
+
+    1000 down right 120 120
+    1050 down middle 120 120
+    1100 up right 120 120
+    9000 down left 320 120
+    9100 up left 320 120
+    9200 up middle 320 120
+
+**Right:** two attempts, a right-click on mail and a click on photos. By NOTES.md the right press is
+no stray, since it didn't go down while another button was held, and wasn't held at the left press.
+
+**Seen:** one attempt, "click photos, needs a retry, stray right button, stray middle button,
+clicked". The right-click is lost from the counts and the score.
+
+### Bug 6 (minor): a rest isn't noticed if the recorder goes on logging the same position
+
+The log has `move 10 10` every 100 ms from 0 to 5000, then `5100 move 120 120`, and a click there
+from 5300 to 5400.
+
+**Right:** "approached for 200 ms", since by NOTES.md an approach begins "after more than 300 ms of
+rest". It says that if the repeats are left out. **Seen:** "approached for 5300 ms". Only the
+wording of "What happened" is affected.
+
+### More for the owner to decide
+
+Each of these follows NOTES.md, an earlier ticket or a test. In the first four, the advice would
+make things worse for him, yet it says "Harms 0 attempts" and lists nothing.
+
+7. **Clicks that work are read as failed drags, so the advice is a shorter drag distance.** Under
+   `drag-distance 20`, as after taking earlier advice, two 150 ms clicks wobble by 15 and 14 px.
+   Both work, and he doesn't press again. Each is "drag mail, doesn't work", and the advice is 13
+   px, which makes both drag the icon. Under 4 px, one click that lasts 700 ms and ends 4 px away
+   gives 3 px. README.md warns only of the opposite mistake.
+8. **One bounce can cut the delay to 200 ms.** He double-clicks, with presses at 1000 to 1200 and
+   1450 to 1550, and the first bounces from 1230 to 1260. The icon opens, but that's read as a
+   failed click and another click. The advice is 200 ms, under which it wouldn't open. A single
+   click with that bounce gives the same advice, with no warning that the log has no double-click to
+   judge by.
+9. **A quick put-back of up to 12 px is taken for a slip.** Outside practice, he flings mail 20 px,
+   and a second later drags it 12 px back in 500 ms. The advice is 12 px, which "helps" by stopping
+   just the put-back. If he drags it 13 px back, the advice is 20 px. A test in src/guess.tests
+   expects this, but the rule for put-backs in NOTES.md has no such exception.
+10. **A wobble is the drag that he was asked for, if the icon already lies on its destination.** In
+    `ask drag letter folder`, with letter inside folder's outline, he wobbles 2 px and then drags
+    180 px. The advice is a drag distance of 1 px.
+11. **A drop on something inside the destination doesn't count.** If letter is dropped on a file
+    that lies in folder, `ask drag letter folder` "doesn't work" under any settings.
+12. **A wrong guess about the background can't be overruled** as README.md describes.
+    `ask click (background)` is refused, so the helper has to make up a target for it.
