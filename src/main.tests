@@ -1352,3 +1352,66 @@ test "attempts doesn't take --rows" with scenarios {
       == CommandResult { exit_code: 2, stderr: "meant: unknown option --rows (see --help)\n" }
   })
 }
+
+test "clicks that wobble past the slip limit, and work, call for no change" with scenarios {
+  log = """
+    drag-distance 20
+    double-click-delay 500
+    double-click-distance 16
+    0 target mail 100 100 48 48
+    0 target photos 300 100 48 48
+    1000 down left 110 120
+    1150 up left 125 120
+    10000 down left 310 120
+    10150 up left 324 120
+    """
+  expect_report("recommend -", log, """
+    2 presses in 2 attempts (0 from practice, 2 guessed).
+    There's no practice in this log, so all of this rests on guesses.
+
+    Keep the current settings.
+
+                           Current  Recommended
+    drag distance            20 px        20 px
+    double-click delay      500 ms       500 ms
+    double-click distance    16 px        16 px
+    works first time             2            2
+    needs a retry                0            0
+    doesn't work                 0            0
+    score                        6            6
+
+    Helps 0 attempts.
+    Harms 0 attempts.
+
+    """)
+}
+
+test "a far wobble is a click only if it's brief, is no drag and stays on its target"
+    with scenarios {
+  log = """
+    drag-distance 20
+    double-click-delay 500
+    double-click-distance 16
+    0 target mail 100 100 48 48
+    0 target photos 300 100 48 48
+    1000 down left 110 120
+    1600 up left 130 120
+    10000 down left 110 120
+    10601 up left 125 120
+    20000 down left 140 120
+    20150 up left 155 120
+    30000 down left 110 120
+    30150 up left 131 120
+    """
+  expect_report("attempts -", log, """
+    4 presses in 4 attempts (0 from practice, 4 guessed).
+    A guessed click moves up to 12 px in up to 600 ms. A guessed double-click takes up to 900 ms.
+
+    Line    Time  Source  Meant       Now               What happened
+       6  0:01.0  guess   click mail  works first time  clicked
+       8  0:10.0  guess   drag mail   doesn't work      clicked
+      10  0:20.0  guess   drag mail   doesn't work      slid off
+      12  0:30.0  guess   drag mail   works first time  dragged 21 px
+
+    """)
+}
