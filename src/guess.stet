@@ -48,7 +48,7 @@ pub fn group(log: PointerLog, hand: Hand) -> Grouping {
   clues = Clues {
     presses,
     hand,
-    delay: log.settings.double_click_delay,
+    settings: log.settings,
     aims: find_aims(presses, effects, hand),
     double_clicked: find_double_clicked(presses, log.settings),
     effects,
@@ -94,7 +94,7 @@ fn find_chords(presses: [Press]) -> Chords {
 type Clues {
   presses: [Press],
   hand: Hand,
-  delay: Size,
+  settings: Settings,  // These are the log's own.
   effects: List<Effect>,
   aims: List<Target?>,
   double_clicked: Set<TargetId>,
@@ -232,7 +232,7 @@ fn Clues.puts_back(self, previous: Size, i: Size) -> Bool {
 fn Clues.seems_a_pair(self, earlier: Press, later: Press) -> Bool {
   if earlier.from.distance_to(later.from) > 2 * @hand.slip { return false }
   interval = later.down_at - earlier.down_at
-  interval <= @delay
+  interval <= @settings.double_click_delay
     or (interval <= @hand.pace and later.target_id() is some(id) and @double_clicked.has(id))
 }
 
@@ -240,7 +240,19 @@ fn Clues.intention(self, roles: [Role], start: Size, end: Size) -> Intention {
   Intention { gesture: @gesture(roles, start, end), target: @aim(start) }
 }
 
+// Says whether a press was brief, and the desktop made a click of it where it went down.
+spec fn Clues.was_brief_click(self, press: Press) -> Bool {
+  press.up_at <= press.down_at + @hand.hold
+    and desktop.is_still(press, @settings)
+    and not press.slid_off()
+}
+
 fn Clues.gesture(self, roles: [Role], start: Size, end: Size) -> Gesture {
+  // Brief presses that worked as clicks are never taken for a drag, however far they moved.
+  claim if result == :drag {
+    any i in start..end { not @was_brief_click(@presses[i]) }
+  }
+
   if @presses[start].button != :left { return :other_button }
   for i in start..end {
     if @is_meant_drag(roles, i) { return :drag }

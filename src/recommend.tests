@@ -136,3 +136,30 @@ test "guesses can't outvote practice over a double-click distance that's offered
   offer = Offer { delays: [], double_click_distances: [0] }
   expect advise(session, offer) == Advice { recommended: current, harmless: current }
 }
+
+// A brief press on a large window or beside it, which moves some part of the log's drag distance.
+data Wobble { percent: Percent, held: BriefMillis, is_on_window: Bool, comes_back: Bool }
+type Percent = Int where -100 <= it <= 100
+type BriefMillis = Int where 0 <= it <= 600
+type DragDistance = Int where 0 <= it <= 150
+
+test "a log of clicks that all work calls for no change, whatever it was recorded under" (
+  own: DragDistance,
+  wobbles: List<Wobble>,
+) {
+  var text = samples.desk.replace("drag-distance 4", "drag-distance {own}")
+  text.add("\n0 target window 0 0 900 900")
+  for i, Wobble { percent, held, is_on_window, comes_back } in wobbles {
+    time = 5000 * i
+    x = if is_on_window { 450 } else { 2000 }
+    far = x + own * percent / 100
+    text.add("\n{time} down left {x} 450\n{time} move {far} 450")
+    text.add("\n{time + held} up left {if comes_back { x } else { far }} 450")
+  }
+
+  session = Session(samples.read_text(text))
+  current = session.log.settings
+  expect session.attempts.count(attempt => attempt.intention.gesture == :click) == wobbles.size
+  expect session.outcomes(current) == List.filled(wobbles.size, Outcome.first_time)
+  expect advise(session).recommended == current
+}
