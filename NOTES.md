@@ -35,6 +35,7 @@
 14. `--rows` never changes which settings are suggested, or any score or count.
 15. In each list, the rows shown and the number left out add up to the rows that it has without
     `--rows`.
+16. Outside practice, a brief press that worked as a click is never guessed as a drag.
 
 ## Other rules
 
@@ -82,7 +83,9 @@ Guessing:
 
 - Guesses are made once, under the log's own settings.
 - A press is meant as a click if it moves at most the slip limit, and either lasts at most the hold
-  limit or ends within 3 px of where it began. Any other left press is meant as a drag.
+  limit or ends within 3 px of where it began. So is one that lasts at most the hold limit, doesn't
+  pass the log's own drag distance and isn't released outside its target's outline, however far it
+  moves. Any other left press is meant as a drag.
 - The slip limit is 12 px, the hold limit 600 ms and the double-click pace 900 ms. If practice
   gives at least two values for one of them, it raises that to one and a half times their upper
   quartile (of two values, the smaller). A task at a click or double-click gives at most one value

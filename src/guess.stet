@@ -49,7 +49,7 @@ pub fn group(log: PointerLog, hand: Hand) -> Grouping {
     presses,
     hand,
     settings: log.settings,
-    aims: find_aims(presses, effects, hand),
+    aims: find_aims(presses, effects, hand, log.settings),
     double_clicked: find_double_clicked(presses, log.settings),
     effects,
   }
@@ -101,14 +101,14 @@ type Clues {
 }
 
 // Returns the target that each press seems aimed at.
-fn find_aims(presses: [Press], effects: [Effect], hand: Hand) -> List<Target?> {
+fn find_aims(presses: [Press], effects: [Effect], hand: Hand, own: Settings) -> List<Target?> {
   var aims = presses.map(press => press.target)
 
   // Only a later press shows what a miss was aimed at, so this works backward.
   for i in reverse 1..presses.size {
     target = aims[i] else continue
     earlier = presses[i - 1]
-    if could_follow_up(earlier, presses[i]) and is_near_miss(earlier, target, hand) {
+    if could_follow_up(earlier, presses[i]) and is_near_miss(earlier, target, hand, own) {
       aims[i - 1] = target
     }
   }
@@ -128,9 +128,9 @@ fn find_aims(presses: [Press], effects: [Effect], hand: Hand) -> List<Target?> {
 }
 
 // A press on a neighboring target isn't a miss, but one on the window behind the target may be.
-fn is_near_miss(press: Press, target: Target, hand: Hand) -> Bool {
+fn is_near_miss(press: Press, target: Target, hand: Hand, own: Settings) -> Bool {
   if press.target is some(hit) and not hit.outline.encloses(target.outline) { return false }
-  hand.meant_to_stay(press) and 0 < target.outline.distance_to(press.from) <= hand.slip
+  hand.meant_to_stay(press, own) and 0 < target.outline.distance_to(press.from) <= hand.slip
 }
 
 // Returns the targets that he's asked to double-click in practice, or does double-click outside it.
@@ -197,13 +197,15 @@ fn Clues.role(self, i: Size, previous_role: Role, is_over: Bool) -> Role {
   }
 
   if previous_role != :put_back and @puts_back(previous, i) { return :put_back }
-  if is_over or not @hand.meant_to_stay(later) { return :first }
+  if is_over or not @meant_to_stay(later) { return :first }
   if previous_role == :put_back { return :retry }
-  if @effects[previous] == :double_end or not @hand.meant_to_stay(earlier) { return :first }
+  if @effects[previous] == :double_end or not @meant_to_stay(earlier) { return :first }
   if previous_role == :second { return :retry }
   if @seems_a_pair(earlier, later) { return :second }
   if @effects[previous] == :drag or earlier.slid_off() { :retry } else { :first }
 }
+
+fn Clues.meant_to_stay(self, press: Press) -> Bool { @hand.meant_to_stay(press, @settings) }
 
 fn Clues.aim(self, i: Size) -> TargetId? { @aims[i]?.id }
 
@@ -223,7 +225,7 @@ fn Clues.puts_back(self, previous: Size, i: Size) -> Bool {
     and @effects[i] == :drag
     and earlier.target is not none
     and @hand.is_brief(earlier)
-    and not @hand.meant_to_stay(later)
+    and not @meant_to_stay(later)
     and 2 * left_over < moved
 }
 
@@ -248,6 +250,8 @@ spec fn Clues.was_brief_click(self, press: Press) -> Bool {
 }
 
 fn Clues.gesture(self, roles: [Role], start: Size, end: Size) -> Gesture {
+  require end <= @presses.size
+
   // Brief presses that worked as clicks are never taken for a drag, however far they moved.
   claim if result == :drag {
     any i in start..end { not @was_brief_click(@presses[i]) }
@@ -263,5 +267,5 @@ fn Clues.gesture(self, roles: [Role], start: Size, end: Size) -> Gesture {
 
 // A drag wasn't what he set out to do if it puts a target back, or the next press puts it back.
 fn Clues.is_meant_drag(self, roles: [Role], i: Size) -> Bool {
-  not @hand.meant_to_stay(@presses[i]) and not roles[i..].first_items(2).has(:put_back)
+  not @meant_to_stay(@presses[i]) and not roles[i..].first_items(2).has(:put_back)
 }

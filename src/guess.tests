@@ -1,8 +1,9 @@
 import ./samples { press, read }
 
 // Describes each attempt as "GESTURE TARGET: ROLES".
-fn guesses(events: [Str]) -> List<Text> {
-  log = read(events)
+fn guesses(events: [Str], drag_distance: Int = 4) -> List<Text> {
+  text = samples.log_text(events).replace("drag-distance 4", "drag-distance {drag_distance}")
+  log = samples.read_text(text)
   grouping = group(log, hand.typical)
   grouping.attempts.map(attempt => {
     name = if attempt.intention.target is some(id) { log.target_names[id] } else { "nothing" }
@@ -16,6 +17,15 @@ test "a brief, small movement is a slip, and a slow or large one is a drag" {
   expect guesses([press(0, 120, slip: 3, held: 5000)]) == ["click mail: first"]
   expect guesses([press(0, 120, slip: 13)]) == ["drag mail: first"]
   expect guesses([press(0, 120, slip: 6, held: 601)]) == ["drag mail: first"]
+}
+
+test "a far wobble that's no drag can be a retry, a miss or half of a double-click" {
+  wobble = press(700, 110, slip: 15)
+  expect guesses([press(0, 138, slip: 3), wobble], drag_distance: 20) == ["click mail: first retry"]
+  expect guesses([press(0, 95, slip: -15), wobble], drag_distance: 20)
+    == ["click mail: first correction"]
+  expect guesses([press(400, 110, slip: 15), wobble], drag_distance: 20)
+    == ["double_click mail: first second"]
 }
 
 test "a slip and its retry are one attempt, unless he's moved on" {

@@ -1,4 +1,5 @@
 // How one person's hand behaves, which sets the limits that the guesses use.
+import ./desktop { Settings }
 import ./presses { Press }
 
 // A press that ends within this many pixels of where it began hasn't taken anything anywhere.
@@ -16,8 +17,10 @@ pub const typical = Hand { slip: 12, hold: 600, pace: 900 }
 pub fn Hand.is_brief(self, press: Press) -> Bool { press.held_for() <= @hold }
 
 // Says whether a press seems meant to stay where it was. A small but slow movement doesn't, since
-// that's how a slider is nudged.
-pub fn Hand.meant_to_stay(self, press: Press) -> Bool {
+// that's how a slider is nudged. A brief one does if it worked as a click under the log's `own`
+// settings, however far it moved.
+pub fn Hand.meant_to_stay(self, press: Press, own: Settings) -> Bool {
+  if @is_brief(press) and press.reach <= own.drag_distance and not press.slid_off() { return true }
   press.reach <= @slip and (@is_brief(press) or press.from.distance_to(press.to) <= still_distance)
 }
 

@@ -31,7 +31,7 @@ test "a drag from practice never passes for a slip" {
     press(1000, 320, slip: 15, held: each(100, 900)),
   ])
   hand = learn(log.presses)
-  expect not hand.meant_to_stay(log.presses[2])
+  expect not hand.meant_to_stay(log.presses[2], log.settings)
   expect hand.slip == if log.presses[2].held_for() == 100 { 14 } else { 30 }
 }
 
