@@ -1415,3 +1415,99 @@ test "a far wobble is a click only if it's brief, is no drag and stays on its ta
 
     """)
 }
+
+test "recommend sees a put-back in practice, though he was slow to react" with scenarios {
+  log = """
+    drag-distance 4
+    double-click-delay 500
+    double-click-distance 16
+    0 target mail 100 100 48 48
+    0 target photos 300 100 48 48
+    1000 ask click photos
+    2000 down left 320 120
+    2200 up left 334 120
+    5000 ask click mail
+    6000 down left 140 120
+    6200 up left 160 120
+    6200 target mail 120 100 48 48
+    8700 down left 160 120
+    9600 up left 146 120
+    9600 target mail 106 100 48 48
+    10500 down left 130 120
+    10600 up left 130 120
+    11000 done
+    """
+  expect_report("recommend -", log, """
+    4 presses in 2 attempts (2 from practice, 0 guessed).
+
+    Change to a drag distance of 20 px.
+
+                           Current  Recommended
+    drag distance             4 px        20 px
+    double-click delay      500 ms       500 ms
+    double-click distance    16 px        16 px
+    works first time             0            1
+    needs a retry                1            1
+    doesn't work                 1            0
+    score                        2            5
+
+    Helps 1 attempt (1 from practice, 0 guessed).
+    Harms 0 attempts.
+
+    """)
+}
+
+test "a put-back in practice is listed after a slow drag, a wander or a bounce" with scenarios {
+  log = """
+    drag-distance 4
+    double-click-delay 500
+    double-click-distance 16
+    0 target mail 100 100 48 48
+    0 target photos 300 100 48 48
+    1000 ask click mail
+    2000 down left 120 120
+    2700 up left 140 120
+    2700 target mail 120 100 48 48
+    3000 move 290 120
+    4000 down left 140 120
+    4900 up left 126 120
+    4900 target mail 106 100 48 48
+    6000 down left 130 120
+    6100 up left 130 120
+    10000 ask click photos
+    11000 down left 320 120
+    11200 up left 340 120
+    11200 target photos 320 100 48 48
+    11220 down left 340 120
+    11250 up left 340 120
+    12500 down left 340 120
+    13400 up left 326 120
+    13400 target photos 306 100 48 48
+    15000 done
+    """
+  expect_report("replay - --drag-distance 14", log, """
+    6 presses in 2 attempts (2 from practice, 0 guessed).
+
+                           Current   Tried
+    drag distance             4 px   14 px
+    double-click delay      500 ms  500 ms
+    double-click distance    16 px   16 px
+    works first time             0       0
+    needs a retry                2       1
+    doesn't work                 0       1
+    score                        4       2
+
+    Helps 0 attempts.
+    Harms 1 attempt (1 from practice, 0 guessed).
+
+    Deliberate actions that would be blocked:
+    Line    Time  Source    Meant       Now            Spared by keeping  What happened
+       7  0:02.0  practice  click mail  needs a retry  drag distance      dragged 20 px, put it back, clicked
+
+    Would still be dragged, but putting it back would be blocked:
+    Line    Time  Source    Meant         Now            What happened
+       7  0:02.0  practice  click mail    needs a retry  dragged 20 px, put it back, clicked
+      17  0:11.0  practice  click photos  needs a retry  dragged 20 px, bounced, put it back
+
+    """)
+}
