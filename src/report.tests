@@ -103,6 +103,73 @@ test "just the deliberate drags that would be stopped are listed, whatever they'
   expect lines_called_blocked(printed) == stopped
 }
 
+// In a task at a click or double-click, he drags mail away by accident, and later most of the way
+// back.
+data Accident {
+  is_double: Bool,
+  px: Pixels,
+  held: Millis,
+  bounces: List<BounceSlip>,
+  meanwhile: List<(Distraction, Millis)>,
+  pause: Millis,
+}
+
+type Millis = Int where 50 <= it <= 3000
+type BounceSlip = Int where 0 <= it <= 4
+type Distraction = wander | right_click | middle_click_elsewhere
+
+fn Accident.back(self) -> Int { @px * 3 / 4 }
+
+// Returns its lines and the time that it ends. The put-back is too slow to pass for a slip.
+fn Accident.acted_out(self, start: Int) -> (Text, Int) {
+  x = 120 + @px
+  var time = start + @held
+  var lines: List<Text> = [
+    "{start} target mail 100 100 40 40",
+    "{start} ask {if @is_double { "double-click" } else { "click" }} mail",
+    press(start, 120, slip: @px, held: @held),
+    "{time} target mail {x - 20} 100 40 40",
+  ]
+
+  for slip in @bounces {
+    lines.push(press(time + 20, x, slip, held: 30))
+    time += 50
+  }
+
+  for (distraction, pause) in @meanwhile {
+    lines.push(match distraction {
+      :wander => "{time + pause} move 900 900"
+      :right_click => press(time + pause, x, button: "right")
+      :middle_click_elsewhere => press(time + pause, 520, button: "middle")
+    })
+
+    time += pause + 100
+  }
+
+  lines.push(press(time + @pause, x, slip: -@back(), held: 5000))
+  (lines.join("\n"), time + @pause + 5000)
+}
+
+test "a put-back in practice is listed just when he'd need it and couldn't, whatever came between" (
+  accidents: List<Accident>,
+  distance: Pixels,
+) {
+  var events = "", time = 0, stopped = List<Int>()
+  for accident in accidents {
+    if accident.back() <= distance < accident.px { stopped.push(9 + events.count("\n")) }
+    (lines, end) = accident.acted_out(time + 5000)
+    events.add("{lines}\n")
+    time = end
+  }
+
+  session = Session(read([events]))
+  settings = Settings { ..session.log.settings, drag_distance: distance }
+  listing = put_back_section(session, settings, none).trim()
+  expect lines_called_blocked(listing) == stopped
+  expect replay(session, settings).contains(listing)
+  expect attempts(session).count("put it back") == accidents.size
+}
+
 test "a put-back is listed across a stray, and under the settings that harm nothing" {
   session = Session(read([
     "0 down left 120 120",
