@@ -36,6 +36,7 @@
 15. In each list, the rows shown and the number left out add up to the rows that it has without
     `--rows`.
 16. Outside practice, a brief press that worked as a click is never guessed as a drag.
+17. A recognized put-back that he'd still need, and the advice would block, is listed.
 
 ## Other rules
 
@@ -103,7 +104,12 @@ Guessing:
 - A click within the slip limit of the target that he presses next is a miss, unless it's on a
   neighboring target. A bounce, or the second half of a double-click, is a miss only if the press
   before it is.
-- A brief drag is an accident if the next press drags the same target more than halfway back.
+- A brief drag is an accident if the next press drags the same target more than halfway back. That
+  press is its put-back, unless it's a bounce or is meant as a click, so a quick one within the slip
+  limit is a slip. A put-back is never an accident itself.
+- In a task at a click or double-click, a put-back is recognized however long he paused, wherever
+  the pointer went and however long the accidental drag lasted. Other buttons, and bounces that were
+  no drag, don't separate it from that drag.
 - If a deliberate drag bounces, or a click or double-click that worked, his next press begins a new
   attempt, unless it makes a double-click with the bounce or puts back what the bounce dragged.
 - Two clicks that are too slow for the desktop are a failed double-click only if they're within his

@@ -40,6 +40,11 @@ pub spec fn is_still(press: Press, settings: Settings) -> Bool {
   press.button == :left and press.reach <= settings.drag_distance
 }
 
+// Says whether a press is of the left button, and passes the drag distance.
+pub spec fn is_drag(press: Press, settings: Settings) -> Bool {
+  press.button == :left and press.reach > settings.drag_distance
+}
+
 // Says whether two presses in a row make a double-click, unless the first has just finished one.
 pub spec fn would_join(first: Press, second: Press, settings: Settings) -> Bool {
   is_still(first, settings)
@@ -100,6 +105,10 @@ pub fn effect(previous: Effect?, press: Press, later: [Press], settings: Setting
   } else {
     :click
   }
+}
+
+pub fn drags(press: Press, settings: Settings) -> Bool {
+  press.button == :left and not stays_a_click(press, settings)
 }
 
 fn stays_a_click(press: Press, settings: Settings) -> Bool {

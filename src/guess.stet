@@ -165,7 +165,7 @@ fn Clues.roles(self) -> List<Role> {
 
   var roles = List<Role>(), is_over = false
   for i in 0..@presses.size {
-    role: Role = if i == 0 { :first } else { @role(i, roles[i - 1], is_over) }
+    role: Role = if i == 0 { :first } else { @role(roles, i, is_over) }
     roles.push(role)
     is_over = role != :first and (is_over or (role == :bounce and @needs_no_retry(roles, i - 1)))
   }
@@ -185,18 +185,20 @@ fn Clues.needs_no_retry(self, roles: [Role], i: Size) -> Bool {
 
 // `is_over` says whether the attempt has only gone on because a press that needed no retry bounced.
 // However badly the bounce went, he doesn't retry what he never meant.
-fn Clues.role(self, i: Size, previous_role: Role, is_over: Bool) -> Role {
+fn Clues.role(self, roles: [Role], i: Size, is_over: Bool) -> Role {
   previous = i - 1
+  previous_role = roles[previous]
   earlier = @presses[previous]
   later = @presses[i]
-  if not could_follow_up(earlier, later) or @aim(previous) != @aim(i) { return :first }
-  if is_bounce(earlier, later) { return :bounce }
+  follows_up = could_follow_up(earlier, later) and @aim(previous) == @aim(i)
+  if follows_up and is_bounce(earlier, later) { return :bounce }
+  if @puts_back(roles, i) { return :put_back }
+  if not follows_up { return :first }
   if @effects[previous] == :double_start { return :second }
   if earlier.target_id() != @aim(previous) {
     return if is_over { :first } else { :correction }
   }
 
-  if previous_role != :put_back and @puts_back(previous, i) { return :put_back }
   if is_over or not @meant_to_stay(later) { return :first }
   if previous_role == :put_back { return :retry }
   if @effects[previous] == :double_end or not @meant_to_stay(earlier) { return :first }
@@ -209,9 +211,11 @@ fn Clues.meant_to_stay(self, press: Press) -> Bool { @hand.meant_to_stay(press, 
 
 fn Clues.aim(self, i: Size) -> TargetId? { @aims[i]?.id }
 
-// Says whether press i returns a target to where a brief drag took it from.
-fn Clues.puts_back(self, previous: Size, i: Size) -> Bool {
-  earlier = @presses[previous]
+// Says whether press i returns a target to where an accidental drag took it from.
+fn Clues.puts_back(self, roles: [Role], i: Size) -> Bool {
+  if @effects[i] != :drag { return false }
+  fling = @possible_accident(roles, i) else return false
+  earlier = @presses[fling]
   later = @presses[i]
   moved = earlier.from.distance_to(earlier.to)
 
@@ -221,12 +225,31 @@ fn Clues.puts_back(self, previous: Size, i: Size) -> Bool {
     (Int(earlier.to.y) - earlier.from.y + later.to.y - later.from.y).abs(),
   )
 
-  @effects[previous] == :drag
-    and @effects[i] == :drag
-    and earlier.target is not none
-    and @hand.is_brief(earlier)
+  @effects[fling] == :drag
+    and roles[fling] != :put_back
+    and earlier.target is some(flung)
+    and @aim(fling) == flung.id
+    and @aim(i) == flung.id
     and not @meant_to_stay(later)
     and 2 * left_over < moved
+}
+
+// Returns the one press that press i could be undoing. Where he was asked to click, any drag is an
+// accident. Elsewhere only a brief one can be, and only if he undoes it at once.
+fn Clues.possible_accident(self, roles: [Role], i: Size) -> Size? {
+  later = @presses[i]
+  if later.task?.intention.gesture is not some(:click | :double_click) {
+    earlier = @presses[i - 1]
+    return if could_follow_up(earlier, later) and @hand.is_brief(earlier) { i - 1 } else { none }
+  }
+
+  for k, earlier in reverse @presses[..i] {
+    if earlier.task != later.task { break }
+    is_still_bounce = roles[k] == :bounce and @effects[k] != :drag
+    if earlier.button == :left and not is_still_bounce { return k }
+  }
+
+  none
 }
 
 // Two slow clicks might each be meant, as on a "next page" button. Taking them for a double-click

@@ -205,6 +205,40 @@ test "only a real drag of a target, more than halfway back, puts it back" {
     == ["click mail: first", "drag mail: first"]
 }
 
+// Says whether the last of these presses is taken to put an icon back.
+fn ends_in_put_back(events: [Str]) -> Bool {
+  group(read(events), hand.typical).roles.last() == :put_back
+}
+
+const late_way_back = press(9000, 120, slip: -14, held: 900)
+
+test "only a task at a click or double-click allows a late put-back, and only of its own drag" {
+  fling = press(0, 120, slip: 20)
+  expect ends_in_put_back(["0 ask {each("click", "double-click")} photo", fling, late_way_back])
+  expect not ends_in_put_back([each("", "0 ask drag mail"), fling, late_way_back])
+  expect not ends_in_put_back(["0 ask click mail", fling, "100 ask click mail", late_way_back])
+}
+
+test "a click, or a bounce that drags, parts a put-back in practice from its fling" {
+  fling = "0 ask click mail\n{press(0, 120, slip: 20)}"
+  expect ends_in_put_back([fling, press(149, 120, slip: 4), late_way_back])
+  between = each(press(150, 120), press(149, 120, slip: 5), press(149, 320))
+  expect not ends_in_put_back([fling, between, late_way_back])
+}
+
+test "a late put-back in practice still has to be a real drag of that target, halfway back" {
+  fling = "0 ask click mail\n{press(0, 120, slip: 20)}"
+  expect not ends_in_put_back([
+    fling,
+    each(
+      press(9000, 120, slip: -12),
+      press(9000, 120, slip: -10, held: 900),
+      press(9000, 320, slip: -14, held: 900),
+      "{late_way_back}\n{press(20_000, 120, slip: 14, held: 900)}",
+    ),
+  ])
+}
+
 test "a failed double-click is within the delay or his pace, and twice the slip limit" {
   expect guesses([press(0, 105), press(500, 129)]) == ["double_click mail: first second"]
   expect guesses([press(0, 105), each(press(501, 129), press(500, 130))])

@@ -202,7 +202,8 @@ fn judge(recording: Recording, settings: Settings) -> List<Judged> {
     edit attempt = judged[judged.size - 1]
     is_lost_put_back = now.puts_back and did[i] != "drag"
     if is_lost_put_back and has_dragged { attempt.is_stuck = true }
-    if now.slip.button == "left" { has_dragged = did[i] == "drag" }
+    was_drag = now.slip.button == "left" and now.slip.reach() > recording.desktop.distance
+    if was_drag { has_dragged = did[i] == "drag" }
     if attempt.is_stuck or is_lost_put_back { continue }
     if did[i] == "double-click" and timed[i + 1].puts_back { continue }
     if attempt.points == 0 and does_the_job(now, did[i]) and not is_wobble(now, recording.presses) {
@@ -542,6 +543,26 @@ test "the replays around a put-back match the model" (
 test "the advice after a put-back matches the model" (prompt: Prompt, fling: Fling, later: Pushes) {
   set_time_limit(120s)
   expect_advice(:usual, fling.pushes(prompt, :slow) + later)
+}
+
+// In a task, a put-back can come long after its fling, and other presses can come between them.
+test "the replays around a late put-back match the model" (
+  desktop: Desktop,
+  is_double: Bool,
+  fling: Fling,
+  between: List<(Place, Bool)>,
+  later: Pushes,
+) {
+  set_time_limit(120s)
+  both = fling.pushes(if is_double { :double_click } else { :click }, :away)
+  others = between.first_items(3).map(((place, is_left)) => Push {
+    prompt: none,
+    place,
+    pause: :bounce,
+    slip: if is_left { :small } else { :wrong_button },
+  })
+
+  expect_replays(desktop, both[..1] + others + both[1..] + later)
 }
 
 // Long lists are seldom drawn, so this does everything twice.

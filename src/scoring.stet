@@ -1,7 +1,7 @@
 // Judges each attempt under given settings, by whether the desktop would do what was meant.
 import ./attempts { Attempt, are_in_order }
 import ./cures
-import ./desktop { Effect, Settings }
+import ./desktop { Effect, Settings, is_drag }
 import ./guess { Role }
 import ./pointer_log { PointerLog }
 import ./presses { Intention, Press }
@@ -44,17 +44,17 @@ spec fn is_wobble(attempt: Attempt, presses: [Press], press: Press) -> Bool {
     })
 }
 
-// Says whether press i puts an icon back but would be no drag, though the left press before it
-// still would be one.
-pub spec fn fails_to_put_back(presses: [Press], roles: [Role], effects: [Effect?], i: Int) -> Bool {
+// Says whether press i puts an icon back but would be no drag, though the last drag that he made
+// before it still would be one.
+pub spec fn fails_to_put_back(log: PointerLog, roles: [Role], effects: [Effect?], i: Int) -> Bool {
   roles.get(i) == :put_back
-    and i < presses.size == effects.size
+    and i < log.presses.size == effects.size
     and effects[i] is some(effect)
     and effect != :drag
     and any fling in 0..i {
-      presses[fling].button == :left
+      is_drag(log.presses[fling], log.settings)
         and effects[fling] == :drag
-        and every between in fling + 1..i { presses[between].button != :left }
+        and every between in fling + 1..i { not is_drag(log.presses[between], log.settings) }
     }
 }
 
@@ -62,31 +62,30 @@ pub spec fn fails_to_put_back(presses: [Press], roles: [Role], effects: [Effect?
 // double-click, and nothing counts once one has failed.
 spec fn counts(
   attempt: Attempt,
-  presses: [Press],
+  log: PointerLog,
   roles: [Role],
   effects: [Effect?],
   i: Int,
 ) -> Bool {
+  presses = log.presses
   0 <= i < presses.size == effects.size
     and works(attempt, i, presses[i], effects[i])
     and not is_wobble(attempt, presses, presses[i])
     and (effects[i] == :drag or roles.get(i) != :put_back)
     and (effects[i] != :double_start or roles.get(i + 1) != :put_back)
-    and every earlier in attempt.start..i {
-      not fails_to_put_back(presses, roles, effects, earlier)
-    }
+    and every earlier in attempt.start..i { not fails_to_put_back(log, roles, effects, earlier) }
 }
 
 // An attempt works if any of its presses counts, and works the first time if its first press does.
 pub spec fn verdict(
   attempt: Attempt,
-  presses: [Press],
+  log: PointerLog,
   roles: [Role],
   effects: [Effect?],
 ) -> Outcome {
-  if every i in attempt.start..attempt.end { not counts(attempt, presses, roles, effects, i) } {
+  if every i in attempt.start..attempt.end { not counts(attempt, log, roles, effects, i) } {
     :failed
-  } else if counts(attempt, presses, roles, effects, attempt.start) {
+  } else if counts(attempt, log, roles, effects, attempt.start) {
     :first_time
   } else {
     :on_retry
@@ -94,13 +93,13 @@ pub spec fn verdict(
 }
 
 // Says whether he'd still drag an icon away, but press i, which put it back, would be no drag.
-pub fn is_blocked_put_back(presses: [Press], roles: [Role], effects: [Effect?], i: Size) -> Bool {
-  claim if effects.size == presses.size { result == fails_to_put_back(presses, roles, effects, i) }
+pub fn is_blocked_put_back(log: PointerLog, roles: [Role], effects: [Effect?], i: Size) -> Bool {
+  claim if effects.size == log.presses.size { result == fails_to_put_back(log, roles, effects, i) }
 
   roles[i] == :put_back
     and effects[i] is some(effect)
     and effect != :drag
-    and presses[..i].find_last_where(press => press.button == :left) is some(fling)
+    and log.presses[..i].find_last_where(press => desktop.drags(press, log.settings)) is some(fling)
     and effects[fling] == :drag
 }
 
@@ -145,19 +144,20 @@ fn does_what_was_meant(
 }
 
 // What follows the press that works doesn't count, since he'd have had no reason to go on.
-fn outcome(presses: [Press], roles: [Role], effects: [Effect?], attempt: Attempt) -> Outcome {
-  require attempt.end <= presses.size, effects.size == presses.size, roles.size == presses.size
-  claim result == verdict(attempt, presses, roles, effects)
+fn outcome(log: PointerLog, roles: [Role], effects: [Effect?], attempt: Attempt) -> Outcome {
+  require attempt.end <= log.presses.size
+  require effects.size == log.presses.size, roles.size == log.presses.size
+  claim result == verdict(attempt, log, roles, effects)
 
+  presses = log.presses
   least = least_reach(presses, attempt)
   for i in attempt.start..attempt.end {
     invariant every j in attempt.start..i {
-      not fails_to_put_back(presses, roles, effects, j)
-        and not counts(attempt, presses, roles, effects, j)
+      not fails_to_put_back(log, roles, effects, j) and not counts(attempt, log, roles, effects, j)
     }
 
     // The icon would be left where he flung it, and his later presses wouldn't have been the same.
-    if is_blocked_put_back(presses, roles, effects, i) { return :failed }
+    if is_blocked_put_back(log, roles, effects, i) { return :failed }
     if does_what_was_meant(presses, roles, effects, attempt, i) and presses[i].reach >= least {
       return if i == attempt.start { :first_time } else { :on_retry }
     }
@@ -176,7 +176,7 @@ pub fn outcomes(
   claim result.size == attempts.size
 
   effects = cures.replay(log, roles, attempts, settings)
-  attempts.map(attempt => outcome(log.presses, roles, effects, attempt))
+  attempts.map(attempt => outcome(log, roles, effects, attempt))
 }
 
 pub fn score(outcomes: [Outcome]) -> Int {

@@ -40,14 +40,12 @@ pub fn Session.outcomes(self, settings: Settings) -> List<Outcome> {
   spec replayed = cures.replay(@log, @roles, @attempts, settings)
 
   claim result.size == @attempts.size
-  claim every k, attempt in @attempts {
-    result[k] == verdict(attempt, @log.presses, @roles, replayed)
-  }
+  claim every k, attempt in @attempts { result[k] == verdict(attempt, @log, @roles, replayed) }
 
   // "Now" is the verdict on the effects that "What happened" describes.
   claim if settings == @log.settings {
     every k, attempt in @attempts {
-      result[k] == verdict(attempt, @log.presses, @roles, @effects.map(effect => some(effect)))
+      result[k] == verdict(attempt, @log, @roles, @effects.map(effect => some(effect)))
     }
   }
 
@@ -68,7 +66,7 @@ pub fn Session.blocked_put_backs(self, settings: Settings) -> List<Int> {
   var blocked = List<Int>()
   for k, attempt in @attempts {
     for i in attempt.start..attempt.end {
-      if scoring.is_blocked_put_back(@log.presses, @roles, replayed, i) {
+      if scoring.is_blocked_put_back(@log, @roles, replayed, i) {
         blocked.push(k)
         break
       }
@@ -164,7 +162,7 @@ pub proof fn cured_click_works(session: Session, k: Size, i: Size, settings: Set
   spec replayed = cures.replay(session.log, session.roles, session.attempts, settings)
   spec is_cured = replayed[i] is some(effect) and effect != :double_end
   spec is_stuck = any j in attempt.start..i {
-    scoring.fails_to_put_back(presses, session.roles, replayed, j)
+    scoring.fails_to_put_back(session.log, session.roles, replayed, j)
   }
 
   claim if is_cured and not is_stuck { session.outcomes(settings)[k] != :failed }
@@ -195,7 +193,7 @@ pub proof fn put_backs_never_help(session: Session, k: Size, settings: Settings)
         and session.roles[i] != :put_back
         and (replayed[i] != :double_start or session.roles[i + 1] != :put_back)
         and every j in attempt.start..i {
-          not scoring.fails_to_put_back(presses, session.roles, replayed, j)
+          not scoring.fails_to_put_back(session.log, session.roles, replayed, j)
         }
     }
   }
