@@ -1511,3 +1511,48 @@ test "a put-back in practice is listed after a slow drag, a wander or a bounce" 
 
     """)
 }
+
+test "clicks on a page aren't misses of a popup that opens afterward" with scenarios {
+  log = """
+    drag-distance 4
+    double-click-delay 500
+    double-click-distance 16
+    0 target page 0 0 800 600
+    0 target mail 900 100 48 48
+    1000 ask double-click mail
+    2000 down left 920 120
+    2100 up left 920 120
+    2700 down left 920 120
+    2800 up left 920 120
+    3000 done
+    10000 down left 300 300
+    10100 up left 300 300
+    10650 down left 300 300
+    10750 up left 300 300
+    10800 target popup 305 305 80 24
+    12000 down left 330 315
+    12100 up left 330 315
+    """
+  expect_report("recommend -", log, """
+    5 presses in 4 attempts (1 from practice, 3 guessed).
+
+    Keep the current settings.
+
+                           Current  Recommended
+    drag distance             4 px         4 px
+    double-click delay      500 ms       500 ms
+    double-click distance    16 px        16 px
+    works first time             3            3
+    needs a retry                0            0
+    doesn't work                 1            1
+    score                        9            9
+
+    Helps 0 attempts.
+    Harms 0 attempts.
+
+    Still wouldn't work:
+    Line    Time  Source    Meant              Now           What happened
+       7  0:02.0  practice  double-click mail  doesn't work  clicked, clicked after 700 ms
+
+    """)
+}
