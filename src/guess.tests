@@ -420,3 +420,37 @@ test "nothing that he does on purpose is part of an attempt that has already wor
     }
   }
 }
+
+// A line that shows a target again, where it was or elsewhere.
+table Showing | line: Str {
+  mail        | "target mail 100 100 40 40"
+  mail_moved  | "target mail 102 100 40 40"
+  photo       | "target photo 300 100 40 40"
+  bin         | "target bin 500 100 40 40"
+}
+
+// A click on mail or just beside it, with a line while the button is held and another afterward.
+data Tap { hits: Bool, during: Showing, after: Showing }
+
+test "a click is a miss of a target just if that stays as it is until he hits it" (
+  taps: List<Tap>,
+) {
+  var events = List<Text>()
+  for i, Tap { hits, during, after } in taps {
+    time = 1000 * i
+    x = if hits { 120 } else { 95 }
+    events.push("{time} down left {x} 120\n{time} {during.line}\n{time} up left {x} 120")
+    events.push("{time} {after.line}")
+  }
+
+  log = read([events.join("\n")])
+  for attempt in group(log, hand.typical).attempts {
+    for i in attempt.start..attempt.end {
+      is_aimed_at_mail = taps[i..].find_where(tap => tap.hits) is some(misses)
+        and not taps[i..i + misses].any(
+          tap => tap.during is :mail | :mail_moved or tap.after is :mail | :mail_moved
+        )
+      expect (attempt.intention.target == 0) == is_aimed_at_mail
+    }
+  }
+}
