@@ -104,6 +104,8 @@ Guessing:
 - A click within the slip limit of the target that he presses next is a miss, unless it's on a
   neighboring target. A bounce, or the second half of a double-click, is a miss only if the press
   before it is.
+- A click can be a miss of the target that he goes on to press only if no `target` line for it comes
+  between that click's `down` line and that press's, even one that leaves it where it was.
 - A brief drag is an accident if the next press drags the same target more than halfway back. That
   press is its put-back, unless it's a bounce or is meant as a click, so a quick one within the slip
   limit is a slip. A put-back is never an accident itself.

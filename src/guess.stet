@@ -127,8 +127,10 @@ fn find_aims(presses: [Press], effects: [Effect], hand: Hand, own: Settings) -> 
   aims
 }
 
-// A press on a neighboring target isn't a miss, but one on the window behind the target may be.
+// A press on a neighboring target isn't a miss, but one on the window behind the target may be. He
+// can't have aimed at a target that only appeared, or moved there, after he pressed.
 fn is_near_miss(press: Press, target: Target, hand: Hand, own: Settings) -> Bool {
+  if target.line > press.line { return false }
   if press.target is some(hit) and not hit.outline.encloses(target.outline) { return false }
   hand.meant_to_stay(press, own) and 0 < target.outline.distance_to(press.from) <= hand.slip
 }

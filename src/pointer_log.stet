@@ -114,7 +114,7 @@ fn Reader.follow_line(edit self, line: Line) {
 
 fn Reader.follow_event(edit self, event: Event) {
   match event {
-    :target(name, outline) => @screen.show(name, outline)
+    :target(name, outline) => @screen.show(name, outline, @line)
     :gone(name) => @screen.hide(@shown_target(name))
     :ask(gesture, name, onto) => @begin_task(gesture, name, onto)
     :done => {

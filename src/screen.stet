@@ -29,8 +29,8 @@ pub fn Outline.distance_to(self, point: Point) -> Size {
 // A target's position in its screen's `names`. It stays the same when the target moves.
 pub type TargetId = Size
 
-// A target, where it was at some moment.
-pub data Target { id: TargetId, outline: Outline }
+// A target, where it was at some moment, and the line of the log that put it there.
+pub data Target { id: TargetId, outline: Outline, line: Int }
 
 pub type Screen {
   pub readonly names: List<Text> = [],
@@ -43,14 +43,14 @@ pub type Screen {
 pub fn Screen.new() -> Screen { Screen {} }
 
 // Shows a new target, or moves one that's already shown. Either way it goes on top.
-pub fn Screen.show(edit self, name: Str, outline: Outline) {
+pub fn Screen.show(edit self, name: Str, outline: Outline, line: Int) {
   claim (old @names).is_prefix_of(@names)
 
   id = @ids.get_or_insert(name, @names.size)
   if id == @names.size { @names.push(name) }
   @hide(id)
   @layer_of[id] = @layers.size
-  @layers.push(Target { id, outline })
+  @layers.push(Target { id, outline, line })
 }
 
 pub fn Screen.hide(edit self, id: TargetId) {
@@ -114,9 +114,9 @@ test "the target that was shown last is on top" {
   var screen = Screen.new()
   square = Outline { left: 0, top: 0, right: 9, bottom: 9 }
   corner = Point { x: 9, y: 9 }
-  for name in ["a", "b", "a"] { screen.show(name, square) }
+  for line, name in ["a", "b", "a"] { screen.show(name, square, line) }
   expect screen.names == ["a", "b"]
-  expect screen.target_at(corner)?.id == 0
+  expect screen.target_at(corner) == Target { id: 0, outline: square, line: 2 }
   expect screen.target_at(corner, ignoring: 0)?.id == 1
   expect screen.target_at(Point { x: 10, y: 9 }) is none
 
@@ -133,7 +133,7 @@ test "a screen agrees with a plain list of what's shown" (steps: List<(u8, Bool,
     outline = Outline { left: 0, top: 0, right: if is_wide { 9 } else { 4 }, bottom: 9 }
     plain.retain(each => each.0 != name)
     if is_shown {
-      screen.show(name, outline)
+      screen.show(name, outline, line: 0)
       plain.push((name, outline))
     } else if screen.find(name) is some(id) {
       screen.hide(id)
