@@ -1556,3 +1556,45 @@ test "clicks on a page aren't misses of a popup that opens afterward" with scena
 
     """)
 }
+
+test "a practice drag that never happened doesn't make drags of his slips" with scenarios {
+  log = """
+    drag-distance 4
+    double-click-delay 500
+    double-click-distance 16
+    0 target mail 100 100 48 48
+    0 target letter 100 300 48 48
+    1000 ask drag letter
+    2000 down left 120 320
+    2200 up left 124 320
+    3000 done
+    10000 down left 120 120
+    10150 up left 126 120
+    20000 down left 120 120
+    20150 up left 127 120
+    30000 down left 120 120
+    30150 up left 128 120
+    """
+  expect_report("recommend -", log, """
+    4 presses in 4 attempts (1 from practice, 3 guessed).
+
+    Change to a drag distance of 8 px.
+
+                           Current  Recommended
+    drag distance             4 px         8 px
+    double-click delay      500 ms       500 ms
+    double-click distance    16 px        16 px
+    works first time             0            3
+    needs a retry                0            0
+    doesn't work                 4            1
+    score                        0            9
+
+    Helps 3 attempts (0 from practice, 3 guessed).
+    Harms 0 attempts.
+
+    Still wouldn't work:
+    Line    Time  Source    Meant        Now           What happened
+       7  0:02.0  practice  drag letter  doesn't work  clicked
+
+    """)
+}
