@@ -1,5 +1,6 @@
 // How one person's hand behaves, which sets the limits that the guesses use.
 import ./desktop { Settings }
+import ./pointer_log { PointerLog }
 import ./presses { Press }
 
 // A press that ends within this many pixels of where it began hasn't taken anything anywhere.
@@ -26,9 +27,16 @@ pub fn Hand.meant_to_stay(self, press: Press, own: Settings) -> Bool {
 
 // Widens the typical limits to fit his practice, but not so far that a drag he completed there
 // would pass for a slip.
-pub fn learn(presses: [Press]) -> Hand {
+pub fn learn(log: PointerLog) -> Hand {
+  // The slip limit is lowered only to just under something that he was asked to drag, and did.
+  claim result.slip >= typical.slip or any press in log.presses {
+    press.task?.intention.gesture == :drag
+      and desktop.is_drag(press, log.settings)
+      and press.reach == result.slip + 1
+  }
+
   var slips = List<Int>(), holds = List<Int>(), paces = List<Int>(), drags = List<Press>()
-  for run in presses.chunks_by(press => press.task) {
+  for run in log.presses.chunks_by(press => press.task) {
     task = run[0].task else continue
     tries = run.filter(press => press.button == :left)
     if task.intention.gesture == :drag {

@@ -1,6 +1,6 @@
 import ./samples { press, read }
 
-fn learned(events: [Str]) -> Hand { learn(read(events).presses) }
+fn learned(events: [Str]) -> Hand { learn(read(events)) }
 
 test "practice widens the limits, and presses outside it teach nothing" {
   shaky = "{press(0, 120, slip: 20, held: 500)}\n{press(800, 120)}"
@@ -30,7 +30,7 @@ test "a drag from practice never passes for a slip" {
     "1000 ask drag photo",
     press(1000, 320, slip: 15, held: each(100, 900)),
   ])
-  hand = learn(log.presses)
+  hand = learn(log)
   expect not hand.meant_to_stay(log.presses[2], log.settings)
   expect hand.slip == if log.presses[2].held_for() == 100 { 14 } else { 30 }
 }
@@ -44,6 +44,30 @@ test "only a task's longest drag lowers the slip limit, if it's more than 3 px" 
   expect learned(["0 ask drag photo", press(0, 320, slip: drag)]).slip == slip
   expect learned(["0 ask drag photo", press(0, 320, slip: drag), press(900, 320, slip: 80)])
     == typical
+}
+
+type DragDistance = Int where 0 <= it <= 40
+
+test "drag tasks in which nothing was dragged teach nothing" (
+  own: DragDistance,
+  slip: Pixels,
+  tasks: List<List<Pixels>>,
+) {
+  var text = samples.desk.replace("drag-distance 4", "drag-distance {own}"), time = 0
+  for _ in 0..2 {
+    text.add("\n0 ask click mail\n{press(0, 120, slip, held: 0)}")
+  }
+
+  without = learn(samples.read_text(text))
+  for tries in tasks {
+    text.add("\n{time} ask drag photo")
+    for px in tries {
+      text.add("\n{press(time, 320, slip: min(px, own))}")
+      time += 1000
+    }
+  }
+
+  expect learn(samples.read_text(text)) == without
 }
 
 // A practice task at a click or a double-click, and how he goes about it.

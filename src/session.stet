@@ -30,7 +30,7 @@ pub type Session {
 pub fn Session.new(take log: PointerLog) -> Session {
   claim result.log == old log
 
-  learned = hand.learn(log.presses)
+  learned = hand.learn(log)
   effects = desktop.replay(log.presses, log.settings)
   guess.Grouping { attempts, roles } = guess.group(log, learned)
   Session { log, hand: learned, attempts, roles, effects }
