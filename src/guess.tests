@@ -2,8 +2,7 @@ import ./samples { press, read }
 
 // Describes each attempt as "GESTURE TARGET: ROLES".
 fn guesses(events: [Str], drag_distance: Int = 4) -> List<Text> {
-  text = samples.log_text(events).replace("drag-distance 4", "drag-distance {drag_distance}")
-  log = samples.read_text(text)
+  log = samples.read_under(drag_distance, events)
   grouping = group(log, hand.typical)
   grouping.attempts.map(attempt => {
     name = if attempt.intention.target is some(id) { log.target_names[id] } else { "nothing" }

@@ -25,22 +25,30 @@ pub fn Hand.meant_to_stay(self, press: Press, own: Settings) -> Bool {
   press.reach <= @slip and (@is_brief(press) or press.from.distance_to(press.to) <= still_distance)
 }
 
+spec fn is_practice_drag(press: Press, own: Settings) -> Bool {
+  press.task?.intention.gesture == :drag and desktop.is_drag(press, own)
+}
+
 // Widens the typical limits to fit his practice, but not so far that a drag he completed there
 // would pass for a slip.
 pub fn learn(log: PointerLog) -> Hand {
   // The slip limit is lowered only to just under something that he was asked to drag, and did.
   claim result.slip >= typical.slip or any press in log.presses {
-    press.task?.intention.gesture == :drag
-      and desktop.is_drag(press, log.settings)
-      and press.reach == result.slip + 1
+    is_practice_drag(press, log.settings) and press.reach == result.slip + 1
   }
 
   var slips = List<Int>(), holds = List<Int>(), paces = List<Int>(), drags = List<Press>()
   for run in log.presses.chunks_by(press => press.task) {
+    invariant every drag in drags {
+      log.presses.has(drag) and is_practice_drag(drag, log.settings)
+    }
+
     task = run[0].task else continue
     tries = run.filter(press => press.button == :left)
     if task.intention.gesture == :drag {
-      completed = tries.filter(press => press.goes_where_meant(task.intention))
+      completed = tries.filter(
+        press => desktop.drags(press, log.settings) and press.goes_where_meant(task.intention)
+      )
       if completed.max_by(press => press.reach) is some(longest) { drags.push(longest) }
       continue
     }
@@ -61,6 +69,8 @@ pub fn learn(log: PointerLog) -> Hand {
   }
 
   for drag in drags {
+    invariant hand.slip >= typical.slip or drags.any(each => each.reach == hand.slip + 1)
+
     if hand.is_brief(drag) and still_distance < drag.reach <= hand.slip {
       hand.slip = drag.reach - 1
     }

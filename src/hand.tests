@@ -1,6 +1,8 @@
 import ./samples { press, read }
 
-fn learned(events: [Str]) -> Hand { learn(read(events)) }
+fn learned(events: [Str], drag_distance: Int = 4) -> Hand {
+  learn(samples.read_under(drag_distance, events))
+}
 
 test "practice widens the limits, and presses outside it teach nothing" {
   shaky = "{press(0, 120, slip: 20, held: 500)}\n{press(800, 120)}"
@@ -41,9 +43,14 @@ test "a drag that he dropped on the way teaches nothing" {
 
 test "only a task's longest drag lowers the slip limit, if it's more than 3 px" {
   (drag, slip) = each((3, 12), (4, 3), (12, 11), (13, 12))
+  task = "0 ask drag photo\n{press(0, 320, slip: drag)}"
+  expect learned([task], drag_distance: 2).slip == slip
+  expect learned([task, press(900, 320, slip: 80)], drag_distance: 2) == typical
+}
+
+test "a practice drag lowers the slip limit only if it passed the log's own drag distance" {
+  (drag, slip) = each((4, 12), (5, 4))
   expect learned(["0 ask drag photo", press(0, 320, slip: drag)]).slip == slip
-  expect learned(["0 ask drag photo", press(0, 320, slip: drag), press(900, 320, slip: 80)])
-    == typical
 }
 
 type DragDistance = Int where 0 <= it <= 40
@@ -53,12 +60,12 @@ test "drag tasks in which nothing was dragged teach nothing" (
   slip: Pixels,
   tasks: List<List<Pixels>>,
 ) {
-  var text = samples.desk.replace("drag-distance 4", "drag-distance {own}"), time = 0
+  var text = "", time = 0
   for _ in 0..2 {
     text.add("\n0 ask click mail\n{press(0, 120, slip, held: 0)}")
   }
 
-  without = learn(samples.read_text(text))
+  without = learned([text], own)
   for tries in tasks {
     text.add("\n{time} ask drag photo")
     for px in tries {
@@ -67,7 +74,7 @@ test "drag tasks in which nothing was dragged teach nothing" (
     }
   }
 
-  expect learn(samples.read_text(text)) == without
+  expect learned([text], own) == without
 }
 
 // A practice task at a click or a double-click, and how he goes about it.

@@ -147,8 +147,7 @@ test "a log of clicks that all work calls for no change, whatever it was recorde
   own: DragDistance,
   wobbles: List<Wobble>,
 ) {
-  var text = samples.desk.replace("drag-distance 4", "drag-distance {own}")
-  text.add("\n0 target window 0 0 900 900")
+  var text = "0 target window 0 0 900 900"
   for i, Wobble { percent, held, is_on_window, comes_back } in wobbles {
     time = 5000 * i
     x = if is_on_window { 450 } else { 2000 }
@@ -157,7 +156,7 @@ test "a log of clicks that all work calls for no change, whatever it was recorde
     text.add("\n{time + held} up left {if comes_back { x } else { far }} 450")
   }
 
-  session = Session(samples.read_text(text))
+  session = Session(samples.read_under(own, [text]))
   current = session.log.settings
   expect session.attempts.count(attempt => attempt.intention.gesture == :click) == wobbles.size
   expect session.outcomes(current) == List.filled(wobbles.size, Outcome.first_time)

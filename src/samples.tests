@@ -23,6 +23,11 @@ pub fn log_text(events: [Str]) -> Text { "{desk}\n{events.join("\n")}\n" }
 
 pub fn read(events: [Str]) -> PointerLog { read_text(log_text(events)) }
 
+// Reads the events as if they were recorded under another drag distance.
+pub fn read_under(drag_distance: Int, events: [Str]) -> PointerLog {
+  read_text(log_text(events).replace("drag-distance 4", "drag-distance {drag_distance}"))
+}
+
 // Writes two lines: a button goes down at `x`, and comes up `slip` pixels to the right of it.
 pub fn press(time: Int, x: Int, slip: Int = 0, held: Int = 100, button: Str = "left") -> Text {
   "{time} down {button} {x} 120\n{time + held} up {button} {x + slip} 120"
