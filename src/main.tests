@@ -1598,3 +1598,94 @@ test "a practice drag that never happened doesn't make drags of his slips" with 
 
     """)
 }
+
+test "recommend cures a slow double-click, though his retry would join the next click"
+    with scenarios {
+  log = """
+    drag-distance 4
+    double-click-delay 500
+    double-click-distance 16
+    0 target mail 100 100 48 48
+    0 target photos 300 100 48 48
+    1000 ask double-click mail
+    2000 down left 120 120
+    2100 up left 120 120
+    2700 down left 120 120
+    2800 up left 120 120
+    3400 down left 120 120
+    3500 up left 120 120
+    4000 ask click mail
+    4100 down left 120 120
+    4200 up left 120 120
+    5000 done
+    """
+  expect_report("recommend -", log, """
+    4 presses in 2 attempts (2 from practice, 0 guessed).
+
+    Change to a double-click delay of 700 ms.
+
+                           Current  Recommended
+    drag distance             4 px         4 px
+    double-click delay      500 ms       700 ms
+    double-click distance    16 px        16 px
+    works first time             1            2
+    needs a retry                0            0
+    doesn't work                 1            0
+    score                        3            6
+
+    Helps 1 attempt (1 from practice, 0 guessed).
+    Harms 0 attempts.
+
+    """)
+}
+
+test "a cured double-click leaves out its retry, but not a bounce" with scenarios {
+  log = """
+    drag-distance 4
+    double-click-delay 500
+    double-click-distance 16
+    0 target mail 100 100 48 48
+    0 target photos 300 100 48 48
+    1000 ask double-click mail
+    2000 down left 120 120
+    2100 up left 126 120
+    2400 down left 120 120
+    2500 up left 120 120
+    3400 down left 120 120
+    3500 up left 120 120
+    4000 ask click mail
+    4100 down left 120 120
+    4200 up left 120 120
+    10000 ask double-click photos
+    11000 down left 320 120
+    11100 up left 320 120
+    11700 down left 320 120
+    11800 up left 320 120
+    11849 down left 320 120
+    11900 up left 320 120
+    12000 ask click photos
+    12500 down left 320 120
+    12600 up left 320 120
+    13000 done
+    """
+  expect_report("replay - --drag-distance 6 --double-click-delay 700", log, """
+    8 presses in 4 attempts (4 from practice, 0 guessed).
+
+                           Current   Tried
+    drag distance             4 px    6 px
+    double-click delay      500 ms  700 ms
+    double-click distance    16 px   16 px
+    works first time             2       3
+    needs a retry                1       0
+    doesn't work                 1       1
+    score                        8       9
+
+    Helps 2 attempts (2 from practice, 0 guessed).
+    Harms 1 attempt (1 from practice, 0 guessed).
+
+    Deliberate actions that would be blocked:
+    Line    Time  Source    Meant         Now               Spared by keeping   What happened
+      24  0:12.5  practice  click photos  works first time  double-click delay  clicked
+
+    """)
+}
