@@ -53,6 +53,41 @@ pub spec fn needs_no_retry(
     }
 }
 
+// Says whether presses i - 1 and i were a failed try at the double-click that the attempt meant,
+// and the attempt's next left press isn't a bounce.
+pub spec fn ends_failed_pair(log: PointerLog, roles: [Role], attempt: Attempt, i: Int) -> Bool {
+  first = log.presses.get(i - 1) else return false
+  second = log.presses.get(i) else return false
+  attempt.intention.gesture == :double_click
+    and attempt.start < i < attempt.end <= log.presses.size
+    and roles.get(i - 1) != :put_back
+    and roles.get(i) != :put_back
+    and first.goes_where_meant(attempt.intention)
+    and (max(first.reach, second.reach) > log.settings.drag_distance
+      or second.down_at > first.down_at + log.settings.double_click_delay
+      or first.from.distance_to(second.from) > log.settings.double_click_distance)
+    and if log.presses[i + 1..attempt.end].first_where(each => each.button == :left) is some(next) {
+      next.down_at - second.up_at >= 50
+    }
+}
+
+// Says whether press i now finishes the click or double-click that had failed, so that he'd stop.
+pub spec fn ends_cure(
+  effects: [Effect?],
+  log: PointerLog,
+  roles: [Role],
+  attempt: Attempt,
+  i: Int,
+  settings: Settings,
+) -> Bool {
+  0 <= i < effects.size
+    and if effects[i] == :double_end {
+      ends_failed_pair(log, roles, attempt, i)
+    } else {
+      needs_no_retry(log, roles, attempt, i, settings)
+    }
+}
+
 // Says whether, of the attempt's presses before `end`, those left out are just the left presses
 // after a cure.
 pub spec fn leaves_out_retries(
@@ -65,8 +100,8 @@ pub spec fn leaves_out_retries(
 ) -> Bool {
   end <= log.presses.size and end <= effects.size and every i in attempt.start..end {
     (effects[i] is none)
-      == (log.presses[i].button == :left and any slip in attempt.start..i {
-        needs_no_retry(log, roles, attempt, slip, settings) and effects[slip] != :double_end
+      == (log.presses[i].button == :left and any cure in attempt.start..i {
+        ends_cure(effects, log, roles, attempt, cure, settings)
       })
   }
 }

@@ -63,3 +63,45 @@ test "a cured click still joins a separately meant one that's within the delay" 
   expect effects_of([ask, slip, press(300, 120), "800 ask click mail", press(800, 120)])
     == [:double_start, none, :double_end]
 }
+
+// A try that fails under the log's own settings, and works at 10 px, 800 ms and 16 px.
+table Failure    | asked: Str     | slip: Int | second: (Int, Int, Int)? {
+  slipped        | "click"        | 8         | none
+  first_dragged  | "double-click" | 8         | (300, 120, 0)
+  second_dragged | "double-click" | 0         | (300, 120, 8)
+  too_slow       | "double-click" | 0         | (700, 120, 0)
+  too_far_apart  | "double-click" | 0         | (300, 135, 0)
+}
+
+type Pause = Int where 50 <= it <= 1000
+type Slip = Int where 0 <= it <= 15
+
+test "retries that he wouldn't have made change nothing for any attempt" (
+  tasks: List<(Failure, List<(Pause, Slip)>, Pause)>,
+) {
+  var retried = "", unretried = "", time = 0
+  for (failure, retries, pause) in tasks {
+    var tried = "{time} ask {failure.asked} mail\n{press(time, 120, failure.slip)}\n"
+    if failure.second is some((after, x, px)) {
+      time += after
+      tried.add("{press(time, x, px)}\n")
+    }
+
+    retried.add(tried)
+    unretried.add(tried)
+    for (gap, px) in retries {
+      time += 100 + gap
+      retried.add("{press(time, 120, px)}\n")
+    }
+
+    time += 100 + pause
+    separate_click = "{time} ask click mail\n{press(time, 120)}\n"
+    retried.add(separate_click)
+    unretried.add(separate_click)
+    time += 5000
+  }
+
+  settings = Settings { drag_distance: 10, double_click_delay: 800, double_click_distance: 16 }
+  expect Session(read([retried])).outcomes(settings)
+    == Session(read([unretried])).outcomes(settings)
+}

@@ -172,11 +172,18 @@ fn remaining(recording: Recording, settings: Settings) -> List<Timed> {
   for now in recording.presses {
     if left_out.has(now) { continue }
     kept.push(now)
-    is_cured = now.aim.verb == "click"
+    did = actions(kept, settings)
+    is_cured_slip = now.aim.verb == "click"
       and not now.puts_back
       and now.slip.reach() > recording.desktop.distance
-      and does_the_job(now, actions(kept, settings)[kept.size - 1])
-    if not is_cured { continue }
+      and does_the_job(now, did[kept.size - 1])
+    is_cured_pair = now.aim.verb == "double-click"
+      and kept.last_items(2) is [first, second]
+      and does_the_job(first, did[kept.size - 2])
+      and not first.puts_back
+      and not second.puts_back
+      and actions([first, second], recording.desktop.settings())[0] != "double-click"
+    if not is_cured_slip and not is_cured_pair { continue }
 
     later = recording.presses.filter(
       each => each.aim == now.aim and each.line > now.line and each.slip.button == "left"
@@ -511,6 +518,33 @@ test "the replays around a slip match the model" (
   }
 
   expect_replays(desktop, earlier + [slip] + later)
+}
+
+// So is a double-click that can be cured. This one may slip, be slow, land apart or just work.
+test "the replays around a double-click match the model" (
+  desktop: Desktop,
+  earlier: Pushes,
+  pause: Pause,
+  slips: (Bool, Bool),
+  lands_apart: Bool,
+  later: Pushes,
+) {
+  set_time_limit(120s)
+  first = Push {
+    prompt: :double_click,
+    place: :mail,
+    pause: :slow,
+    slip: if slips.0 { :shakier } else { :still },
+  }
+
+  second = Push {
+    prompt: none,
+    place: if lands_apart { :mail_edge } else { :mail },
+    pause,
+    slip: if slips.1 { :shakier } else { :still },
+  }
+
+  expect_replays(desktop, earlier + [first, second] + later)
 }
 
 // An accidental drag, and how he undoes it.
