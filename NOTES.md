@@ -37,6 +37,7 @@
     `--rows`.
 16. Outside practice, a brief press that worked as a click is never guessed as a drag.
 17. A recognized put-back that he'd still need, and the advice would block, is listed.
+18. Nothing is called blocked because of a retry that's left out.
 
 ## Other rules
 
@@ -50,10 +51,12 @@ Reading and replaying:
 - The whole log is replayed in order, so a long delay can join clicks from two attempts.
 - Presses after the one that works don't count against an attempt. Unless a cure leaves them out,
   they're still replayed, and can make a double-click with the press before or after them.
-- A cured press can still make a double-click with the next press that remains, if that's a bounce
+- A cured slip can still make a double-click with the next press that remains, if that's a bounce
   or belongs to the next attempt.
 - A put-back that would be no drag is still replayed, and can spoil a click by joining it. A slip
   after a put-back that fails doesn't work, but is still cured, so its retries are left out.
+- So is a double-click after a put-back that fails. A double-click that's cured may come up outside
+  its target, as any double-click may.
 - A slip on the background can be cured wherever it comes up, since the background has no outline.
 - The settings don't affect the right and middle buttons.
 - A button may come up before it has ever gone down, which is ignored, or still be down when the log

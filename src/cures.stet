@@ -158,7 +158,7 @@ pub fn replay(
   settings: Settings,
 ) -> List<Effect?> {
   proved require are_in_order(attempts, log.presses.size), roles.size == log.presses.size
-  spec may_cure = settings.drag_distance > log.settings.drag_distance
+  spec may_cure = not settings.is_within(log.settings)
 
   claim result.size == log.presses.size
   claim every attempt in attempts {
@@ -169,12 +169,16 @@ pub fn replay(
     leaves_out_retries(result, log, roles, attempt, settings, attempt.end)
   }
 
-  // Nothing else that he did is lost, and nothing at all unless the drag distance is longer.
+  // Nothing else that he did is lost, and nothing at all unless a setting is raised.
   claim may_cure or every effect in result { effect is not none }
   claim every attempt in attempts {
     every i in attempt.start..attempt.end {
       if result[i] is none {
-        attempt.intention.gesture == :click and i > attempt.start and log.presses[i].button == :left
+        i > attempt.start and log.presses[i].button == :left and match attempt.intention.gesture {
+          :click => settings.drag_distance > log.settings.drag_distance
+          :double_click => i > attempt.start + 1
+          else => false
+        }
       }
     }
   }
@@ -226,14 +230,14 @@ pub fn replay(
       }
 
       invariant leaves_out_retries(effects, log, roles, attempt, settings, i)
-      invariant has_stopped == any slip in attempt.start..i {
-        needs_no_retry(log, roles, attempt, slip, settings) and effects[slip] != :double_end
-      }
+      invariant has_stopped
+        == any cure in attempt.start..i { ends_cure(effects, log, roles, attempt, cure, settings) }
 
       invariant if has_stopped and i < attempt.end { log.presses[i].button != :left }
 
       press = log.presses[i]
-      if is_cured(press, roles[i], previous, attempt, log.settings, settings) {
+      if is_cured_slip(press, roles[i], previous, attempt, log.settings, settings)
+          or ends_cured_pair(log, roles, previous, attempt, i) {
         has_stopped = not bounces(press, log.presses[i + 1..attempt.end])
       }
 
@@ -251,7 +255,7 @@ pub fn replay(
 }
 
 // Says whether a press that was a drag would be the click that he meant, if he stopped there.
-fn is_cured(
+fn is_cured_slip(
   press: Press,
   role: Role,
   previous: Effect?,
@@ -267,12 +271,31 @@ fn is_cured(
     and role != :put_back
 }
 
+// Says whether press i would finish the double-click that he meant, where the two presses made none
+// under the log's own settings.
+fn ends_cured_pair(
+  log: PointerLog,
+  roles: [Role],
+  previous: Effect?,
+  attempt: Attempt,
+  i: Size,
+) -> Bool {
+  if previous != :double_start or i == attempt.start { return false }
+  first = log.presses[i - 1]
+  attempt.intention.gesture == :double_click
+    and (desktop.drags(first, log.settings)
+      or not desktop.completes_double_click(first, log.presses[i], log.settings))
+    and first.goes_where_meant(attempt.intention)
+    and roles[i - 1] != :put_back
+    and roles[i] != :put_back
+}
+
 // He can't help a bounce, so it would have come even after a click that worked.
 fn bounces(press: Press, later: [Press]) -> Bool {
   later.first_where(each => each.button == :left) is some(next) and is_bounce(press, next)
 }
 
-// Unless the drag distance is longer than the log's own, this replay is just the desktop's.
+// Unless a setting is raised above the log's own, this replay is just the desktop's.
 pub proof fn matches_desktop(
   log: PointerLog,
   roles: [Role],
@@ -280,7 +303,7 @@ pub proof fn matches_desktop(
   settings: Settings,
 ) {
   require are_in_order(attempts, log.presses.size), roles.size == log.presses.size
-  require settings.drag_distance <= log.settings.drag_distance
+  require settings.is_within(log.settings)
 
   claim every i in 0..log.presses.size {
     replay(log, roles, attempts, settings)[i] == desktop.replay(log.presses, settings)[i]

@@ -17,7 +17,7 @@ test "only a press that was a drag, and no longer is, leaves out its retry" {
   expect effects_of([ask, press(0, 120, slip: 4), press(700, 120)]) == [:double_start, :double_end]
 }
 
-test "only an attempt at a click is cured" {
+test "a slip is cured by itself only in an attempt at a click" {
   gesture = each("double-click", "drag")
   expect effects_of(["0 ask {gesture} mail", slip, press(700, 120)]) == [:double_start, :double_end]
 }
@@ -62,6 +62,43 @@ test "the next attempt's slip is judged against the last press that remains" {
 test "a cured click still joins a separately meant one that's within the delay" {
   expect effects_of([ask, slip, press(300, 120), "800 ask click mail", press(800, 120)])
     == [:double_start, none, :double_end]
+}
+
+const ask_double = "0 ask double-click mail"
+const slow_pair = "{press(0, 120)}\n{press(700, 120)}"
+
+test "only a double-click that failed, on the target that he meant, leaves out its retry" {
+  retry = press(2000, 120)
+  expect effects_of([ask_double, slow_pair, retry]) == [:double_start, :double_end, none]
+  expect effects_of([
+    each(
+      "{ask_double}\n{press(0, 120, slip: 4)}\n{press(500, 130, slip: 4)}",
+      "0 ask double-click photo\n{slow_pair}",
+      "0 ask drag mail\n{slow_pair}",
+      "{ask}\n{slow_pair}",
+      "{press(0, 120)}\n100 ask double-click mail\n{press(700, 120)}",
+    ),
+    retry,
+  ]) == [:double_start, :double_end, :click]
+}
+
+test "a guessed double-click is cured too" {
+  expect effects_of([slow_pair, press(2000, 120), press(2300, 120)])
+    == [:double_start, :double_end, none, none]
+}
+
+test "a double-click isn't cured if either press puts an icon back" {
+  back = press(200, 120, slip: -8, held: 601)
+  retry = press(3000, 120)
+  expect effects_of([ask_double, slip, back, retry]) == [:double_start, :double_end, :click]
+  expect effects_of([ask_double, press(0, 120, slip: 12), back, press(900, 120), retry])
+    == [:drag, :double_start, :double_end, :click]
+}
+
+test "a bounce stays after a cured double-click, and a later one can still be cured" {
+  expect effects_of([ask_double, slow_pair, press(850, 120)]) == [:double_start, :double_end, none]
+  expect effects_of([ask_double, slow_pair, press(849, 120), press(1500, 120), press(3000, 120)])
+    == [:double_start, :double_end, :double_start, :double_end, none]
 }
 
 // A try that fails under the log's own settings, and works at 10 px, 800 ms and 16 px.

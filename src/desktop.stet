@@ -32,6 +32,13 @@ pub fn Settings.keeping(self, name: SettingName, current: Settings) -> Settings 
   }
 }
 
+// Says whether none of these settings is larger than it is in `other`.
+pub spec fn Settings.is_within(self, other: Settings) -> Bool {
+  @drag_distance <= other.drag_distance
+    and @double_click_delay <= other.double_click_delay
+    and @double_click_distance <= other.double_click_distance
+}
+
 // What the desktop makes of one press.
 pub type Effect = click | double_start | double_end | drag | other_button
 

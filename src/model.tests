@@ -179,6 +179,7 @@ fn remaining(recording: Recording, settings: Settings) -> List<Timed> {
       and does_the_job(now, did[kept.size - 1])
     is_cured_pair = now.aim.verb == "double-click"
       and kept.last_items(2) is [first, second]
+      and first.aim == now.aim
       and does_the_job(first, did[kept.size - 2])
       and not first.puts_back
       and not second.puts_back
