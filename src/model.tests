@@ -197,6 +197,10 @@ fn remaining(recording: Recording, settings: Settings) -> List<Timed> {
   kept
 }
 
+fn Timed.was_drag(self, recording: Recording) -> Bool {
+  @slip.button == "left" and @slip.reach() > recording.desktop.distance
+}
+
 // He's stuck if he'd still drag an icon away, but couldn't put it back.
 data Judged { aim: Aim, points: Int, is_stuck: Bool = false }
 
@@ -210,12 +214,22 @@ fn judge(recording: Recording, settings: Settings) -> List<Judged> {
     edit attempt = judged[judged.size - 1]
     is_lost_put_back = now.puts_back and did[i] != "drag"
     if is_lost_put_back and has_dragged { attempt.is_stuck = true }
-    was_drag = now.slip.button == "left" and now.slip.reach() > recording.desktop.distance
-    if was_drag { has_dragged = did[i] == "drag" }
+    if now.was_drag(recording) { has_dragged = did[i] == "drag" }
     if attempt.is_stuck or is_lost_put_back { continue }
     if did[i] == "double-click" and timed[i + 1].puts_back { continue }
     if attempt.points == 0 and does_the_job(now, did[i]) and not is_wobble(now, recording.presses) {
       attempt.points = if is_first { 3 } else { 2 }
+    }
+  }
+
+  // A put-back that's left out is still one that he'd need, if the drag before it is still there.
+  drags = recording.presses.filter(each => each.was_drag(recording))
+  for i, now in drags {
+    if not now.puts_back or timed.has(now) or now.slip.reach() > settings.drag_distance { continue }
+    if timed.find(drags[i - 1]) is some(fling) and did[fling] == "drag" {
+      for edit attempt in judged {
+        if attempt.aim == now.aim { attempt.is_stuck = true }
+      }
     }
   }
 

@@ -34,6 +34,15 @@ pub spec fn lists_blocked(
     or text.contains("\n{heading}:\n{harm_table(session, settings, shown)}{last_line}")
 }
 
+// Says whether a report has a table of all the attempts whose put-backs these settings would block,
+// if there are any.
+pub spec fn lists_put_backs(text: [u8], session: Session, settings: Settings) -> Bool {
+  blocked = session.blocked_put_backs(settings)
+  now = session.outcomes(session.log.settings)
+  heading = "Would still be dragged, but putting it back would be blocked"
+  blocked.is_empty() or text.contains("\n{heading}:\n{attempt_table(session, blocked, now)}")
+}
+
 // Lists every attempt, as it went under the log's own settings.
 pub fn attempts(session: Session) -> Text {
   hand = session.hand
@@ -79,6 +88,7 @@ fn would_hide_join(session: Session, settings: Settings, max_rows: MaxRows?) -> 
 // Whatever either suggestion would block is listed in full, so `max_rows` is for the other lists.
 pub fn recommendation(session: Session, advice: Advice, max_rows: MaxRows? = none) -> Text {
   claim lists_blocked(result, session, advice.recommended, none)
+  claim lists_put_backs(result, session, advice.recommended)
 
   if session.attempts.is_empty() {
     return "The log has no presses, so keep the current settings.\n"
@@ -157,6 +167,7 @@ fn count_attempts(session: Session, positions: [Int]) -> Text {
 
 fn comparison(session: Session, settings: Settings, title: Str, limits: RowLimits) -> Text {
   claim lists_blocked(result, session, settings, limits.blocked)
+  claim if limits.put_backs is none { lists_put_backs(result, session, settings) }
 
   current = session.log.settings
   before = session.outcomes(current)

@@ -1,3 +1,4 @@
+import ./cures
 import ./log_lines { Button }
 import ./samples { press, read, read_text }
 
@@ -191,6 +192,22 @@ test "a put-back that a cure leaves out isn't blocked" {
   ]))
   expect session.roles == [:first, :retry, :put_back]
   expect session.blocked_put_backs(Settings { ..session.log.settings, drag_distance: 10 }) == []
+}
+
+test "a put-back that a cure leaves out is still listed if he'd still fling the icon" {
+  // The fling bounces twice, and a longer distance makes the double-click of those two bounces.
+  session = Session(read([
+    "0 ask double-click mail",
+    press(0, 110, slip: 20),
+    press(120, 130, held: 30),
+    press(170, 118, held: 30),
+    press(3000, 130, slip: -14, held: 900),
+  ]))
+  settings = Settings { ..session.log.settings, drag_distance: 14, double_click_distance: 12 }
+  expect cures.replay(session.log, session.roles, session.attempts, settings)
+    == [:drag, :double_start, :double_end, none]
+  expect lines_called_blocked(replay(session, settings)) == [8]
+  expect lines_called_blocked(replay(session, Settings { ..settings, drag_distance: 13 })) == []
 }
 
 // A run of presses, in a task if he `is_asked`. Each goes down some time after the one before.

@@ -44,18 +44,19 @@ spec fn is_wobble(attempt: Attempt, presses: [Press], press: Press) -> Bool {
     })
 }
 
-// Says whether press i puts an icon back but would be no drag, though the last drag that he made
-// before it still would be one.
+// Says whether press i puts an icon back, and the last drag that he made before it would still be
+// one.
+pub spec fn needs_put_back(log: PointerLog, roles: [Role], effects: [Effect?], i: Int) -> Bool {
+  roles.get(i) == :put_back and i < log.presses.size == effects.size and any fling in 0..i {
+    is_drag(log.presses[fling], log.settings)
+      and effects[fling] == :drag
+      and every between in fling + 1..i { not is_drag(log.presses[between], log.settings) }
+  }
+}
+
+// Says whether press i is a put-back that he'd still need, but is replayed as no drag.
 pub spec fn fails_to_put_back(log: PointerLog, roles: [Role], effects: [Effect?], i: Int) -> Bool {
-  roles.get(i) == :put_back
-    and i < log.presses.size == effects.size
-    and effects[i] is some(effect)
-    and effect != :drag
-    and any fling in 0..i {
-      is_drag(log.presses[fling], log.settings)
-        and effects[fling] == :drag
-        and every between in fling + 1..i { not is_drag(log.presses[between], log.settings) }
-    }
+  needs_put_back(log, roles, effects, i) and effects[i] is some(effect) and effect != :drag
 }
 
 // Says whether press i works and is counted. A put-back is no click, nor either half of a
@@ -92,13 +93,11 @@ pub spec fn verdict(
   }
 }
 
-// Says whether he'd still drag an icon away, but press i, which put it back, would be no drag.
-pub fn is_blocked_put_back(log: PointerLog, roles: [Role], effects: [Effect?], i: Size) -> Bool {
-  claim if effects.size == log.presses.size { result == fails_to_put_back(log, roles, effects, i) }
+// Says whether he'd still drag away the icon that press i puts back.
+pub fn is_needed_put_back(log: PointerLog, roles: [Role], effects: [Effect?], i: Size) -> Bool {
+  claim if i < log.presses.size == effects.size { result == needs_put_back(log, roles, effects, i) }
 
   roles[i] == :put_back
-    and effects[i] is some(effect)
-    and effect != :drag
     and log.presses[..i].find_last_where(press => desktop.drags(press, log.settings)) is some(fling)
     and effects[fling] == :drag
 }
@@ -157,7 +156,12 @@ fn outcome(log: PointerLog, roles: [Role], effects: [Effect?], attempt: Attempt)
     }
 
     // The icon would be left where he flung it, and his later presses wouldn't have been the same.
-    if is_blocked_put_back(log, roles, effects, i) { return :failed }
+    if is_needed_put_back(log, roles, effects, i)
+        and effects[i] is some(effect)
+        and effect != :drag {
+      return :failed
+    }
+
     if does_what_was_meant(presses, roles, effects, attempt, i) and presses[i].reach >= least {
       return if i == attempt.start { :first_time } else { :on_retry }
     }

@@ -60,13 +60,31 @@ pub fn Session.outcomes(self, settings: Settings) -> List<Outcome> {
 
 // Returns the positions of the attempts in which he'd still drag a target, but the press that put
 // it back would be no drag. Their outcomes needn't show this, since one may have failed already, or
-// have worked before he flung it.
+// have worked before he flung it. Nor need the replay, since two bounces of the drag can make a
+// cured double-click, which leaves the put-back out.
 pub fn Session.blocked_put_backs(self, settings: Settings) -> List<Int> {
+  claim every k in result { 0 <= k < @attempts.size }
+  claim every k, attempt in @attempts {
+    result.has(k) == any i in attempt.start..attempt.end {
+      scoring.needs_put_back(@log, @roles, cures.replay(@log, @roles, @attempts, settings), i)
+        and @log.presses[i].reach <= settings.drag_distance
+    }
+  }
+
   replayed = cures.replay(@log, @roles, @attempts, settings)
   var blocked = List<Int>()
   for k, attempt in @attempts {
+    invariant every done in blocked { 0 <= done < k }
+    invariant every done in 0..k {
+      blocked.has(done) == any i in @attempts[done].start..@attempts[done].end {
+        scoring.needs_put_back(@log, @roles, replayed, i)
+          and @log.presses[i].reach <= settings.drag_distance
+      }
+    }
+
     for i in attempt.start..attempt.end {
-      if scoring.is_blocked_put_back(@log, @roles, replayed, i) {
+      if scoring.is_needed_put_back(@log, @roles, replayed, i)
+          and not desktop.drags(@log.presses[i], settings) {
         blocked.push(k)
         break
       }
