@@ -89,6 +89,7 @@ fn would_hide_join(session: Session, settings: Settings, max_rows: MaxRows?) -> 
 pub fn recommendation(session: Session, advice: Advice, max_rows: MaxRows? = none) -> Text {
   claim lists_blocked(result, session, advice.recommended, none)
   claim lists_put_backs(result, session, advice.recommended)
+  claim lists_put_backs(result, session, advice.harmless)
 
   if session.attempts.is_empty() {
     return "The log has no presses, so keep the current settings.\n"
@@ -113,6 +114,8 @@ pub fn recommendation(session: Session, advice: Advice, max_rows: MaxRows? = non
 }
 
 fn harmless_choice(session: Session, advice: Advice) -> Text {
+  claim lists_put_backs(result, session, advice.harmless)
+
   current = session.log.settings
   harmless = advice.harmless
   if harmless == current { return "\nTo harm nothing, keep the current settings.\n" }

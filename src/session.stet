@@ -64,6 +64,7 @@ pub fn Session.outcomes(self, settings: Settings) -> List<Outcome> {
 // cured double-click, which leaves the put-back out.
 pub fn Session.blocked_put_backs(self, settings: Settings) -> List<Int> {
   claim every k in result { 0 <= k < @attempts.size }
+  claim if settings == @log.settings { result.is_empty() }
   claim every k, attempt in @attempts {
     result.has(k) == any i in attempt.start..attempt.end {
       scoring.needs_put_back(@log, @roles, cures.replay(@log, @roles, @attempts, settings), i)
@@ -75,6 +76,7 @@ pub fn Session.blocked_put_backs(self, settings: Settings) -> List<Int> {
   var blocked = List<Int>()
   for k, attempt in @attempts {
     invariant every done in blocked { 0 <= done < k }
+    invariant if settings == @log.settings { blocked.is_empty() }
     invariant every done in 0..k {
       blocked.has(done) == any i in @attempts[done].start..@attempts[done].end {
         scoring.needs_put_back(@log, @roles, replayed, i)
@@ -195,6 +197,23 @@ pub proof fn cured_click_works(session: Session, k: Size, i: Size, settings: Set
   }
 
   prove if is_cured { replayed[i] == :click }
+}
+
+// A cured double-click works, whatever he pressed after it, unless he'd have failed to put an icon
+// back before it.
+pub proof fn cured_double_click_works(session: Session, k: Size, i: Size, settings: Settings) {
+  require k < session.attempts.size
+
+  spec attempt = session.attempts[k]
+  spec replayed = cures.replay(session.log, session.roles, session.attempts, settings)
+
+  require cures.ends_failed_pair(session.log, session.roles, attempt, i)
+
+  spec is_stuck = any j in attempt.start..i {
+    scoring.fails_to_put_back(session.log, session.roles, replayed, j)
+  }
+
+  claim if replayed[i] == :double_end and not is_stuck { session.outcomes(settings)[k] != :failed }
 }
 
 // Settings help an attempt only through a press that puts nothing back, doesn't make a double-click
