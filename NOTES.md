@@ -2,22 +2,22 @@
 
 ## Open questions
 
-1. **Should `--rows` shorten the lists of what would be blocked?** Its ticket asks for every list,
-   but SPEC.md and rules 4 and 8 say that those actions are listed, and it doesn't name them. For
-   now the rules win where they clash, so a report can still run past a page:
-   - `recommend` never shortens "Deliberate actions that would be blocked", nor "Would still be
-     dragged, but putting it back would be blocked" under either suggestion (rule 4).
-   - `replay` recommends nothing, so it shortens both. But it shows the first in full if a longer
-     delay or double-click distance is tried, and a row that would be left out has a press that
-     would be half of a double-click (rule 8).
+1. **Should a put-back be listed if a cure leaves it out?** Two bounces of a fling can make a cured
+   double-click while the fling is still a drag. For now the put-back is left out of the replay, but
+   is listed if it would be no drag, since he'd still need it (rules 4 and 17).
+2. **Does rule 16 cover a click that's part of a drag's attempt?** For now it's about the press
+   alone. A brief click that's a miss of what he then drags, or whose bounce is guessed as a drag,
+   is in an attempt at that drag. Calling the attempt a click would hide a drag that's blocked.
 
 ## Rules that must always hold
+
+Outside practice, what he meant, and so what's deliberate, is what's guessed.
 
 1. Every button press belongs to exactly one attempt.
 2. What he was asked to do in practice is what he meant, whatever the presses look like.
 3. The recommended settings never score worse on the recorded attempts than the current ones.
 4. Every deliberate action that the recommended settings would block is listed, whichever setting
-   blocks it.
+   blocks it, and whatever `--rows` says.
 5. Guesses can't outvote practice: the recommended settings never score worse on the practice alone,
    and never block a click or double-click that worked in it.
 6. A log that can't be understood is refused, and no advice is given from a part of it.
@@ -55,19 +55,26 @@ Reading and replaying:
   or belongs to the next attempt.
 - A put-back that would be no drag is still replayed, and can spoil a click by joining it. A slip
   after a put-back that fails doesn't work, but is still cured, so its retries are left out.
-- So is a double-click after a put-back that fails. A double-click that's cured may come up outside
-  its target, as any double-click may.
+- A double-click after a put-back that fails can be cured in the same way. One that's cured may come
+  up outside its target, as any double-click may.
 - A slip on the background can be cured wherever it comes up, since the background has no outline.
+- A drop counts only on the topmost target there, so not on one that lies inside the destination.
+- With a destination, any drag that ends on it counts, even a wobble of an icon that was there
+  already.
 - The settings don't affect the right and middle buttons.
 - A button may come up before it has ever gone down, which is ignored, or still be down when the log
   ends, which ends its press. Any other unmatched `down` or `up` refuses the log.
+- The last line needs no line end, so a log that's cut inside its last number is read as it stands.
 - A press belongs to the task that's open when it goes down, even if it's a bounce or a stray. A
   task with no presses is no attempt.
-- An approach begins when the pointer moves after a release, or after more than 300 ms of rest.
+- An approach begins at the first `move` line after a release, or after more than 300 ms of rest. A
+  `move` line ends a rest even if it repeats the position.
 - A report's times count from the log's first timed line.
 
 Advising and reporting:
 
+- A shorter delay may be advised just to keep a click apart from its bounce, even if the log has no
+  double-click to judge that delay by.
 - In choosing the smallest change, 1 px of either distance counts as much as 50 ms. A remaining tie
   goes to the smaller drag distance, then the shorter delay, then the smaller double-click distance.
 - The log's own value counts toward an option's 100 values only if the option gives it too.
@@ -99,12 +106,15 @@ Guessing:
   drags don't lower it.
 - A right or middle press that goes down while another button is held is a stray, and joins the
   attempt of the press before it. So is one that's held when the next left press goes down, and it
-  joins that press's attempt. Neither happens across the start or end of a task. At equal times,
-  the order of the lines decides.
+  joins that press's attempt. If it was caught during a right- or middle-click, that click becomes a
+  stray too, however long ago it ended. None of this happens across the start or end of a task. At
+  equal times, the order of the lines decides.
 - A left press is never a stray, and the guesses about it pass over any strays.
-- Any other press can join an attempt only within 2 s of the last left release, and if the pointer
-  has stayed within 100 px since any button was released.
-- A press that comes less than 50 ms after a release on the same target is a bounce.
+- Outside practice, a left press can join the one before it only within 2 s of that one's release,
+  and if the pointer has stayed within 100 px since any button was released. A right or middle press
+  that's no stray is an attempt of its own, even if it's that button's bounce.
+- A left press that comes less than 50 ms after a left release on the same target is a bounce. One
+  that comes any later is taken to be meant, so it can pass for half of a double-click.
 - A click within the slip limit of the target that he presses next is a miss, unless it's on a
   neighboring target. A bounce, or the second half of a double-click, is a miss only if the press
   before it is.
@@ -118,6 +128,8 @@ Guessing:
   no drag, don't separate it from that drag.
 - If a deliberate drag bounces, or a click or double-click that worked, his next press begins a new
   attempt, unless it makes a double-click with the bounce or puts back what the bounce dragged.
+- Two clicks on one target, within the log's own delay and twice the slip limit, are meant as a
+  double-click even if they're too far apart for the desktop, and he never double-clicks it.
 - Two clicks that are too slow for the desktop are a failed double-click only if they're within his
   pace and twice the slip limit, and on a target that he double-clicks, or is asked to, somewhere in
   the log. Otherwise each was meant.

@@ -1,5 +1,8 @@
 # Reviews
 
+Bugs 1, 2 and 4 and point 7 below have been fixed since. The owner has settled the other findings as
+built, and NOTES.md and README.md describe them.
+
 ## 2027-01-09, at 1880e7c
 
 Tried, on the built program:
