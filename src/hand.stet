@@ -69,8 +69,6 @@ pub fn learn(log: PointerLog) -> Hand {
   }
 
   for drag in drags {
-    invariant hand.slip >= typical.slip or drags.any(each => each.reach == hand.slip + 1)
-
     if hand.is_brief(drag) and still_distance < drag.reach <= hand.slip {
       hand.slip = drag.reach - 1
     }

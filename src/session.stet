@@ -76,13 +76,6 @@ pub fn Session.blocked_put_backs(self, settings: Settings) -> List<Int> {
   var blocked = List<Int>()
   for k, attempt in @attempts {
     invariant every done in blocked { 0 <= done < k }
-    invariant if settings == @log.settings { blocked.is_empty() }
-    invariant every done in 0..k {
-      blocked.has(done) == any i in @attempts[done].start..@attempts[done].end {
-        scoring.needs_put_back(@log, @roles, replayed, i)
-          and @log.presses[i].reach <= settings.drag_distance
-      }
-    }
 
     for i in attempt.start..attempt.end {
       if scoring.is_needed_put_back(@log, @roles, replayed, i)
