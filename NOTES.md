@@ -101,9 +101,9 @@ Guessing:
   gives at least two values for one of them, it raises that to one and a half times their upper
   quartile (of two values, the smaller). A task at a click or double-click gives at most one value
   for each: its first left press's movement and length, and a double-click's time to the second.
-- The slip limit stays below the longest drag that he completed in each task, if that was brief, more
-  than 3 px and passed the log's own drag distance. One such drag is enough, and the task's shorter
-  drags don't lower it.
+- The slip limit stays below the longest drag that he completed in each task, if that was brief,
+  more than 3 px and passed the log's own drag distance. One such drag is enough, and the task's
+  shorter drags don't lower it.
 - A right or middle press that goes down while another button is held is a stray, and joins the
   attempt of the press before it. So is one that's held when the next left press goes down, and it
   joins that press's attempt. If it was caught during a right- or middle-click, that click becomes a
