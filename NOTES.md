@@ -1,43 +1,30 @@
 # Notes
 
-## Open questions
-
-1. **Should a put-back be listed if a cure leaves it out?** Two bounces of a fling can make a cured
-   double-click while the fling is still a drag. For now the put-back is left out of the replay, but
-   is listed if it would be no drag, since he'd still need it (rules 4 and 17).
-2. **Does rule 16 cover a click that's part of a drag's attempt?** For now it's about the press
-   alone. A brief click that's a miss of what he then drags, or whose bounce is guessed as a drag,
-   is in an attempt at that drag. Calling the attempt a click would hide a drag that's blocked.
-
 ## Rules that must always hold
 
 Outside practice, what he meant, and so what's deliberate, is what's guessed.
 
 1. Every button press belongs to exactly one attempt.
 2. What he was asked to do in practice is what he meant, whatever the presses look like.
-3. The recommended settings never score worse on the recorded attempts than the current ones.
+3. The recommended settings never score worse than the current ones, on all the recorded attempts or
+   on the practice alone. They never block a click or double-click that worked in practice.
 4. Every deliberate action that the recommended settings would block is listed, whichever setting
-   blocks it, and whatever `--rows` says.
-5. Guesses can't outvote practice: the recommended settings never score worse on the practice alone,
-   and never block a click or double-click that worked in it.
-6. A log that can't be understood is refused, and no advice is given from a part of it.
-7. A cured click is never counted as harmed because of a retry that's left out.
-8. Two separately meant clicks that a longer delay or double-click distance would join are listed as
-   blocked, except that a joined click isn't blocked if another press of its attempt still works,
-   even a bounce.
-9. Replaying the log's own settings helps and harms nothing.
-10. No limit is raised on the evidence of one practice value alone.
-11. Settings are never said to help an attempt through a press that puts an icon back, or through
-    any press after one that would fail to.
-12. Neither suggestion has a value that wasn't offered, other than the log's own, and no allowed
-    combination of the offered values beats it. Rules 3 to 5 hold whatever is offered.
-13. Keeping a setting spares an attempt exactly when its row says so.
-14. `--rows` never changes which settings are suggested, or any score or count.
-15. In each list, the rows shown and the number left out add up to the rows that it has without
-    `--rows`.
-16. Outside practice, a brief press that worked as a click is never guessed as a drag.
-17. A recognized put-back that he'd still need, and the advice would block, is listed.
-18. Nothing is called blocked because of a retry that's left out.
+   blocks it, and whatever `--rows` says. That includes a recognized put-back that he'd still need.
+   It also includes two separately meant clicks that a longer delay or double-click distance would
+   join, which `replay` always lists too. But a joined click isn't blocked if another press of its
+   attempt still works, even a bounce.
+5. A log that can't be understood is refused, and no advice is given from a part of it.
+6. A retry that's left out never makes a cured click count as harmed, or anything count as blocked.
+7. Replaying the log's own settings helps and harms nothing.
+8. No limit is raised on the evidence of one practice value alone.
+9. Settings are never said to help an attempt through a press that puts an icon back, or through any
+   press after one that would fail to.
+10. Neither suggestion has a value that wasn't offered, other than the log's own, and no allowed
+    combination of the offered values beats it. Rules 3 and 4 hold whatever is offered.
+11. Keeping a setting spares an attempt exactly when its row says so.
+12. `--rows` never changes which settings are suggested, or any score or count. In each list, the
+    rows shown and the number left out add up to the rows that it has without `--rows`.
+13. Outside practice, a brief press that worked as a click is never guessed as a drag.
 
 ## Other rules
 
@@ -55,6 +42,8 @@ Reading and replaying:
   or belongs to the next attempt.
 - A put-back that would be no drag is still replayed, and can spoil a click by joining it. A slip
   after a put-back that fails doesn't work, but is still cured, so its retries are left out.
+- A put-back that a cure leaves out is still listed if he'd still need it and it would be no drag.
+  That happens when two bounces of a fling make a cured double-click while the fling is still a drag.
 - A double-click after a put-back that fails can be cured in the same way. One that's cured may come
   up outside its target, as any double-click may.
 - A slip on the background can be cured wherever it comes up, since the background has no outline.
@@ -97,6 +86,9 @@ Guessing:
   limit or ends within 3 px of where it began. So is one that lasts at most the hold limit, doesn't
   pass the log's own drag distance and isn't released outside its target's outline, however far it
   moves. Any other left press is meant as a drag.
+- Rule 13 is about the press alone. A brief click that's a miss of what he then drags, or whose
+  bounce is guessed as a drag, is in an attempt at that drag. Calling the attempt a click would hide
+  a drag that's blocked.
 - The slip limit is 12 px, the hold limit 600 ms and the double-click pace 900 ms. If practice
   gives at least two values for one of them, it raises that to one and a half times their upper
   quartile (of two values, the smaller). A task at a click or double-click gives at most one value
