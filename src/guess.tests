@@ -1,8 +1,8 @@
-import ./samples { press, read }
+import ./samples { Desk, press, read }
 
 // Describes each attempt as "GESTURE TARGET: ROLES".
 fn guesses(events: [Str], drag_distance: Int = 4) -> List<Text> {
-  log = samples.read_under(drag_distance, events)
+  log = read(events, Desk { drag_distance })
   grouping = group(log, hand.typical)
   grouping.attempts.map(attempt => {
     name = if attempt.intention.target is some(id) { log.target_names[id] } else { "nothing" }
@@ -245,8 +245,7 @@ test "a failed double-click is within the delay or his pace, and twice the slip 
 }
 
 test "a double-click that works is one attempt, however far apart its clicks are" {
-  text = samples.log_text([press(0, 105), press(300, 135)])
-  log = samples.read_text(text.replace("double-click-distance 10", "double-click-distance 30"))
+  log = read([press(0, 105), press(300, 135)], Desk { double_click_distance: 30 })
   expect group(log, hand.typical).roles == [:first, :second]
 }
 

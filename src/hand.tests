@@ -1,7 +1,7 @@
-import ./samples { press, read }
+import ./samples { Desk, press, read }
 
 fn learned(events: [Str], drag_distance: Int = 4) -> Hand {
-  learn(samples.read_under(drag_distance, events))
+  learn(read(events, Desk { drag_distance }))
 }
 
 test "practice widens the limits, and presses outside it teach nothing" {

@@ -25,7 +25,7 @@ test "recommend says when there's little to go on, or nothing to gain" with scen
     samples.press(9000, 120, slip: 10),
   ])
   with_tool(() => {
-    expect run_command("recommend -", input: samples.desk)
+    expect run_command("recommend -", input: samples.log_text([]))
       == CommandResult { stdout: "The log has no presses, so keep the current settings.\n" }
     expect run_command("recommend -", input: steady).stdout.starts_with("""
       1 press in 1 attempt (0 from practice, 1 guessed).

@@ -6,7 +6,7 @@ import ./desktop { Settings }
 import ./offers { Offer }
 import ./recommend
 import ./report
-import ./samples
+import ./samples { Desk }
 import ./session { Session }
 
 table Icon | center: Int {
@@ -81,8 +81,12 @@ data Timed { aim: Aim, line: Int, time: Int, x: Int, slip: Slip, puts_back: Bool
 data Recording { desktop: Desktop, presses: List<Timed> }
 
 fn record(desktop: Desktop, pushes: [Push]) -> (Session, Recording) {
-  var text = "drag-distance {desktop.distance}\ndouble-click-delay {desktop.delay}\n"
-  text.add("double-click-distance {desktop.spread}\n{samples.desk.lines()[3..].join("\n")}\n")
+  var text = samples.log_text([], Desk {
+    drag_distance: desktop.distance,
+    double_click_delay: desktop.delay,
+    double_click_distance: desktop.spread,
+  })
+
   guessed = Aim { line: 0, source: "guess", verb: "", icon: none }
   var presses = List<Timed>(), time = 0, aim = copy guessed
   for push in pushes {

@@ -1,4 +1,4 @@
-import ./samples { press, read }
+import ./samples { Desk, press, read }
 
 // Returns the drag distance and the delay, first as recommended and then to harm nothing.
 fn advice_for(events: [Str]) -> ((Int, Int), (Int, Int)) {
@@ -79,10 +79,8 @@ test "the search reaches the ends of its range, and goes no farther" {
 
 // Returns the double-click distance that's recommended for a double-click that lands `apart`.
 fn distance_for(own: Int, apart: Int) -> Size {
-  desk = samples.desk.replace("double-click-distance 10", "double-click-distance {own}")
-  log = samples.read_text(
-    "{desk}\n0 ask double-click mail\n{press(0, 100)}\n{press(300, 100 + apart)}"
-  )
+  events = ["0 ask double-click mail", press(0, 100), press(300, 100 + apart)]
+  log = read(events, Desk { double_click_distance: own })
   advise(Session(log)).recommended.double_click_distance
 }
 
@@ -156,7 +154,7 @@ test "a log of clicks that all work calls for no change, whatever it was recorde
     text.add("\n{time + held} up left {if comes_back { x } else { far }} 450")
   }
 
-  session = Session(samples.read_under(own, [text]))
+  session = Session(read([text], Desk { drag_distance: own }))
   current = session.log.settings
   expect session.attempts.count(attempt => attempt.intention.gesture == :click) == wobbles.size
   expect session.outcomes(current) == List.filled(wobbles.size, Outcome.first_time)

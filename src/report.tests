@@ -1,6 +1,6 @@
 import ./cures
 import ./log_lines { Button }
-import ./samples { press, read, read_text }
+import ./samples { Desk, press, read }
 
 // Returns "What happened" in the last attempt.
 fn what_happened(events: [Str]) -> Text {
@@ -50,8 +50,7 @@ test "a click that comes up outside its target slid off" {
 }
 
 test "times count from the log's first timed line" {
-  settings = samples.desk.lines()[..3].join("\n")
-  log = read_text("{settings}\n90000 target mail 100 100 40 40\n{press(151_500, 120)}")
+  log = read(["90000 target mail 100 100 40 40", press(151_500, 120)], Desk { icons: [] })
   expect attempts(Session(log)).contains("\n   5  1:01.5  guess ")
 }
 

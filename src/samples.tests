@@ -1,16 +1,32 @@
 // Helpers that write pointer logs for the tests.
 import ./pointer_log { PointerLog }
 
-// Three 40-pixel targets in a row, with the ids 0, 1 and 2. Their centers are at y = 120, and
-// x = 120, 320 and 520.
-pub const desk = """
-  drag-distance 4
-  double-click-delay 500
-  double-click-distance 10
-  0 target mail 100 100 40 40
-  0 target photo 300 100 40 40
-  0 target bin 500 100 40 40
-  """
+// The settings and the icons that a log begins with. The icons stand in a row, with their corners
+// at y = 100, and x = 100, 300, 500 and so on. Their ids count from 0.
+//
+// So `Desk {}` has icons whose centers are at y = 120, and x = 120, 320 and 520, and the first of
+// its events is on line 7. A test that needs another desk names just what differs.
+pub data Desk {
+  drag_distance: Int = 4,
+  double_click_delay: Int = 500,
+  double_click_distance: Int = 10,
+  icons: List<Text> = ["mail", "photo", "bin"],
+  icon_width: Int = 40,
+  icon_height: Int = 40,
+}
+
+pub fn log_text(events: [Str], desk: Desk = Desk {}) -> Text {
+  var text = "drag-distance {desk.drag_distance}\n"
+  text.add("double-click-delay {desk.double_click_delay}\n")
+  text.add("double-click-distance {desk.double_click_distance}\n")
+  for i, name in desk.icons {
+    text.add("0 target {name} {100 + 200 * i} 100 {desk.icon_width} {desk.icon_height}\n")
+  }
+
+  for event in events { text.add("{event}\n") }
+
+  text
+}
 
 pub fn read_text(text: Str) -> PointerLog {
   var reader = pointer_log.Reader.new()
@@ -18,17 +34,16 @@ pub fn read_text(text: Str) -> PointerLog {
   reader.finish()
 }
 
-// The first of `events` is on line 7.
-pub fn log_text(events: [Str]) -> Text { "{desk}\n{events.join("\n")}\n" }
-
-pub fn read(events: [Str]) -> PointerLog { read_text(log_text(events)) }
-
-// Reads the events as if they were recorded under another drag distance.
-pub fn read_under(drag_distance: Int, events: [Str]) -> PointerLog {
-  read_text(log_text(events).replace("drag-distance 4", "drag-distance {drag_distance}"))
-}
+pub fn read(events: [Str], desk: Desk = Desk {}) -> PointerLog { read_text(log_text(events, desk)) }
 
 // Writes two lines: a button goes down at `x`, and comes up `slip` pixels to the right of it.
-pub fn press(time: Int, x: Int, slip: Int = 0, held: Int = 100, button: Str = "left") -> Text {
-  "{time} down {button} {x} 120\n{time + held} up {button} {x + slip} 120"
+pub fn press(
+  time: Int,
+  x: Int,
+  slip: Int = 0,
+  held: Int = 100,
+  button: Str = "left",
+  y: Int = 120,
+) -> Text {
+  "{time} down {button} {x} {y}\n{time + held} up {button} {x + slip} {y}"
 }
