@@ -1,15 +1,11 @@
 // These tests run the real main on a simulated machine.
 import server/scenarios { CommandResult, run_command, start_command }
-import ./samples
+import ./cases/tool { expect_output, home, morning, wide, with_tool }
+import ./samples { Desk, press }
 
-const morning: Str = embed "../examples/morning.log"
 const morning_attempts: Str = embed "../test/morning-attempts.txt"
 const morning_replay: Str = embed "../test/morning-replay.txt"
 const morning_recommend: Str = embed "../test/morning-recommend.txt"
-
-fn with_tool(scene: fn()) {
-  scenarios.run(main, autostart: false, files: [("morning.log", morning)], scene)
-}
 
 test "recommend gives the example's settings, and lists the drag that they block" with scenarios {
   with_tool(() => {
@@ -18,14 +14,14 @@ test "recommend gives the example's settings, and lists the drag that they block
 }
 
 test "recommend says when there's little to go on, or nothing to gain" with scenarios {
-  steady = samples.log_text([samples.press(0, 120)])
-  costly = samples.log_text([
-    samples.press(0, 320, slip: 8, held: 900),
-    samples.press(5000, 120, slip: 10),
-    samples.press(9000, 120, slip: 10),
+  steady = Desk {}.log([press(0, 120)])
+  costly = Desk {}.log([
+    press(0, 320, slip: 8, held: 900),
+    press(5000, 120, slip: 10),
+    press(9000, 120, slip: 10),
   ])
   with_tool(() => {
-    expect run_command("recommend -", input: samples.log_text([]))
+    expect run_command("recommend -", input: Desk {}.log([]))
       == CommandResult { stdout: "The log has no presses, so keep the current settings.\n" }
     expect run_command("recommend -", input: steady).stdout.starts_with("""
       1 press in 1 attempt (0 from practice, 1 guessed).
@@ -55,8 +51,8 @@ test "replay lists what the chosen settings would block" with scenarios {
 }
 
 test "replay tries a double-click distance" with scenarios {
-  events = ["0 ask double-click mail", samples.press(1000, 110), samples.press(1300, 127)]
-  expect_output("replay - --double-click-distance 17", events, """
+  events = ["0 ask double-click mail", press(1000, 110), press(1300, 127)]
+  expect_output("replay - --double-click-distance 17", home.log(events), """
     2 presses in 1 attempt (1 from practice, 0 guessed).
 
                            Current   Tried
@@ -75,11 +71,7 @@ test "replay tries a double-click distance" with scenarios {
 }
 
 test "replay lists an attempt that would need a retry" with scenarios {
-  log = samples.log_text([
-    "0 ask drag photo",
-    samples.press(0, 320, slip: 8),
-    samples.press(900, 320, slip: 16),
-  ])
+  log = Desk {}.log(["0 ask drag photo", press(0, 320, slip: 8), press(900, 320, slip: 16)])
   with_tool(() => {
     expect run_command("replay - --drag-distance 8", input: log).stdout.ends_with("""
       Harms 1 attempt (1 from practice, 0 guessed).
@@ -153,32 +145,16 @@ test "the largest times, positions and settings are handled" with scenarios {
   })
 }
 
-const two_icons = """
-  drag-distance 4
-  double-click-delay 500
-  double-click-distance 16
-  0 target mail 100 100 48 48
-  0 target photos 300 100 48 48
-  """
-
-// The first of `events` is on line 6.
-fn expect_output(command: Str, events: [Str], stdout: Str) {
-  with_tool(() => {
-    expect run_command(command, input: "{two_icons}\n{events.join("\n")}\n")
-      == CommandResult { stdout }
-  })
-}
-
 test "recommend cures a slip, though his retry came within the new delay" with scenarios {
   events = [
     "0 ask click mail",
-    samples.press(1000, 110, slip: 8),
-    samples.press(1700, 115),
+    press(1000, 110, slip: 8),
+    press(1700, 115),
     "5000 ask double-click photos",
-    samples.press(6000, 310),
-    samples.press(6800, 310),
+    press(6000, 310),
+    press(6800, 310),
   ]
-  expect_output("recommend -", events, """
+  expect_output("recommend -", home.log(events), """
     4 presses in 2 attempts (2 from practice, 0 guessed).
 
     Change to a drag distance of 8 px and a double-click delay of 800 ms.
@@ -201,13 +177,13 @@ test "recommend cures a slip, though his retry came within the new delay" with s
 test "replay doesn't call a cured slip blocked" with scenarios {
   events = [
     "0 ask click mail",
-    samples.press(1000, 110, slip: 8),
-    samples.press(1700, 115),
+    press(1000, 110, slip: 8),
+    press(1700, 115),
     "5000 ask double-click photos",
-    samples.press(6000, 310),
-    samples.press(6800, 310),
+    press(6000, 310),
+    press(6800, 310),
   ]
-  expect_output("replay - --drag-distance 10 --double-click-delay 800", events, """
+  expect_output("replay - --drag-distance 10 --double-click-delay 800", home.log(events), """
     4 presses in 2 attempts (2 from practice, 0 guessed).
 
                            Current   Tried
@@ -226,12 +202,8 @@ test "replay doesn't call a cured slip blocked" with scenarios {
 }
 
 test "a retry that's cured leaves out the retry after it" with scenarios {
-  events = [
-    samples.press(1000, 110, slip: 9),
-    samples.press(1700, 112, slip: 6),
-    samples.press(2400, 115),
-  ]
-  expect_output("replay - --drag-distance 6 --double-click-delay 800", events, """
+  events = [press(1000, 110, slip: 9), press(1700, 112, slip: 6), press(2400, 115)]
+  expect_output("replay - --drag-distance 6 --double-click-delay 800", home.log(events), """
     3 presses in 1 attempt (0 from practice, 1 guessed).
 
                            Current   Tried
@@ -252,12 +224,12 @@ test "a retry that's cured leaves out the retry after it" with scenarios {
 test "a retry that's left out doesn't join the next attempt's click" with scenarios {
   events = [
     "0 ask click mail",
-    samples.press(1000, 110, slip: 8),
-    samples.press(1800, 115),
+    press(1000, 110, slip: 8),
+    press(1800, 115),
     "2000 ask click mail",
-    samples.press(2600, 115),
+    press(2600, 115),
   ]
-  expect_output("replay - --drag-distance 10 --double-click-delay 900", events, """
+  expect_output("replay - --drag-distance 10 --double-click-delay 900", home.log(events), """
     3 presses in 2 attempts (2 from practice, 0 guessed).
 
                            Current   Tried
@@ -278,13 +250,13 @@ test "a retry that's left out doesn't join the next attempt's click" with scenar
 test "a bounce within 50 ms still spoils a cured slip" with scenarios {
   events = [
     "0 ask click mail",
-    samples.press(1000, 110, slip: 8),
-    samples.press(1149, 118, held: 60),
+    press(1000, 110, slip: 8),
+    press(1149, 118, held: 60),
     "4000 ask click mail",
-    samples.press(5000, 110, slip: 8),
-    samples.press(5150, 118, held: 60),
+    press(5000, 110, slip: 8),
+    press(5150, 118, held: 60),
   ]
-  expect_output("replay - --drag-distance 10 --double-click-delay 500", events, """
+  expect_output("replay - --drag-distance 10 --double-click-delay 500", home.log(events), """
     4 presses in 2 attempts (2 from practice, 0 guessed).
 
                            Current   Tried
@@ -307,8 +279,8 @@ test "a bounce within 50 ms still spoils a cured slip" with scenarios {
 }
 
 test "a slip that comes up outside its target still needs its retry" with scenarios {
-  events = ["0 ask click mail", samples.press(1000, 144, slip: 8), samples.press(3000, 140)]
-  expect_output("replay - --drag-distance 10 --double-click-delay 800", events, """
+  events = ["0 ask click mail", press(1000, 144, slip: 8), press(3000, 140)]
+  expect_output("replay - --drag-distance 10 --double-click-delay 800", home.log(events), """
     2 presses in 1 attempt (1 from practice, 0 guessed).
 
                            Current   Tried
@@ -329,12 +301,12 @@ test "a slip that comes up outside its target still needs its retry" with scenar
 test "a slip that would finish a double-click still needs its retry" with scenarios {
   events = [
     "0 ask click mail",
-    samples.press(1000, 110),
+    press(1000, 110),
     "1500 ask click mail",
-    samples.press(1700, 110, slip: 8),
-    samples.press(3500, 115),
+    press(1700, 110, slip: 8),
+    press(3500, 115),
   ]
-  expect_output("replay - --drag-distance 10 --double-click-delay 800", events, """
+  expect_output("replay - --drag-distance 10 --double-click-delay 800", home.log(events), """
     3 presses in 2 attempts (2 from practice, 0 guessed).
 
                            Current   Tried
@@ -358,13 +330,8 @@ test "a slip that would finish a double-click still needs its retry" with scenar
 
 test "two clicks that were each meant are still blocked, beside a guessed slip that's cured"
     with scenarios {
-  events = [
-    samples.press(1000, 110),
-    samples.press(1700, 110),
-    samples.press(9000, 310, slip: 8),
-    samples.press(9700, 315),
-  ]
-  expect_output("replay - --drag-distance 10 --double-click-delay 800", events, """
+  events = [press(1000, 110), press(1700, 110), press(9000, 310, slip: 8), press(9700, 315)]
+  expect_output("replay - --drag-distance 10 --double-click-delay 800", home.log(events), """
     4 presses in 3 attempts (0 from practice, 3 guessed).
 
                            Current   Tried
@@ -393,10 +360,10 @@ test "a drag that would be blocked is listed, though another button was held thr
     "0 down left 120 120",
     "50 down middle 120 120",
     "900 up left 200 120",
-    samples.press(9000, 320, slip: 8, held: 900),
+    press(9000, 320, slip: 8, held: 900),
     "20000 up middle 328 120",
   ]
-  expect_output("replay - --drag-distance 10", events, """
+  expect_output("replay - --drag-distance 10", home.log(events), """
     3 presses in 2 attempts (0 from practice, 2 guessed).
 
                            Current   Tried
@@ -420,14 +387,14 @@ test "a drag that would be blocked is listed, though another button was held thr
 
 test "recommend says when he could still fling an icon, but no longer put it back" with scenarios {
   events = [
-    samples.press(1000, 130, slip: 20),
+    press(1000, 130, slip: 20),
     "1100 target mail 120 100 48 48",
-    samples.press(2500, 150, slip: -14, held: 900),
+    press(2500, 150, slip: -14, held: 900),
     "3400 target mail 106 100 48 48",
     "9000 ask click photos",
-    samples.press(9000, 310, slip: 14),
+    press(9000, 310, slip: 14),
   ]
-  expect_output("recommend -", events, """
+  expect_output("recommend -", home.log(events), """
     3 presses in 2 attempts (1 from practice, 1 guessed).
 
     Change to a drag distance of 14 px.
@@ -455,24 +422,15 @@ test "recommend says when he could still fling an icon, but no longer put it bac
     """)
 }
 
-// This is like `expect_output`, but the icons are 96 px wide, so that a fling can end inside one.
-fn expect_wide_output(command: Str, events: [Str], stdout: Str) {
-  wide_icons = two_icons.replace(" 48 48", " 96 48")
-  with_tool(() => {
-    expect run_command(command, input: "{wide_icons}\n{events.join("\n")}\n")
-      == CommandResult { stdout }
-  })
-}
-
 test "one fling in practice doesn't hide his real drags" with scenarios {
   events = [
     "0 ask click mail",
-    samples.press(1000, 110, slip: 60),
+    press(1000, 110, slip: 60),
     "3000 done",
-    samples.press(10_000, 310, slip: 40, held: 400),
-    samples.press(20_000, 310, slip: 50, held: 400),
+    press(10_000, 310, slip: 40, held: 400),
+    press(20_000, 310, slip: 50, held: 400),
   ]
-  expect_wide_output("recommend -", events, """
+  expect_output("recommend -", wide.log(events), """
     3 presses in 3 attempts (1 from practice, 2 guessed).
 
     Keep the current settings.
@@ -500,15 +458,15 @@ test "two slips in practice raise the slip limit, and one double-click leaves th
     with scenarios {
   events = [
     "0 ask click mail",
-    samples.press(1000, 110, slip: 60),
+    press(1000, 110, slip: 60),
     "3000 ask double-click photos",
-    samples.press(4000, 310, slip: 10),
-    samples.press(5000, 310),
+    press(4000, 310, slip: 10),
+    press(5000, 310),
     "6000 done",
-    samples.press(10_000, 310, slip: 15, held: 400),
-    samples.press(20_000, 310, slip: 16, held: 400),
+    press(10_000, 310, slip: 15, held: 400),
+    press(20_000, 310, slip: 16, held: 400),
   ]
-  expect_wide_output("attempts -", events, """
+  expect_output("attempts -", wide.log(events), """
     5 presses in 4 attempts (2 from practice, 2 guessed).
     A guessed click moves up to 15 px in up to 600 ms. A guessed double-click takes up to 900 ms.
 
@@ -524,13 +482,13 @@ test "two slips in practice raise the slip limit, and one double-click leaves th
 test "a task whose done line may be missing is pointed out" with scenarios {
   events = [
     "0 ask click photos",
-    samples.press(1000, 310, slip: 8),
-    samples.press(31_000, 310),
+    press(1000, 310, slip: 8),
+    press(31_000, 310),
     "40000 ask click mail",
-    samples.press(41_000, 110),
-    samples.press(71_001, 310, slip: 7, held: 999),
+    press(41_000, 110),
+    press(71_001, 310, slip: 7, held: 999),
   ]
-  expect_wide_output("recommend -", events, """
+  expect_output("recommend -", wide.log(events), """
     4 presses in 2 attempts (2 from practice, 0 guessed).
     The task on line 11 runs for more than 30 s. Check that its done line isn't missing.
 
@@ -553,13 +511,13 @@ test "a task whose done line may be missing is pointed out" with scenarios {
 
 test "being unable to put an icon back is no help, and blocks the click after it" with scenarios {
   events = [
-    samples.press(1000, 110, slip: 20),
-    samples.press(2000, 130, slip: -14, held: 900),
-    samples.press(10_000, 310, slip: 20),
-    samples.press(11_000, 330, slip: -14, held: 900),
-    samples.press(13_000, 316),
+    press(1000, 110, slip: 20),
+    press(2000, 130, slip: -14, held: 900),
+    press(10_000, 310, slip: 20),
+    press(11_000, 330, slip: -14, held: 900),
+    press(13_000, 316),
   ]
-  expect_wide_output("replay - --drag-distance 14 --double-click-delay 500", events, """
+  expect_output("replay - --drag-distance 14 --double-click-delay 500", wide.log(events), """
     5 presses in 2 attempts (0 from practice, 2 guessed).
 
                            Current   Tried
@@ -594,16 +552,16 @@ test "recommend passes over a distance at which he could fling an icon but not p
     with scenarios {
   events = [
     "0 ask click photos",
-    samples.press(1000, 310, slip: 14),
-    samples.press(2000, 324),
+    press(1000, 310, slip: 14),
+    press(2000, 324),
     "3000 done",
-    samples.press(10_000, 185, slip: 20),
+    press(10_000, 185, slip: 20),
     "10100 target mail 120 100 96 48",
-    samples.press(11_000, 205, slip: -14, held: 900),
+    press(11_000, 205, slip: -14, held: 900),
     "11900 target mail 106 100 96 48",
-    samples.press(13_000, 191),
+    press(13_000, 191),
   ]
-  expect_wide_output("recommend -", events, """
+  expect_output("recommend -", wide.log(events), """
     5 presses in 2 attempts (1 from practice, 1 guessed).
 
     Change to a drag distance of 20 px.
@@ -627,11 +585,11 @@ test "a wobble before the drag that he was asked for is no reason to lower the d
     with scenarios {
   events = [
     "0 ask drag mail",
-    samples.press(1000, 110, slip: 2),
-    samples.press(2000, 110, slip: 80, held: 1000),
+    press(1000, 110, slip: 2),
+    press(2000, 110, slip: 80, held: 1000),
     "4000 done",
   ]
-  expect_wide_output("recommend -", events, """
+  expect_output("recommend -", wide.log(events), """
     2 presses in 1 attempt (1 from practice, 0 guessed).
 
     Keep the current settings.
@@ -654,14 +612,14 @@ test "a wobble before the drag that he was asked for is no reason to lower the d
 test "the drag that he was asked for goes at least half as far as his longest try" with scenarios {
   events = [
     "0 ask drag mail",
-    samples.press(1000, 110, slip: 39, held: 800),
-    samples.press(5000, 110, slip: 80, held: 1000),
+    press(1000, 110, slip: 39, held: 800),
+    press(5000, 110, slip: 80, held: 1000),
     "7000 ask drag mail",
-    samples.press(8000, 110, slip: 40, held: 800),
-    samples.press(12_000, 110, slip: 80, held: 1000),
+    press(8000, 110, slip: 40, held: 800),
+    press(12_000, 110, slip: 80, held: 1000),
     "14000 done",
   ]
-  expect_wide_output("attempts -", events, """
+  expect_output("attempts -", wide.log(events), """
     4 presses in 2 attempts (2 from practice, 0 guessed).
     A guessed click moves up to 12 px in up to 600 ms. A guessed double-click takes up to 900 ms.
 
@@ -675,12 +633,12 @@ test "the drag that he was asked for goes at least half as far as his longest tr
 test "the drag that he was asked for goes more than 3 px, whatever the distance" with scenarios {
   events = [
     "0 ask drag mail",
-    samples.press(1000, 110, slip: 3),
+    press(1000, 110, slip: 3),
     "2000 ask drag photos",
-    samples.press(3000, 310, slip: 4),
+    press(3000, 310, slip: 4),
     "4000 done",
   ]
-  expect_wide_output("replay - --drag-distance 1 --double-click-delay 500", events, """
+  expect_output("replay - --drag-distance 1 --double-click-delay 500", wide.log(events), """
     2 presses in 2 attempts (2 from practice, 0 guessed).
 
                            Current   Tried
@@ -700,12 +658,6 @@ test "the drag that he was asked for goes more than 3 px, whatever the distance"
        7  0:01.0  practice  drag mail  doesn't work  clicked
 
     """)
-}
-
-fn expect_report(command: Str, log: Str, stdout: Str) {
-  with_tool(() => {
-    expect run_command(command, input: log) == CommandResult { stdout }
-  })
 }
 
 // His clicks slip, and his double-clicks are slow and land apart. Two clicks and a nudge follow.
@@ -755,7 +707,7 @@ const three_troubles = """
   """
 
 test "attempts says how far away a second click landed" with scenarios {
-  expect_report("attempts -", three_troubles, """
+  expect_output("attempts -", three_troubles, """
     14 presses in 10 attempts (7 from practice, 3 guessed).
     A guessed click moves up to 12 px in up to 600 ms. A guessed double-click takes up to 1020 ms.
 
@@ -802,7 +754,7 @@ const wide_double_clicks = """
   """
 
 test "replay says which setting to keep, or that no single one would do" with scenarios {
-  expect_report(
+  expect_output(
     "replay - --double-click-delay 400 --double-click-distance 8",
     wide_double_clicks,
     """
@@ -834,7 +786,7 @@ test "replay says which setting to keep, or that no single one would do" with sc
 
 test "recommend changes all three settings, and says which to keep for each blocked action"
     with scenarios {
-  expect_report("recommend -", three_troubles, """
+  expect_output("recommend -", three_troubles, """
     14 presses in 10 attempts (7 from practice, 3 guessed).
 
     Change to a drag distance of 9 px, a double-click delay of 700 ms and a double-click distance of 12 px.
@@ -887,7 +839,7 @@ const far_second_clicks = """
   """
 
 test "recommend widens the double-click distance where no delay would help" with scenarios {
-  expect_report("recommend -", far_second_clicks, """
+  expect_output("recommend -", far_second_clicks, """
     6 presses in 3 attempts (3 from practice, 0 guessed).
 
     Change to a double-click distance of 12 px.
@@ -910,7 +862,7 @@ test "recommend widens the double-click distance where no delay would help" with
 test "recommend keeps to what his desktop offers" with scenarios {
   command = "recommend - --drag-distance keep --double-click-delay 230-600,900 "
     + "--double-click-distance 6,20"
-  expect_report(command, three_troubles, """
+  expect_output(command, three_troubles, """
     14 presses in 10 attempts (7 from practice, 3 guessed).
 
     Change to a double-click delay of 900 ms and a double-click distance of 20 px.
@@ -945,7 +897,7 @@ test "recommend keeps to what his desktop offers" with scenarios {
 }
 
 test "recommend keeps the current settings if nothing on offer helps" with scenarios {
-  expect_report("recommend - --double-click-distance 2-6", far_second_clicks, """
+  expect_output("recommend - --double-click-distance 2-6", far_second_clicks, """
     6 presses in 3 attempts (3 from practice, 0 guessed).
 
     Keep the current settings.
@@ -995,7 +947,7 @@ const three_near_misses = """
   """
 
 test "a tie goes to the smaller drag distance, and then the shorter delay" with scenarios {
-  expect_report("recommend - --double-click-distance 1-100", three_near_misses, """
+  expect_output("recommend - --double-click-distance 1-100", three_near_misses, """
     7 presses in 1 attempt (1 from practice, 0 guessed).
 
     Change to a double-click distance of 5 px.
@@ -1069,7 +1021,7 @@ const four_slow_double_clicks = """
   """
 
 test "recommend shortens a list, and fits its columns to the rows that are shown" with scenarios {
-  expect_report("recommend - --double-click-delay keep --rows 2", four_slow_double_clicks, """
+  expect_output("recommend - --double-click-delay keep --rows 2", four_slow_double_clicks, """
     9 presses in 5 attempts (5 from practice, 0 guessed).
 
     Change to a drag distance of 8 px.
@@ -1096,7 +1048,7 @@ test "recommend shortens a list, and fits its columns to the rows that are shown
 }
 
 test "a list with just as many rows as were asked for is whole" with scenarios {
-  expect_report("recommend - --double-click-delay keep --rows 4", four_slow_double_clicks, """
+  expect_output("recommend - --double-click-delay keep --rows 4", four_slow_double_clicks, """
     9 presses in 5 attempts (5 from practice, 0 guessed).
 
     Change to a drag distance of 8 px.
@@ -1166,7 +1118,7 @@ const slips_and_a_nudge = """
   """
 
 test "the advice that harms nothing follows a shortened list" with scenarios {
-  expect_report("recommend - --double-click-delay keep --rows 1", slips_and_a_nudge, """
+  expect_output("recommend - --double-click-delay keep --rows 1", slips_and_a_nudge, """
     10 presses in 7 attempts (6 from practice, 1 guessed).
 
     Change to a drag distance of 10 px.
@@ -1203,16 +1155,16 @@ test "recommend lists all that either suggestion would block, however few rows a
   // Curing the six slips blocks two nudges, and two drags that put an icon back.
   var events = List<Text>()
   for i in 0..2 {
-    events.push(samples.press(20_000 * i, 120, slip: 8, held: 900))
-    events.push(samples.press(20_000 * i + 10_000, 120, slip: 12))
-    events.push(samples.press(20_000 * i + 11_000, 120, slip: -7, held: 900))
+    events.push(press(20_000 * i, 120, slip: 8, held: 900))
+    events.push(press(20_000 * i + 10_000, 120, slip: 12))
+    events.push(press(20_000 * i + 11_000, 120, slip: -7, held: 900))
   }
 
   for i in 0..6 {
-    events.push(samples.press(40_000 + 10_000 * i, 320, slip: if i < 3 { 7 } else { 10 }))
+    events.push(press(40_000 + 10_000 * i, 320, slip: if i < 3 { 7 } else { 10 }))
   }
 
-  log = samples.log_text(events)
+  log = Desk {}.log(events)
   with_tool(() => {
     whole = run_command("recommend - --drag-distance 7,10", input: log).stdout
     short = run_command("recommend - --drag-distance 7,10 --rows 1", input: log).stdout
@@ -1242,7 +1194,7 @@ test "a wrong number of rows is refused by the option's name, whatever the log i
 }
 
 test "replay shortens a list" with scenarios {
-  expect_report("replay - --double-click-delay 700 --rows 3", four_slow_double_clicks, """
+  expect_output("replay - --double-click-delay 700 --rows 3", four_slow_double_clicks, """
     9 presses in 5 attempts (5 from practice, 0 guessed).
 
                            Current   Tried
@@ -1308,7 +1260,7 @@ const drags_tried_twice = """
   """
 
 test "each list is counted by itself" with scenarios {
-  expect_report("replay - --drag-distance 10 --rows 1", drags_tried_twice, """
+  expect_output("replay - --drag-distance 10 --rows 1", drags_tried_twice, """
     10 presses in 5 attempts (5 from practice, 0 guessed).
 
                            Current   Tried
@@ -1365,7 +1317,7 @@ test "clicks that wobble past the slip limit, and work, call for no change" with
     10000 down left 310 120
     10150 up left 324 120
     """
-  expect_report("recommend -", log, """
+  expect_output("recommend -", log, """
     2 presses in 2 attempts (0 from practice, 2 guessed).
     There's no practice in this log, so all of this rests on guesses.
 
@@ -1403,7 +1355,7 @@ test "a far wobble is a click only if it's brief, is no drag and stays on its ta
     30000 down left 110 120
     30150 up left 131 120
     """
-  expect_report("attempts -", log, """
+  expect_output("attempts -", log, """
     4 presses in 4 attempts (0 from practice, 4 guessed).
     A guessed click moves up to 12 px in up to 600 ms. A guessed double-click takes up to 900 ms.
 
@@ -1437,7 +1389,7 @@ test "recommend sees a put-back in practice, though he was slow to react" with s
     10600 up left 130 120
     11000 done
     """
-  expect_report("recommend -", log, """
+  expect_output("recommend -", log, """
     4 presses in 2 attempts (2 from practice, 0 guessed).
 
     Change to a drag distance of 20 px.
@@ -1485,7 +1437,7 @@ test "a put-back in practice is listed after a slow drag, a wander or a bounce" 
     13400 target photos 306 100 48 48
     15000 done
     """
-  expect_report("replay - --drag-distance 14", log, """
+  expect_output("replay - --drag-distance 14", log, """
     6 presses in 2 attempts (2 from practice, 0 guessed).
 
                            Current   Tried
@@ -1533,7 +1485,7 @@ test "clicks on a page aren't misses of a popup that opens afterward" with scena
     12000 down left 330 315
     12100 up left 330 315
     """
-  expect_report("recommend -", log, """
+  expect_output("recommend -", log, """
     5 presses in 4 attempts (1 from practice, 3 guessed).
 
     Keep the current settings.
@@ -1575,7 +1527,7 @@ test "a practice drag that never happened doesn't make drags of his slips" with 
     30000 down left 120 120
     30150 up left 128 120
     """
-  expect_report("recommend -", log, """
+  expect_output("recommend -", log, """
     4 presses in 4 attempts (1 from practice, 3 guessed).
 
     Change to a drag distance of 8 px.
@@ -1619,7 +1571,7 @@ test "recommend cures a slow double-click, though his retry would join the next 
     4200 up left 120 120
     5000 done
     """
-  expect_report("recommend -", log, """
+  expect_output("recommend -", log, """
     4 presses in 2 attempts (2 from practice, 0 guessed).
 
     Change to a double-click delay of 700 ms.
@@ -1668,7 +1620,7 @@ test "a cured double-click leaves out its retry, but not a bounce" with scenario
     12600 up left 320 120
     13000 done
     """
-  expect_report("replay - --drag-distance 6 --double-click-delay 700", log, """
+  expect_output("replay - --drag-distance 6 --double-click-delay 700", log, """
     8 presses in 4 attempts (4 from practice, 0 guessed).
 
                            Current   Tried

@@ -81,12 +81,13 @@ data Timed { aim: Aim, line: Int, time: Int, x: Int, slip: Slip, puts_back: Bool
 data Recording { desktop: Desktop, presses: List<Timed> }
 
 fn record(desktop: Desktop, pushes: [Push]) -> (Session, Recording) {
-  var text = samples.log_text([], Desk {
+  desk = Desk {
     drag_distance: desktop.distance,
     double_click_delay: desktop.delay,
     double_click_distance: desktop.spread,
-  })
+  }
 
+  var text = desk.log([])
   guessed = Aim { line: 0, source: "guess", verb: "", icon: none }
   var presses = List<Timed>(), time = 0, aim = copy guessed
   for push in pushes {

@@ -15,12 +15,13 @@ pub data Desk {
   icon_height: Int = 40,
 }
 
-pub fn log_text(events: [Str], desk: Desk = Desk {}) -> Text {
-  var text = "drag-distance {desk.drag_distance}\n"
-  text.add("double-click-delay {desk.double_click_delay}\n")
-  text.add("double-click-distance {desk.double_click_distance}\n")
-  for i, name in desk.icons {
-    text.add("0 target {name} {100 + 200 * i} 100 {desk.icon_width} {desk.icon_height}\n")
+// Returns the text of a log of these events.
+pub fn Desk.log(self, events: [Str]) -> Text {
+  var text = "drag-distance {@drag_distance}\n"
+  text.add("double-click-delay {@double_click_delay}\n")
+  text.add("double-click-distance {@double_click_distance}\n")
+  for i, name in @icons {
+    text.add("0 target {name} {100 + 200 * i} 100 {@icon_width} {@icon_height}\n")
   }
 
   for event in events { text.add("{event}\n") }
@@ -34,7 +35,7 @@ pub fn read_text(text: Str) -> PointerLog {
   reader.finish()
 }
 
-pub fn read(events: [Str], desk: Desk = Desk {}) -> PointerLog { read_text(log_text(events, desk)) }
+pub fn read(events: [Str], desk: Desk = Desk {}) -> PointerLog { read_text(desk.log(events)) }
 
 // Writes two lines: a button goes down at `x`, and comes up `slip` pixels to the right of it.
 pub fn press(
