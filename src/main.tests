@@ -661,50 +661,32 @@ test "the drag that he was asked for goes more than 3 px, whatever the distance"
 }
 
 // His clicks slip, and his double-clicks are slow and land apart. Two clicks and a nudge follow.
-const three_troubles = """
-  drag-distance 4
-  double-click-delay 500
-  double-click-distance 4
-  0 target mail 100 100 48 48
-  0 target next 300 100 90 32
-  0 target volume 300 300 16 24
-  1000 ask click mail
-  2000 down left 120 120
-  2100 up left 129 120
-  5000 ask click mail
-  6000 down left 120 120
-  6100 up left 126 120
-  9000 ask click mail
-  10000 down left 120 120
-  10100 up left 128 120
-  13000 ask double-click mail
-  14000 down left 120 120
-  14100 up left 120 120
-  14680 down left 130 120
-  14780 up left 130 120
-  17000 ask double-click mail
-  18000 down left 120 120
-  18100 up left 120 120
-  18700 down left 120 129
-  18800 up left 120 129
-  21000 ask double-click mail
-  22000 down left 120 120
-  22100 up left 120 120
-  22660 down left 111 120
-  22760 up left 111 120
-  25000 ask double-click mail
-  26000 down left 120 120
-  26100 up left 120 120
-  26560 down left 124 120
-  26660 up left 124 120
-  28000 done
-  40000 down left 320 110
-  40100 up left 320 110
-  40650 down left 327 110
-  40750 up left 327 110
-  50000 down left 305 310
-  50800 up left 312 310
-  """
+const three_troubles = Desk { ..home, double_click_distance: 4, icons: ["mail"] }.log([
+  "0 target next 300 100 90 32",
+  "0 target volume 300 300 16 24",
+  "1000 ask click mail",
+  press(2000, 120, slip: 9),
+  "5000 ask click mail",
+  press(6000, 120, slip: 6),
+  "9000 ask click mail",
+  press(10_000, 120, slip: 8),
+  "13000 ask double-click mail",
+  press(14_000, 120),
+  press(14_680, 130),
+  "17000 ask double-click mail",
+  press(18_000, 120),
+  press(18_700, 120, y: 129),
+  "21000 ask double-click mail",
+  press(22_000, 120),
+  press(22_660, 111),
+  "25000 ask double-click mail",
+  press(26_000, 120),
+  press(26_560, 124),
+  "28000 done",
+  press(40_000, 320, y: 110),
+  press(40_650, 327, y: 110),
+  press(50_000, 305, slip: 7, held: 800, y: 310),
+])
 
 test "attempts says how far away a second click landed" with scenarios {
   expect_output("attempts -", three_troubles, """
@@ -726,32 +708,20 @@ test "attempts says how far away a second click landed" with scenarios {
     """)
 }
 
-const wide_double_clicks = """
-  drag-distance 4
-  double-click-delay 500
-  double-click-distance 16
-  0 target mail 100 100 48 48
-  1000 ask double-click mail
-  2000 down left 120 120
-  2100 up left 120 120
-  2450 down left 130 120
-  2550 up left 130 120
-  5000 ask double-click mail
-  6000 down left 120 120
-  6100 up left 120 120
-  6400 down left 129 120
-  6500 up left 129 120
-  7500 down left 120 120
-  7600 up left 120 120
-  7800 down left 128 120
-  7900 up left 128 120
-  9000 ask double-click mail
-  10000 down left 120 120
-  10100 up left 120 120
-  10300 down left 122 120
-  10400 up left 122 120
-  11000 done
-  """
+const wide_double_clicks = Desk { ..home, icons: ["mail"] }.log([
+  "1000 ask double-click mail",
+  press(2000, 120),
+  press(2450, 130),
+  "5000 ask double-click mail",
+  press(6000, 120),
+  press(6400, 129),
+  press(7500, 120),
+  press(7800, 128),
+  "9000 ask double-click mail",
+  press(10_000, 120),
+  press(10_300, 122),
+  "11000 done",
+])
 
 test "replay says which setting to keep, or that no single one would do" with scenarios {
   expect_output(
@@ -815,28 +785,18 @@ test "recommend changes all three settings, and says which to keep for each bloc
     """)
 }
 
-const far_second_clicks = """
-  drag-distance 4
-  double-click-delay 500
-  double-click-distance 4
-  0 target mail 100 100 48 48
-  1000 ask double-click mail
-  2000 down left 120 120
-  2100 up left 120 120
-  2300 down left 127 122
-  2400 up left 127 122
-  5000 ask double-click mail
-  6000 down left 120 120
-  6100 up left 120 120
-  6350 down left 118 130
-  6450 up left 118 130
-  9000 ask double-click mail
-  10000 down left 120 120
-  10100 up left 120 120
-  10300 down left 124 116
-  10400 up left 124 116
-  11000 done
-  """
+const far_second_clicks = Desk { ..home, double_click_distance: 4, icons: ["mail"] }.log([
+  "1000 ask double-click mail",
+  press(2000, 120),
+  press(2300, 127, y: 122),
+  "5000 ask double-click mail",
+  press(6000, 120),
+  press(6350, 118, y: 130),
+  "9000 ask double-click mail",
+  press(10_000, 120),
+  press(10_300, 124, y: 116),
+  "11000 done",
+])
 
 test "recommend widens the double-click distance where no delay would help" with scenarios {
   expect_output("recommend -", far_second_clicks, """
@@ -923,28 +883,17 @@ test "recommend keeps the current settings if nothing on offer helps" with scena
 }
 
 // One more pixel of either distance, or 50 ms more, would each make one of his tries work.
-const three_near_misses = """
-  drag-distance 4
-  double-click-delay 500
-  double-click-distance 4
-  0 target mail 100 100 48 48
-  1000 ask double-click mail
-  2000 down left 90 120
-  2100 up left 90 120
-  3000 down left 120 120
-  3100 up left 120 120
-  3550 down left 120 120
-  3650 up left 120 120
-  6000 down left 120 120
-  6100 up left 120 120
-  6300 down left 125 120
-  6400 up left 125 120
-  9000 down left 120 120
-  9100 up left 125 120
-  9300 down left 120 120
-  9400 up left 120 120
-  10000 done
-  """
+const three_near_misses = Desk { ..home, double_click_distance: 4, icons: ["mail"] }.log([
+  "1000 ask double-click mail",
+  press(2000, 90),
+  press(3000, 120),
+  press(3550, 120),
+  press(6000, 120),
+  press(6300, 125),
+  press(9000, 120, slip: 5),
+  press(9300, 120),
+  "10000 done",
+])
 
 test "a tie goes to the smaller drag distance, and then the shorter delay" with scenarios {
   expect_output("recommend - --double-click-distance 1-100", three_near_misses, """
@@ -982,43 +931,35 @@ test "wrong values are refused by their option's name, whatever the log is" with
   })
 }
 
-const four_slow_double_clicks = """
-  drag-distance 4
-  double-click-delay 500
-  double-click-distance 4
-  0 target mail 100 100 64 64
-  0 target photos 300 100 64 64
-  0 target volume 500 100 64 64
-  0 target crossword-puzzles 700 100 64 64
-  10000 ask click mail
-  10500 down left 132 132
-  10600 up left 140 132
-  16000 done
-  20000 ask double-click mail
-  20500 down left 132 132
-  20600 up left 132 132
-  21300 down left 132 132
-  21400 up left 132 132
-  26000 done
-  30000 ask double-click photos
-  30500 down left 332 132
-  30600 up left 332 132
-  31400 down left 332 132
-  31500 up left 332 132
-  36000 done
-  40000 ask double-click crossword-puzzles
-  40500 down left 732 132
-  40600 up left 732 132
-  41700 down left 732 132
-  41800 up left 732 132
-  46000 done
-  50000 ask double-click mail
-  50500 down left 132 132
-  50600 up left 132 132
-  51200 down left 132 132
-  51300 up left 132 132
-  56000 done
-  """
+// The first of its events is on line 8.
+const four_icons = Desk {
+  double_click_distance: 4,
+  icons: ["mail", "photos", "volume", "crossword-puzzles"],
+  icon_width: 64,
+  icon_height: 64,
+}
+
+const four_slow_double_clicks = four_icons.log([
+  "10000 ask click mail",
+  press(10_500, 132, slip: 8),
+  "16000 done",
+  "20000 ask double-click mail",
+  press(20_500, 132),
+  press(21_300, 132),
+  "26000 done",
+  "30000 ask double-click photos",
+  press(30_500, 332),
+  press(31_400, 332),
+  "36000 done",
+  "40000 ask double-click crossword-puzzles",
+  press(40_500, 732),
+  press(41_700, 732),
+  "46000 done",
+  "50000 ask double-click mail",
+  press(50_500, 132),
+  press(51_200, 132),
+  "56000 done",
+])
 
 test "recommend shortens a list, and fits its columns to the rows that are shown" with scenarios {
   expect_output("recommend - --double-click-delay keep --rows 2", four_slow_double_clicks, """
@@ -1075,47 +1016,30 @@ test "a list with just as many rows as were asked for is whole" with scenarios {
     """)
 }
 
-const slips_and_a_nudge = """
-  drag-distance 4
-  double-click-delay 500
-  double-click-distance 4
-  0 target mail 100 100 64 64
-  0 target photos 300 100 64 64
-  0 target volume 500 100 64 64
-  0 target crossword-puzzles 700 100 64 64
-  10000 ask click mail
-  10500 down left 132 132
-  10600 up left 138 132
-  16000 done
-  20000 ask click photos
-  20500 down left 332 132
-  20600 up left 342 132
-  26000 done
-  30000 ask click mail
-  30500 down left 132 132
-  30600 up left 141 132
-  36000 done
-  40500 down left 532 132
-  41500 up left 540 132
-  50000 ask double-click mail
-  50500 down left 132 132
-  50600 up left 132 132
-  51300 down left 132 132
-  51400 up left 132 132
-  56000 done
-  60000 ask double-click photos
-  60500 down left 332 132
-  60600 up left 332 132
-  61400 down left 332 132
-  61500 up left 332 132
-  66000 done
-  70000 ask double-click mail
-  70500 down left 132 132
-  70600 up left 132 132
-  71200 down left 132 132
-  71300 up left 132 132
-  76000 done
-  """
+const slips_and_a_nudge = four_icons.log([
+  "10000 ask click mail",
+  press(10_500, 132, slip: 6),
+  "16000 done",
+  "20000 ask click photos",
+  press(20_500, 332, slip: 10),
+  "26000 done",
+  "30000 ask click mail",
+  press(30_500, 132, slip: 9),
+  "36000 done",
+  press(40_500, 532, slip: 8, held: 1000),
+  "50000 ask double-click mail",
+  press(50_500, 132),
+  press(51_300, 132),
+  "56000 done",
+  "60000 ask double-click photos",
+  press(60_500, 332),
+  press(61_400, 332),
+  "66000 done",
+  "70000 ask double-click mail",
+  press(70_500, 132),
+  press(71_200, 132),
+  "76000 done",
+])
 
 test "the advice that harms nothing follows a shortened list" with scenarios {
   expect_output("recommend - --double-click-delay keep --rows 1", slips_and_a_nudge, """
@@ -1219,45 +1143,28 @@ test "replay shortens a list" with scenarios {
     """)
 }
 
-const drags_tried_twice = """
-  drag-distance 4
-  double-click-delay 500
-  double-click-distance 4
-  0 target mail 100 100 64 64
-  0 target photos 300 100 64 64
-  0 target volume 500 100 64 64
-  0 target crossword-puzzles 700 100 64 64
-  10000 ask drag volume
-  10500 down left 532 132
-  11500 up left 540 132
-  14000 down left 532 132
-  15000 up left 546 132
-  16000 done
-  20000 ask drag volume
-  20500 down left 532 132
-  21500 up left 541 132
-  24000 down left 532 132
-  25000 up left 546 132
-  26000 done
-  30000 ask drag photos
-  30500 down left 332 132
-  31500 up left 342 132
-  34000 down left 332 132
-  35000 up left 346 132
-  36000 done
-  40000 ask double-click mail
-  40500 down left 132 132
-  40600 up left 132 132
-  41300 down left 132 132
-  41400 up left 132 132
-  46000 done
-  50000 ask double-click photos
-  50500 down left 332 132
-  50600 up left 332 132
-  51400 down left 332 132
-  51500 up left 332 132
-  56000 done
-  """
+const drags_tried_twice = four_icons.log([
+  "10000 ask drag volume",
+  press(10_500, 532, slip: 8, held: 1000),
+  press(14_000, 532, slip: 14, held: 1000),
+  "16000 done",
+  "20000 ask drag volume",
+  press(20_500, 532, slip: 9, held: 1000),
+  press(24_000, 532, slip: 14, held: 1000),
+  "26000 done",
+  "30000 ask drag photos",
+  press(30_500, 332, slip: 10, held: 1000),
+  press(34_000, 332, slip: 14, held: 1000),
+  "36000 done",
+  "40000 ask double-click mail",
+  press(40_500, 132),
+  press(41_300, 132),
+  "46000 done",
+  "50000 ask double-click photos",
+  press(50_500, 332),
+  press(51_400, 332),
+  "56000 done",
+])
 
 test "each list is counted by itself" with scenarios {
   expect_output("replay - --drag-distance 10 --rows 1", drags_tried_twice, """
@@ -1306,17 +1213,10 @@ test "attempts doesn't take --rows" with scenarios {
 }
 
 test "clicks that wobble past the slip limit, and work, call for no change" with scenarios {
-  log = """
-    drag-distance 20
-    double-click-delay 500
-    double-click-distance 16
-    0 target mail 100 100 48 48
-    0 target photos 300 100 48 48
-    1000 down left 110 120
-    1150 up left 125 120
-    10000 down left 310 120
-    10150 up left 324 120
-    """
+  log = Desk { ..home, drag_distance: 20 }.log([
+    press(1000, 110, slip: 15, held: 150),
+    press(10_000, 310, slip: 14, held: 150),
+  ])
   expect_output("recommend -", log, """
     2 presses in 2 attempts (0 from practice, 2 guessed).
     There's no practice in this log, so all of this rests on guesses.
@@ -1340,21 +1240,12 @@ test "clicks that wobble past the slip limit, and work, call for no change" with
 
 test "a far wobble is a click only if it's brief, is no drag and stays on its target"
     with scenarios {
-  log = """
-    drag-distance 20
-    double-click-delay 500
-    double-click-distance 16
-    0 target mail 100 100 48 48
-    0 target photos 300 100 48 48
-    1000 down left 110 120
-    1600 up left 130 120
-    10000 down left 110 120
-    10601 up left 125 120
-    20000 down left 140 120
-    20150 up left 155 120
-    30000 down left 110 120
-    30150 up left 131 120
-    """
+  log = Desk { ..home, drag_distance: 20 }.log([
+    press(1000, 110, slip: 20, held: 600),
+    press(10_000, 110, slip: 15, held: 601),
+    press(20_000, 140, slip: 15, held: 150),
+    press(30_000, 110, slip: 21, held: 150),
+  ])
   expect_output("attempts -", log, """
     4 presses in 4 attempts (0 from practice, 4 guessed).
     A guessed click moves up to 12 px in up to 600 ms. A guessed double-click takes up to 900 ms.
@@ -1369,26 +1260,17 @@ test "a far wobble is a click only if it's brief, is no drag and stays on its ta
 }
 
 test "recommend sees a put-back in practice, though he was slow to react" with scenarios {
-  log = """
-    drag-distance 4
-    double-click-delay 500
-    double-click-distance 16
-    0 target mail 100 100 48 48
-    0 target photos 300 100 48 48
-    1000 ask click photos
-    2000 down left 320 120
-    2200 up left 334 120
-    5000 ask click mail
-    6000 down left 140 120
-    6200 up left 160 120
-    6200 target mail 120 100 48 48
-    8700 down left 160 120
-    9600 up left 146 120
-    9600 target mail 106 100 48 48
-    10500 down left 130 120
-    10600 up left 130 120
-    11000 done
-    """
+  log = home.log([
+    "1000 ask click photos",
+    press(2000, 320, slip: 14, held: 200),
+    "5000 ask click mail",
+    press(6000, 140, slip: 20, held: 200),
+    "6200 target mail 120 100 48 48",
+    press(8700, 160, slip: -14, held: 900),
+    "9600 target mail 106 100 48 48",
+    press(10_500, 130),
+    "11000 done",
+  ])
   expect_output("recommend -", log, """
     4 presses in 2 attempts (2 from practice, 0 guessed).
 
@@ -1410,33 +1292,22 @@ test "recommend sees a put-back in practice, though he was slow to react" with s
 }
 
 test "a put-back in practice is listed after a slow drag, a wander or a bounce" with scenarios {
-  log = """
-    drag-distance 4
-    double-click-delay 500
-    double-click-distance 16
-    0 target mail 100 100 48 48
-    0 target photos 300 100 48 48
-    1000 ask click mail
-    2000 down left 120 120
-    2700 up left 140 120
-    2700 target mail 120 100 48 48
-    3000 move 290 120
-    4000 down left 140 120
-    4900 up left 126 120
-    4900 target mail 106 100 48 48
-    6000 down left 130 120
-    6100 up left 130 120
-    10000 ask click photos
-    11000 down left 320 120
-    11200 up left 340 120
-    11200 target photos 320 100 48 48
-    11220 down left 340 120
-    11250 up left 340 120
-    12500 down left 340 120
-    13400 up left 326 120
-    13400 target photos 306 100 48 48
-    15000 done
-    """
+  log = home.log([
+    "1000 ask click mail",
+    press(2000, 120, slip: 20, held: 700),
+    "2700 target mail 120 100 48 48",
+    "3000 move 290 120",
+    press(4000, 140, slip: -14, held: 900),
+    "4900 target mail 106 100 48 48",
+    press(6000, 130),
+    "10000 ask click photos",
+    press(11_000, 320, slip: 20, held: 200),
+    "11200 target photos 320 100 48 48",
+    press(11_220, 340, held: 30),
+    press(12_500, 340, slip: -14, held: 900),
+    "13400 target photos 306 100 48 48",
+    "15000 done",
+  ])
   expect_output("replay - --drag-distance 14", log, """
     6 presses in 2 attempts (2 from practice, 0 guessed).
 
@@ -1465,26 +1336,18 @@ test "a put-back in practice is listed after a slow drag, a wander or a bounce" 
 }
 
 test "clicks on a page aren't misses of a popup that opens afterward" with scenarios {
-  log = """
-    drag-distance 4
-    double-click-delay 500
-    double-click-distance 16
-    0 target page 0 0 800 600
-    0 target mail 900 100 48 48
-    1000 ask double-click mail
-    2000 down left 920 120
-    2100 up left 920 120
-    2700 down left 920 120
-    2800 up left 920 120
-    3000 done
-    10000 down left 300 300
-    10100 up left 300 300
-    10650 down left 300 300
-    10750 up left 300 300
-    10800 target popup 305 305 80 24
-    12000 down left 330 315
-    12100 up left 330 315
-    """
+  log = Desk { ..home, icons: [] }.log([
+    "0 target page 0 0 800 600",
+    "0 target mail 900 100 48 48",
+    "1000 ask double-click mail",
+    press(2000, 920),
+    press(2700, 920),
+    "3000 done",
+    press(10_000, 300, y: 300),
+    press(10_650, 300, y: 300),
+    "10800 target popup 305 305 80 24",
+    press(12_000, 330, y: 315),
+  ])
   expect_output("recommend -", log, """
     5 presses in 4 attempts (1 from practice, 3 guessed).
 
@@ -1510,23 +1373,15 @@ test "clicks on a page aren't misses of a popup that opens afterward" with scena
 }
 
 test "a practice drag that never happened doesn't make drags of his slips" with scenarios {
-  log = """
-    drag-distance 4
-    double-click-delay 500
-    double-click-distance 16
-    0 target mail 100 100 48 48
-    0 target letter 100 300 48 48
-    1000 ask drag letter
-    2000 down left 120 320
-    2200 up left 124 320
-    3000 done
-    10000 down left 120 120
-    10150 up left 126 120
-    20000 down left 120 120
-    20150 up left 127 120
-    30000 down left 120 120
-    30150 up left 128 120
-    """
+  log = Desk { ..home, icons: ["mail"] }.log([
+    "0 target letter 100 300 48 48",
+    "1000 ask drag letter",
+    press(2000, 120, slip: 4, held: 200, y: 320),
+    "3000 done",
+    press(10_000, 120, slip: 6, held: 150),
+    press(20_000, 120, slip: 7, held: 150),
+    press(30_000, 120, slip: 8, held: 150),
+  ])
   expect_output("recommend -", log, """
     4 presses in 4 attempts (1 from practice, 3 guessed).
 
@@ -1553,24 +1408,15 @@ test "a practice drag that never happened doesn't make drags of his slips" with 
 
 test "recommend cures a slow double-click, though his retry would join the next click"
     with scenarios {
-  log = """
-    drag-distance 4
-    double-click-delay 500
-    double-click-distance 16
-    0 target mail 100 100 48 48
-    0 target photos 300 100 48 48
-    1000 ask double-click mail
-    2000 down left 120 120
-    2100 up left 120 120
-    2700 down left 120 120
-    2800 up left 120 120
-    3400 down left 120 120
-    3500 up left 120 120
-    4000 ask click mail
-    4100 down left 120 120
-    4200 up left 120 120
-    5000 done
-    """
+  log = home.log([
+    "1000 ask double-click mail",
+    press(2000, 120),
+    press(2700, 120),
+    press(3400, 120),
+    "4000 ask click mail",
+    press(4100, 120),
+    "5000 done",
+  ])
   expect_output("recommend -", log, """
     4 presses in 2 attempts (2 from practice, 0 guessed).
 
@@ -1592,34 +1438,21 @@ test "recommend cures a slow double-click, though his retry would join the next 
 }
 
 test "a cured double-click leaves out its retry, but not a bounce" with scenarios {
-  log = """
-    drag-distance 4
-    double-click-delay 500
-    double-click-distance 16
-    0 target mail 100 100 48 48
-    0 target photos 300 100 48 48
-    1000 ask double-click mail
-    2000 down left 120 120
-    2100 up left 126 120
-    2400 down left 120 120
-    2500 up left 120 120
-    3400 down left 120 120
-    3500 up left 120 120
-    4000 ask click mail
-    4100 down left 120 120
-    4200 up left 120 120
-    10000 ask double-click photos
-    11000 down left 320 120
-    11100 up left 320 120
-    11700 down left 320 120
-    11800 up left 320 120
-    11849 down left 320 120
-    11900 up left 320 120
-    12000 ask click photos
-    12500 down left 320 120
-    12600 up left 320 120
-    13000 done
-    """
+  log = home.log([
+    "1000 ask double-click mail",
+    press(2000, 120, slip: 6),
+    press(2400, 120),
+    press(3400, 120),
+    "4000 ask click mail",
+    press(4100, 120),
+    "10000 ask double-click photos",
+    press(11_000, 320),
+    press(11_700, 320),
+    press(11_849, 320, held: 51),
+    "12000 ask click photos",
+    press(12_500, 320),
+    "13000 done",
+  ])
   expect_output("replay - --drag-distance 6 --double-click-delay 700", log, """
     8 presses in 4 attempts (4 from practice, 0 guessed).
 
