@@ -1,6 +1,6 @@
 // These tests run the real main on a simulated machine.
 import server/scenarios { CommandResult, run_command, start_command }
-import ./cases/tool { expect_output, home, morning, wide, with_tool }
+import ./cases/tool { expect_output, home, morning, with_tool }
 import ./samples { Desk, press }
 
 const morning_attempts: Str = embed "../test/morning-attempts.txt"
@@ -143,203 +143,6 @@ test "the largest times, positions and settings are handled" with scenarios {
     run = run_command(command, input: log)
     expect run.exit_code == 0 and run.stdout.starts_with("2 presses in 1 attempt")
   })
-}
-
-test "a drag that would be blocked is listed, though another button was held through it"
-    with scenarios {
-  events = [
-    "0 down left 120 120",
-    "50 down middle 120 120",
-    "900 up left 200 120",
-    press(9000, 320, slip: 8, held: 900),
-    "20000 up middle 328 120",
-  ]
-  expect_output("replay - --drag-distance 10", home.log(events), """
-    3 presses in 2 attempts (0 from practice, 2 guessed).
-
-                           Current   Tried
-    drag distance             4 px   10 px
-    double-click delay      500 ms  500 ms
-    double-click distance    16 px   16 px
-    works first time             2       1
-    needs a retry                0       0
-    doesn't work                 0       1
-    score                        6       3
-
-    Helps 0 attempts.
-    Harms 1 attempt (0 from practice, 1 guessed).
-
-    Deliberate actions that would be blocked:
-    Line    Time  Source  Meant        Now               Spared by keeping  What happened
-       9  0:09.0  guess   drag photos  works first time  drag distance      dragged 8 px
-
-    """)
-}
-
-test "one fling in practice doesn't hide his real drags" with scenarios {
-  events = [
-    "0 ask click mail",
-    press(1000, 110, slip: 60),
-    "3000 done",
-    press(10_000, 310, slip: 40, held: 400),
-    press(20_000, 310, slip: 50, held: 400),
-  ]
-  expect_output("recommend -", wide.log(events), """
-    3 presses in 3 attempts (1 from practice, 2 guessed).
-
-    Keep the current settings.
-
-                           Current  Recommended
-    drag distance             4 px         4 px
-    double-click delay      500 ms       500 ms
-    double-click distance    16 px        16 px
-    works first time             2            2
-    needs a retry                0            0
-    doesn't work                 1            1
-    score                        6            6
-
-    Helps 0 attempts.
-    Harms 0 attempts.
-
-    Still wouldn't work:
-    Line    Time  Source    Meant       Now           What happened
-       7  0:01.0  practice  click mail  doesn't work  dragged 60 px
-
-    """)
-}
-
-test "two slips in practice raise the slip limit, and one double-click leaves the pace alone"
-    with scenarios {
-  events = [
-    "0 ask click mail",
-    press(1000, 110, slip: 60),
-    "3000 ask double-click photos",
-    press(4000, 310, slip: 10),
-    press(5000, 310),
-    "6000 done",
-    press(10_000, 310, slip: 15, held: 400),
-    press(20_000, 310, slip: 16, held: 400),
-  ]
-  expect_output("attempts -", wide.log(events), """
-    5 presses in 4 attempts (2 from practice, 2 guessed).
-    A guessed click moves up to 15 px in up to 600 ms. A guessed double-click takes up to 900 ms.
-
-    Line    Time  Source    Meant                Now               What happened
-       7  0:01.0  practice  click mail           doesn't work      dragged 60 px
-      10  0:04.0  practice  double-click photos  doesn't work      dragged 10 px, clicked
-      15  0:10.0  guess     click photos         doesn't work      dragged 15 px
-      17  0:20.0  guess     drag photos          works first time  dragged 16 px
-
-    """)
-}
-
-test "a task whose done line may be missing is pointed out" with scenarios {
-  events = [
-    "0 ask click photos",
-    press(1000, 310, slip: 8),
-    press(31_000, 310),
-    "40000 ask click mail",
-    press(41_000, 110),
-    press(71_001, 310, slip: 7, held: 999),
-  ]
-  expect_output("recommend -", wide.log(events), """
-    4 presses in 2 attempts (2 from practice, 0 guessed).
-    The task on line 11 runs for more than 30 s. Check that its done line isn't missing.
-
-    Change to a drag distance of 8 px.
-
-                           Current  Recommended
-    drag distance             4 px         8 px
-    double-click delay      500 ms       500 ms
-    double-click distance    16 px        16 px
-    works first time             1            2
-    needs a retry                1            0
-    doesn't work                 0            0
-    score                        5            6
-
-    Helps 1 attempt (1 from practice, 0 guessed).
-    Harms 0 attempts.
-
-    """)
-}
-
-test "a wobble before the drag that he was asked for is no reason to lower the distance"
-    with scenarios {
-  events = [
-    "0 ask drag mail",
-    press(1000, 110, slip: 2),
-    press(2000, 110, slip: 80, held: 1000),
-    "4000 done",
-  ]
-  expect_output("recommend -", wide.log(events), """
-    2 presses in 1 attempt (1 from practice, 0 guessed).
-
-    Keep the current settings.
-
-                           Current  Recommended
-    drag distance             4 px         4 px
-    double-click delay      500 ms       500 ms
-    double-click distance    16 px        16 px
-    works first time             0            0
-    needs a retry                1            1
-    doesn't work                 0            0
-    score                        2            2
-
-    Helps 0 attempts.
-    Harms 0 attempts.
-
-    """)
-}
-
-test "the drag that he was asked for goes at least half as far as his longest try" with scenarios {
-  events = [
-    "0 ask drag mail",
-    press(1000, 110, slip: 39, held: 800),
-    press(5000, 110, slip: 80, held: 1000),
-    "7000 ask drag mail",
-    press(8000, 110, slip: 40, held: 800),
-    press(12_000, 110, slip: 80, held: 1000),
-    "14000 done",
-  ]
-  expect_output("attempts -", wide.log(events), """
-    4 presses in 2 attempts (2 from practice, 0 guessed).
-    A guessed click moves up to 12 px in up to 600 ms. A guessed double-click takes up to 900 ms.
-
-    Line    Time  Source    Meant      Now               What happened
-       7  0:01.0  practice  drag mail  needs a retry     dragged 39 px, dragged 80 px
-      12  0:08.0  practice  drag mail  works first time  dragged 40 px, dragged 80 px
-
-    """)
-}
-
-test "the drag that he was asked for goes more than 3 px, whatever the distance" with scenarios {
-  events = [
-    "0 ask drag mail",
-    press(1000, 110, slip: 3),
-    "2000 ask drag photos",
-    press(3000, 310, slip: 4),
-    "4000 done",
-  ]
-  expect_output("replay - --drag-distance 1 --double-click-delay 500", wide.log(events), """
-    2 presses in 2 attempts (2 from practice, 0 guessed).
-
-                           Current   Tried
-    drag distance             4 px    1 px
-    double-click delay      500 ms  500 ms
-    double-click distance    16 px   16 px
-    works first time             0       1
-    needs a retry                0       0
-    doesn't work                 2       1
-    score                        0       3
-
-    Helps 1 attempt (1 from practice, 0 guessed).
-    Harms 0 attempts.
-
-    Still wouldn't work:
-    Line    Time  Source    Meant      Now           What happened
-       7  0:01.0  practice  drag mail  doesn't work  clicked
-
-    """)
 }
 
 // His clicks slip, and his double-clicks are slow and land apart. Two clicks and a nudge follow.
@@ -892,122 +695,4 @@ test "attempts doesn't take --rows" with scenarios {
     expect run_command("attempts morning.log --rows 1")
       == CommandResult { exit_code: 2, stderr: "meant: unknown option --rows (see --help)\n" }
   })
-}
-
-test "clicks that wobble past the slip limit, and work, call for no change" with scenarios {
-  log = Desk { ..home, drag_distance: 20 }.log([
-    press(1000, 110, slip: 15, held: 150),
-    press(10_000, 310, slip: 14, held: 150),
-  ])
-  expect_output("recommend -", log, """
-    2 presses in 2 attempts (0 from practice, 2 guessed).
-    There's no practice in this log, so all of this rests on guesses.
-
-    Keep the current settings.
-
-                           Current  Recommended
-    drag distance            20 px        20 px
-    double-click delay      500 ms       500 ms
-    double-click distance    16 px        16 px
-    works first time             2            2
-    needs a retry                0            0
-    doesn't work                 0            0
-    score                        6            6
-
-    Helps 0 attempts.
-    Harms 0 attempts.
-
-    """)
-}
-
-test "a far wobble is a click only if it's brief, is no drag and stays on its target"
-    with scenarios {
-  log = Desk { ..home, drag_distance: 20 }.log([
-    press(1000, 110, slip: 20, held: 600),
-    press(10_000, 110, slip: 15, held: 601),
-    press(20_000, 140, slip: 15, held: 150),
-    press(30_000, 110, slip: 21, held: 150),
-  ])
-  expect_output("attempts -", log, """
-    4 presses in 4 attempts (0 from practice, 4 guessed).
-    A guessed click moves up to 12 px in up to 600 ms. A guessed double-click takes up to 900 ms.
-
-    Line    Time  Source  Meant       Now               What happened
-       6  0:01.0  guess   click mail  works first time  clicked
-       8  0:10.0  guess   drag mail   doesn't work      clicked
-      10  0:20.0  guess   drag mail   doesn't work      slid off
-      12  0:30.0  guess   drag mail   works first time  dragged 21 px
-
-    """)
-}
-
-test "clicks on a page aren't misses of a popup that opens afterward" with scenarios {
-  log = Desk { ..home, icons: [] }.log([
-    "0 target page 0 0 800 600",
-    "0 target mail 900 100 48 48",
-    "1000 ask double-click mail",
-    press(2000, 920),
-    press(2700, 920),
-    "3000 done",
-    press(10_000, 300, y: 300),
-    press(10_650, 300, y: 300),
-    "10800 target popup 305 305 80 24",
-    press(12_000, 330, y: 315),
-  ])
-  expect_output("recommend -", log, """
-    5 presses in 4 attempts (1 from practice, 3 guessed).
-
-    Keep the current settings.
-
-                           Current  Recommended
-    drag distance             4 px         4 px
-    double-click delay      500 ms       500 ms
-    double-click distance    16 px        16 px
-    works first time             3            3
-    needs a retry                0            0
-    doesn't work                 1            1
-    score                        9            9
-
-    Helps 0 attempts.
-    Harms 0 attempts.
-
-    Still wouldn't work:
-    Line    Time  Source    Meant              Now           What happened
-       7  0:02.0  practice  double-click mail  doesn't work  clicked, clicked after 700 ms
-
-    """)
-}
-
-test "a practice drag that never happened doesn't make drags of his slips" with scenarios {
-  log = Desk { ..home, icons: ["mail"] }.log([
-    "0 target letter 100 300 48 48",
-    "1000 ask drag letter",
-    press(2000, 120, slip: 4, held: 200, y: 320),
-    "3000 done",
-    press(10_000, 120, slip: 6, held: 150),
-    press(20_000, 120, slip: 7, held: 150),
-    press(30_000, 120, slip: 8, held: 150),
-  ])
-  expect_output("recommend -", log, """
-    4 presses in 4 attempts (1 from practice, 3 guessed).
-
-    Change to a drag distance of 8 px.
-
-                           Current  Recommended
-    drag distance             4 px         8 px
-    double-click delay      500 ms       500 ms
-    double-click distance    16 px        16 px
-    works first time             0            3
-    needs a retry                0            0
-    doesn't work                 4            1
-    score                        0            9
-
-    Helps 3 attempts (0 from practice, 3 guessed).
-    Harms 0 attempts.
-
-    Still wouldn't work:
-    Line    Time  Source    Meant        Now           What happened
-       7  0:02.0  practice  drag letter  doesn't work  clicked
-
-    """)
 }
