@@ -1,7 +1,8 @@
 // Runs the real main on the example, and on input and output that go wrong. The tests that run it
 // for one rule or another are in cases/.
 import server/scenarios { CommandResult, run_command, start_command }
-import ./cases/tool { morning, with_tool }
+import ./cases/tool { home, morning, with_tool }
+import ./samples { press }
 
 const morning_attempts: Str = embed "../test/morning-attempts.txt"
 const morning_replay: Str = embed "../test/morning-replay.txt"
@@ -35,6 +36,21 @@ test "a log that can't be read or understood is refused" with scenarios {
       == CommandResult { exit_code: 1, stderr: "meant: line 92: expected `TIME move X Y`\n" }
     expect run_command("attempts x")
       == CommandResult { exit_code: 2, stderr: "meant: \"x\": no such file or folder\n" }
+  })
+}
+
+test "no advice is given from the presses before a time that goes back" with scenarios {
+  log = home.log([press(1000, 120, slip: 8), press(900, 120)])
+  stderr = "meant: line 8: the time goes back from 1100 to 900\n"
+  with_tool(() => {
+    expect run_command("recommend -", input: log) == CommandResult { exit_code: 1, stderr }
+  })
+}
+
+test "a missing log is named" with scenarios {
+  stderr = "meant: \"missing.log\": no such file or folder\n"
+  with_tool(() => {
+    expect run_command("attempts missing.log") == CommandResult { exit_code: 2, stderr }
   })
 }
 

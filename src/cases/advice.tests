@@ -200,3 +200,42 @@ test "wrong values are refused by their option's name, whatever the log is" with
       == CommandResult { exit_code: 2, stderr: "meant: {option} {reason}\n" }
   })
 }
+
+test "recommend blocks a guessed drag to save two slips, and says how to harm nothing"
+    with scenarios {
+  log = home.log([
+    press(1000, 320, slip: 8, held: 900),
+    press(10_000, 120, slip: 10),
+    press(20_000, 120, slip: 10),
+  ])
+  expect_output("recommend -", log, """
+    3 presses in 3 attempts (0 from practice, 3 guessed).
+    There's no practice in this log, so all of this rests on guesses.
+
+    Change to a drag distance of 10 px.
+
+                           Current  Recommended
+    drag distance             4 px        10 px
+    double-click delay      500 ms       500 ms
+    double-click distance    16 px        16 px
+    works first time             1            2
+    needs a retry                0            0
+    doesn't work                 2            1
+    score                        3            6
+
+    Helps 2 attempts (0 from practice, 2 guessed).
+    Harms 1 attempt (0 from practice, 1 guessed).
+
+    Deliberate actions that would be blocked:
+    Line    Time  Source  Meant        Now               Spared by keeping  What happened
+       6  0:01.0  guess   drag photos  works first time  drag distance      dragged 8 px
+
+    To harm nothing, keep the current settings.
+
+    """)
+}
+
+test "a log with moves but no presses calls for no change" with scenarios {
+  log = home.log(["1000 move 50 50"])
+  expect_output("recommend -", log, "The log has no presses, so keep the current settings.\n")
+}

@@ -117,3 +117,32 @@ test "a drag that would be blocked is listed, though another button was held thr
 
     """)
 }
+
+test "a miss is part of the click or drag after it, and a stray of the click around it"
+    with scenarios {
+  log = home.log([
+    "1000 move 20 120",
+    "1200 move 60 120",
+    press(1450, 95),
+    press(2200, 120),
+    "10000 down left 320 120",
+    press(10_020, 320, held: 30, button: "right"),
+    "10100 up left 320 120",
+    press(20_000, 320, button: "right"),
+    press(30_000, 600),
+    press(40_000, 295),
+    press(40_800, 320, slip: 200, held: 900),
+  ])
+  expect_output("attempts -", "# A short morning\n" + log, """
+    8 presses in 5 attempts (0 from practice, 5 guessed).
+    A guessed click moves up to 12 px in up to 600 ms. A guessed double-click takes up to 900 ms.
+
+    Line    Time  Source  Meant                          Now               What happened
+       9  0:01.4  guess   click mail                     needs a retry     approached for 450 ms, missed, clicked
+      13  0:10.0  guess   click photos                   works first time  clicked, stray right button
+      17  0:20.0  guess   right- or middle-click photos  works first time  right-clicked
+      19  0:30.0  guess   click (background)             works first time  clicked
+      21  0:40.0  guess   drag photos                    needs a retry     missed, dragged 200 px
+
+    """)
+}

@@ -203,3 +203,23 @@ test "a task whose done line may be missing is pointed out" with scenarios {
 
     """)
 }
+
+test "a drop doesn't count while another target covers its destination" with scenarios {
+  log = home.log([
+    "0 target bin -200 100 48 48",
+    "0 target popup -220 80 100 100",
+    "1000 ask drag photos bin",
+    press(2000, 320, slip: -500, held: 900),
+    "3000 gone popup",
+    press(4000, 320, slip: -500, held: 900),
+    "6000 done",
+  ])
+  expect_output("attempts -", log, """
+    2 presses in 1 attempt (1 from practice, 0 guessed).
+    A guessed click moves up to 12 px in up to 600 ms. A guessed double-click takes up to 900 ms.
+
+    Line    Time  Source    Meant                 Now            What happened
+       9  0:02.0  practice  drag photos onto bin  needs a retry  dragged 500 px, dragged 500 px
+
+    """)
+}

@@ -187,3 +187,34 @@ test "a put-back in practice is listed after a slow drag, a wander or a bounce" 
 
     """)
 }
+
+test "a put-back is listed, though the cure of two bounces leaves it out" with scenarios {
+  log = home.log([
+    "0 ask double-click mail",
+    press(1000, 110, slip: 20),
+    press(1120, 130, held: 30),
+    press(1170, 110, held: 30),
+    press(4000, 130, slip: -14, held: 900),
+    "6000 done",
+  ])
+  expect_output("replay - --drag-distance 14 --double-click-distance 20", log, """
+    4 presses in 1 attempt (1 from practice, 0 guessed).
+
+                           Current   Tried
+    drag distance             4 px   14 px
+    double-click delay      500 ms  500 ms
+    double-click distance    16 px   20 px
+    works first time             0       0
+    needs a retry                0       1
+    doesn't work                 1       0
+    score                        0       2
+
+    Helps 1 attempt (1 from practice, 0 guessed).
+    Harms 0 attempts.
+
+    Would still be dragged, but putting it back would be blocked:
+    Line    Time  Source    Meant              Now           What happened
+       7  0:01.0  practice  double-click mail  doesn't work  dragged 20 px, bounced, bounced, put it back
+
+    """)
+}

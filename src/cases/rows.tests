@@ -1,7 +1,7 @@
 // Whole reports that --rows shortens.
 import server/scenarios { CommandResult, run_command }
 import ../samples { Desk, press }
-import ./tool { expect_output, morning, with_tool }
+import ./tool { expect_output, home, with_tool }
 
 // The first of its events is on line 8.
 const four_icons = Desk {
@@ -282,4 +282,31 @@ test "attempts doesn't take --rows" with scenarios {
     expect run_command("attempts morning.log --rows 1")
       == CommandResult { exit_code: 2, stderr: "meant: unknown option --rows (see --help)\n" }
   })
+}
+
+test "replay shows every blocked action, if a row that it would leave out is a joined click"
+    with scenarios {
+  log = home.log([press(1000, 320, slip: 8, held: 900), press(10_000, 120), press(10_700, 120)])
+  expect_output("replay - --drag-distance 8 --double-click-delay 700 --rows 1", log, """
+    3 presses in 3 attempts (0 from practice, 3 guessed).
+
+                           Current   Tried
+    drag distance             4 px    8 px
+    double-click delay      500 ms  700 ms
+    double-click distance    16 px   16 px
+    works first time             3       0
+    needs a retry                0       0
+    doesn't work                 0       3
+    score                        9       0
+
+    Helps 0 attempts.
+    Harms 3 attempts (0 from practice, 3 guessed).
+
+    Deliberate actions that would be blocked:
+    Line    Time  Source  Meant        Now               Spared by keeping   What happened
+       6  0:01.0  guess   drag photos  works first time  drag distance       dragged 8 px
+       8  0:10.0  guess   click mail   works first time  double-click delay  clicked
+      10  0:10.7  guess   click mail   works first time  double-click delay  clicked
+
+    """)
 }
