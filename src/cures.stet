@@ -1,26 +1,21 @@
 // Replays a log without the retries that other settings would have spared him.
-import ./attempts { Attempt, are_in_order }
+import ./attempts { Attempt }
 import ./desktop { Effect, Settings, would_join }
 import ./guess { Role }
-import ./pointer_log { PointerLog }
 import ./presses { Press, is_bounce }
+import ./session { Session }
 
 // Says whether an attempt at a click begins with a slip that these settings turn into a click on
 // its target, with no bounce, and with no press of another attempt to make a double-click of it.
-pub spec fn begins_with_cure(
-  log: PointerLog,
-  roles: [Role],
-  attempt: Attempt,
-  settings: Settings,
-) -> Bool {
-  slip = log.presses.get(attempt.start) else return false
+pub spec fn begins_with_cure(session: Session, attempt: Attempt, settings: Settings) -> Bool {
+  slip = session.log.presses.get(attempt.start) else return false
   attempt.intention.gesture == :click
-    and roles.get(attempt.start) != :put_back
+    and session.roles.get(attempt.start) != :put_back
     and slip.button == :left
-    and log.settings.drag_distance < slip.reach <= settings.drag_distance
+    and session.log.settings.drag_distance < slip.reach <= settings.drag_distance
     and slip.goes_where_meant(attempt.intention)
     and not slip.slid_off()
-    and every i, other in log.presses {
+    and every i, other in session.log.presses {
       if i < attempt.start {
         not desktop.completes_double_click(other, slip, settings)
       } else if i >= attempt.end {
@@ -33,58 +28,53 @@ pub spec fn begins_with_cure(
 
 // Says whether press i is a slip that these settings turn into the click that the attempt meant,
 // and the attempt's next left press isn't a bounce.
-pub spec fn needs_no_retry(
-  log: PointerLog,
-  roles: [Role],
-  attempt: Attempt,
-  i: Int,
-  settings: Settings,
-) -> Bool {
-  slip = log.presses.get(i) else return false
+pub spec fn needs_no_retry(session: Session, attempt: Attempt, i: Int, settings: Settings) -> Bool {
+  slip = session.log.presses.get(i) else return false
   attempt.intention.gesture == :click
-    and i < attempt.end <= log.presses.size
-    and roles.get(i) != :put_back
+    and i < attempt.end <= session.log.presses.size
+    and session.roles.get(i) != :put_back
     and slip.button == :left
-    and log.settings.drag_distance < slip.reach <= settings.drag_distance
+    and session.log.settings.drag_distance < slip.reach <= settings.drag_distance
     and slip.goes_where_meant(attempt.intention)
     and not slip.slid_off()
-    and if log.presses[i + 1..attempt.end].first_where(each => each.button == :left) is some(next) {
-      next.down_at - slip.up_at >= 50
-    }
+    and if session.log.presses[i + 1..attempt.end].first_where(each => each.button == :left)
+        is some(next) {
+          next.down_at - slip.up_at >= 50
+        }
 }
 
 // Says whether presses i - 1 and i were a failed try at the double-click that the attempt meant,
 // and the attempt's next left press isn't a bounce.
-pub spec fn ends_failed_pair(log: PointerLog, roles: [Role], attempt: Attempt, i: Int) -> Bool {
-  first = log.presses.get(i - 1) else return false
-  second = log.presses.get(i) else return false
+pub spec fn ends_failed_pair(session: Session, attempt: Attempt, i: Int) -> Bool {
+  first = session.log.presses.get(i - 1) else return false
+  second = session.log.presses.get(i) else return false
   attempt.intention.gesture == :double_click
-    and attempt.start < i < attempt.end <= log.presses.size
-    and roles.get(i - 1) != :put_back
-    and roles.get(i) != :put_back
+    and attempt.start < i < attempt.end <= session.log.presses.size
+    and session.roles.get(i - 1) != :put_back
+    and session.roles.get(i) != :put_back
     and first.goes_where_meant(attempt.intention)
-    and (max(first.reach, second.reach) > log.settings.drag_distance
-      or second.down_at > first.down_at + log.settings.double_click_delay
-      or first.from.distance_to(second.from) > log.settings.double_click_distance)
-    and if log.presses[i + 1..attempt.end].first_where(each => each.button == :left) is some(next) {
-      next.down_at - second.up_at >= 50
-    }
+    and (max(first.reach, second.reach) > session.log.settings.drag_distance
+      or second.down_at > first.down_at + session.log.settings.double_click_delay
+      or first.from.distance_to(second.from) > session.log.settings.double_click_distance)
+    and if session.log.presses[i + 1..attempt.end].first_where(each => each.button == :left)
+        is some(next) {
+          next.down_at - second.up_at >= 50
+        }
 }
 
 // Says whether press i now finishes the click or double-click that had failed, so that he'd stop.
 pub spec fn ends_cure(
   effects: [Effect?],
-  log: PointerLog,
-  roles: [Role],
+  session: Session,
   attempt: Attempt,
   i: Int,
   settings: Settings,
 ) -> Bool {
   0 <= i < effects.size
     and if effects[i] == :double_end {
-      ends_failed_pair(log, roles, attempt, i)
+      ends_failed_pair(session, attempt, i)
     } else {
-      needs_no_retry(log, roles, attempt, i, settings)
+      needs_no_retry(session, attempt, i, settings)
     }
 }
 
@@ -92,17 +82,15 @@ pub spec fn ends_cure(
 // after a cure.
 pub spec fn leaves_out_retries(
   effects: [Effect?],
-  log: PointerLog,
-  roles: [Role],
+  session: Session,
   attempt: Attempt,
   settings: Settings,
   end: Int,
 ) -> Bool {
-  end <= log.presses.size and end <= effects.size and every i in attempt.start..end {
+  end <= session.log.presses.size and end <= effects.size and every i in attempt.start..end {
     (effects[i] is none)
-      == (log.presses[i].button == :left and any cure in attempt.start..i {
-        ends_cure(effects, log, roles, attempt, cure, settings)
-      })
+      == (session.log.presses[i].button == :left
+        and any cure in attempt.start..i { ends_cure(effects, session, attempt, cure, settings) })
   }
 }
 
@@ -151,47 +139,43 @@ spec fn has_reached(
 
 // Returns what the desktop makes of each press, or none for a press that's left out. This takes one
 // pass, since leaving out a retry can decide whether the next attempt's slip is cured.
-pub fn replay(
-  log: PointerLog,
-  roles: [Role],
-  attempts: [Attempt],
-  settings: Settings,
-) -> List<Effect?> {
-  proved require are_in_order(attempts, log.presses.size), roles.size == log.presses.size
-  spec may_cure = not settings.is_within(log.settings)
+pub fn replay(session: Session, settings: Settings) -> List<Effect?> {
+  spec may_cure = not settings.is_within(session.log.settings)
 
-  claim result.size == log.presses.size
-  claim every attempt in attempts {
-    if begins_with_cure(log, roles, attempt, settings) { result[attempt.start] == :click }
+  claim result.size == session.log.presses.size
+  claim every attempt in session.attempts {
+    if begins_with_cure(session, attempt, settings) { result[attempt.start] == :click }
   }
 
-  claim every attempt in attempts {
-    leaves_out_retries(result, log, roles, attempt, settings, attempt.end)
+  claim every attempt in session.attempts {
+    leaves_out_retries(result, session, attempt, settings, attempt.end)
   }
 
   // Nothing else that he did is lost, and nothing at all unless a setting is raised.
   claim may_cure or every effect in result { effect is not none }
-  claim every attempt in attempts {
+  claim every attempt in session.attempts {
     every i in attempt.start..attempt.end {
       if result[i] is none {
-        i > attempt.start and log.presses[i].button == :left and match attempt.intention.gesture {
-          :click => settings.drag_distance > log.settings.drag_distance
-          :double_click => i > attempt.start + 1
-          else => false
-        }
+        i > attempt.start
+          and session.log.presses[i].button == :left
+          and match attempt.intention.gesture {
+            :click => settings.drag_distance > session.log.settings.drag_distance
+            :double_click => i > attempt.start + 1
+            else => false
+          }
       }
     }
   }
 
   // The presses that remain follow the desktop's rules, as if the others had never been made.
-  claim every i, press in log.presses {
+  claim every i, press in session.log.presses {
     if result[i] is some(effect) {
       (effect == :other_button) == (press.button != :left)
         and (effect == :drag) == (press.button == :left and press.reach > settings.drag_distance)
     }
   }
 
-  claim pairs_up(result, log.presses, settings)
+  claim pairs_up(result, session.log.presses, settings)
   claim every i in 0..result.size {
     if result[i] == :double_start {
       any j in i + 1..result.size { result[j] is not none }
@@ -200,21 +184,22 @@ pub fn replay(
 
   // The prover can find some of these invariants itself. They stay to show why the pairs are right.
   spec var last = -1
-  var effects = List<Effect?>.filled(log.presses.size, none), previous: Effect? = none
-  for at, attempt in attempts {
-    spec reached = attempts[..at].last()?.end else 0
+  var effects = List<Effect?>.filled(session.log.presses.size, none), previous: Effect? = none
+  for at, attempt in session.attempts {
+    spec reached = session.attempts[..at].last()?.end else 0
 
-    invariant every done in attempts[..at] { done.end <= attempts[at - 1].end }
-    invariant if at < attempts.size and begins_with_cure(log, roles, attempts[at], settings) {
+    invariant every done in session.attempts[..at] { done.end <= session.attempts[at - 1].end }
+    invariant if at < session.attempts.size
+        and begins_with_cure(session, session.attempts[at], settings) {
       previous != :double_start
     }
 
-    invariant pairs_up(effects, log.presses, settings)
-    invariant has_reached(effects, log.presses, settings, previous, last, reached)
+    invariant pairs_up(effects, session.log.presses, settings)
+    invariant has_reached(effects, session.log.presses, settings, previous, last, reached)
 
     var i = attempt.start, has_stopped = false
     while i < attempt.end {
-      invariant if begins_with_cure(log, roles, attempt, settings) {
+      invariant if begins_with_cure(session, attempt, settings) {
         if i == attempt.start {
           previous != :double_start
         } else {
@@ -222,29 +207,31 @@ pub fn replay(
         }
       }
 
-      invariant pairs_up(effects, log.presses, settings)
-      invariant has_reached(effects, log.presses, settings, previous, last, i)
+      invariant pairs_up(effects, session.log.presses, settings)
+      invariant has_reached(effects, session.log.presses, settings, previous, last, i)
       invariant may_cure or every j in 0..i { effects[j] is not none }
-      invariant every done in attempts[..at] {
-        leaves_out_retries(effects, log, roles, done, settings, done.end)
+      invariant every done in session.attempts[..at] {
+        leaves_out_retries(effects, session, done, settings, done.end)
       }
 
-      invariant leaves_out_retries(effects, log, roles, attempt, settings, i)
+      invariant leaves_out_retries(effects, session, attempt, settings, i)
       invariant has_stopped
-        == any cure in attempt.start..i { ends_cure(effects, log, roles, attempt, cure, settings) }
+        == any cure in attempt.start..i { ends_cure(effects, session, attempt, cure, settings) }
 
-      invariant if has_stopped and i < attempt.end { log.presses[i].button != :left }
+      invariant if has_stopped and i < attempt.end { session.log.presses[i].button != :left }
 
-      press = log.presses[i]
-      if is_cured_slip(press, roles[i], previous, attempt, log.settings, settings)
-          or ends_cured_pair(log, roles, previous, attempt, i) {
-        has_stopped = not bounces(press, log.presses[i + 1..attempt.end])
+      press = session.log.presses[i]
+      if is_cured_slip(press, session.roles[i], previous, attempt, session.log.settings, settings)
+          or ends_cured_pair(session, previous, attempt, i) {
+        has_stopped = not bounces(press, session.log.presses[i + 1..attempt.end])
       }
 
       var next = i + 1
-      while has_stopped and next < attempt.end and log.presses[next].button == :left { next += 1 }
+      while has_stopped and next < attempt.end and session.log.presses[next].button == :left {
+        next += 1
+      }
 
-      previous = desktop.effect(previous, press, log.presses[next..], settings)
+      previous = desktop.effect(previous, press, session.log.presses[next..], settings)
       effects[i] = previous
       spec last = i
       i = next
@@ -273,21 +260,15 @@ fn is_cured_slip(
 
 // Says whether press i would finish the double-click that he meant, where the two presses made none
 // under the log's own settings.
-fn ends_cured_pair(
-  log: PointerLog,
-  roles: [Role],
-  previous: Effect?,
-  attempt: Attempt,
-  i: Size,
-) -> Bool {
+fn ends_cured_pair(session: Session, previous: Effect?, attempt: Attempt, i: Size) -> Bool {
   if previous != :double_start or i == attempt.start { return false }
-  first = log.presses[i - 1]
+  first = session.log.presses[i - 1]
   attempt.intention.gesture == :double_click
-    and (desktop.drags(first, log.settings)
-      or not desktop.completes_double_click(first, log.presses[i], log.settings))
+    and (desktop.drags(first, session.log.settings)
+      or not desktop.completes_double_click(first, session.log.presses[i], session.log.settings))
     and first.goes_where_meant(attempt.intention)
-    and roles[i - 1] != :put_back
-    and roles[i] != :put_back
+    and session.roles[i - 1] != :put_back
+    and session.roles[i] != :put_back
 }
 
 // He can't help a bounce, so it would have come even after a click that worked.
@@ -296,16 +277,10 @@ fn bounces(press: Press, later: [Press]) -> Bool {
 }
 
 // Unless a setting is raised above the log's own, this replay is just the desktop's.
-pub proof fn matches_desktop(
-  log: PointerLog,
-  roles: [Role],
-  attempts: [Attempt],
-  settings: Settings,
-) {
-  require are_in_order(attempts, log.presses.size), roles.size == log.presses.size
-  require settings.is_within(log.settings)
+pub proof fn matches_desktop(session: Session, settings: Settings) {
+  require settings.is_within(session.log.settings)
 
-  claim every i in 0..log.presses.size {
-    replay(log, roles, attempts, settings)[i] == desktop.replay(log.presses, settings)[i]
+  claim every i in 0..session.log.presses.size {
+    replay(session, settings)[i] == desktop.replay(session.log.presses, settings)[i]
   }
 }

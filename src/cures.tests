@@ -1,11 +1,11 @@
 import ./samples { press, read }
-import ./session { Session }
+import ./scoring
 
 // The log's own settings are 4 px and 500 ms.
 fn effects_of(events: [Str], drag_distance: Size = 10) -> List<Effect?> {
   session = Session(read(events))
   settings = Settings { ..session.log.settings, drag_distance, double_click_delay: 800 }
-  replay(session.log, session.roles, session.attempts, settings)
+  replay(session, settings)
 }
 
 const ask = "0 ask click mail"
@@ -139,6 +139,6 @@ test "retries that he wouldn't have made change nothing for any attempt" (
   }
 
   settings = Settings { drag_distance: 10, double_click_delay: 800, double_click_distance: 16 }
-  expect Session(read([retried])).outcomes(settings)
-    == Session(read([unretried])).outcomes(settings)
+  expect scoring.outcomes(Session(read([retried])), settings)
+    == scoring.outcomes(Session(read([unretried])), settings)
 }

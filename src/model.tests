@@ -7,6 +7,7 @@ import ./offers { Offer }
 import ./recommend
 import ./report
 import ./samples { Desk }
+import ./scoring
 import ./session { Session }
 
 table Icon | center: Int {
@@ -514,7 +515,7 @@ fn expect_replays(desktop: Desktop, pushes: [Push]) {
     for double_click_delay in [100, 200, 500, 800, 2000, 5000] {
       for double_click_distance in [desktop.spread, 0, 15] {
         settings = Settings { drag_distance, double_click_delay, double_click_distance }
-        expect session.outcomes(settings).map(outcome => Int(outcome.points))
+        expect scoring.outcomes(session, settings).map(outcome => Int(outcome.points))
           == changes(recording, settings).map(each => each.after)
         expect_comparison(report.replay(session, settings), recording, settings)
       }

@@ -2,7 +2,7 @@
 import ./attempts { Attempt }
 import ./desktop { Settings }
 import ./offers { Offer }
-import ./scoring { Outcome, score }
+import ./scoring { Outcome, outcomes, score }
 import ./session { Session }
 
 // The search covers these values unless others are offered. They take in what desktops usually
@@ -73,9 +73,9 @@ spec fn beats(one: [Outcome], other: [Outcome], now: [Outcome], wins_the_tie: Bo
 }
 
 pub fn advise(session: Session, offer: Offer = Offer {}) -> Advice {
-  spec now = session.outcomes(session.log.settings)
-  spec recommended = session.outcomes(result.recommended)
-  spec harmless = session.outcomes(result.harmless)
+  spec now = outcomes(session, session.log.settings)
+  spec recommended = outcomes(session, result.recommended)
+  spec harmless = outcomes(session, result.harmless)
 
   claim score(recommended) >= score(now)
   claim practice_score(session.attempts, recommended) >= practice_score(session.attempts, now)
@@ -95,9 +95,9 @@ pub fn advise(session: Session, offer: Offer = Offer {}) -> Advice {
     and is_in_range(result.harmless, current, offer)
   claim every other: Settings {
     if is_in_range(other, current, offer)
-        and is_allowed(session.attempts, now, session.outcomes(other), :may_harm) {
+        and is_allowed(session.attempts, now, outcomes(session, other), :may_harm) {
       not beats(
-        session.outcomes(other),
+        outcomes(session, other),
         recommended,
         now,
         wins_tie(other, result.recommended, current),
@@ -107,8 +107,8 @@ pub fn advise(session: Session, offer: Offer = Offer {}) -> Advice {
 
   claim every other: Settings {
     if is_in_range(other, current, offer)
-        and is_allowed(session.attempts, now, session.outcomes(other), :harms_nothing) {
-      not beats(session.outcomes(other), harmless, now, wins_tie(other, result.harmless, current))
+        and is_allowed(session.attempts, now, outcomes(session, other), :harms_nothing) {
+      not beats(outcomes(session, other), harmless, now, wins_tie(other, result.harmless, current))
     }
   }
 
@@ -193,8 +193,8 @@ fn default_delays() -> List<Size> {
 // Returns the allowed choice that scores best, or the current settings if none beats them. Of
 // those that tie, it returns the one that harms fewest attempts, and then the earliest.
 fn best(session: Session, choices: [Settings], caution: Caution) -> Settings {
-  spec now = session.outcomes(session.log.settings)
-  spec then = session.outcomes(result)
+  spec now = outcomes(session, session.log.settings)
+  spec then = outcomes(session, result)
 
   // It only asks for a change if that's better.
   claim result == session.log.settings or (choices.has(result) and score(then) > score(now))
@@ -202,8 +202,8 @@ fn best(session: Session, choices: [Settings], caution: Caution) -> Settings {
   // It keeps the rules, and no choice that keeps them scores more.
   claim is_allowed(session.attempts, now, then, caution)
   claim every settings in choices {
-    if is_allowed(session.attempts, now, session.outcomes(settings), caution) {
-      score(session.outcomes(settings)) <= score(then)
+    if is_allowed(session.attempts, now, outcomes(session, settings), caution) {
+      score(outcomes(session, settings)) <= score(then)
     }
   }
 
@@ -214,37 +214,42 @@ fn best(session: Session, choices: [Settings], caution: Caution) -> Settings {
   }
 
   claim every other in choices {
-    if is_allowed(session.attempts, now, session.outcomes(other), caution) {
-      not beats(session.outcomes(other), then, now, are_sorted and wins_tie(other, result, current))
+    if is_allowed(session.attempts, now, outcomes(session, other), caution) {
+      not beats(
+        outcomes(session, other),
+        then,
+        now,
+        are_sorted and wins_tie(other, result, current),
+      )
     }
   }
 
-  before = session.outcomes(session.log.settings)
+  before = outcomes(session, session.log.settings)
   var chosen = session.log.settings, chosen_score = score(before), chosen_harm = 0
   for at, settings in choices {
-    invariant chosen_score == score(session.outcomes(chosen))
+    invariant chosen_score == score(outcomes(session, chosen))
     invariant (chosen == session.log.settings and chosen_harm == 0)
       or (choices.has(chosen) and chosen_score > score(before))
     invariant every tried in choices[..at] {
-      if is_allowed(session.attempts, before, session.outcomes(tried), caution) {
-        score(session.outcomes(tried)) <= chosen_score
+      if is_allowed(session.attempts, before, outcomes(session, tried), caution) {
+        score(outcomes(session, tried)) <= chosen_score
       }
     }
 
-    invariant chosen_harm == harmed(before, session.outcomes(chosen))
+    invariant chosen_harm == harmed(before, outcomes(session, chosen))
     invariant chosen == current or choices[..at].has(chosen)
     invariant every other in choices[..at] {
-      if is_allowed(session.attempts, before, session.outcomes(other), caution) {
+      if is_allowed(session.attempts, before, outcomes(session, other), caution) {
         not beats(
-          session.outcomes(other),
-          session.outcomes(chosen),
+          outcomes(session, other),
+          outcomes(session, chosen),
           before,
           are_sorted and wins_tie(other, chosen, current),
         )
       }
     }
 
-    after = session.outcomes(settings)
+    after = outcomes(session, settings)
     points = score(after)
     if points < chosen_score or not is_allowed(session.attempts, before, after, caution) {
       continue
@@ -286,15 +291,15 @@ fn is_allowed(attempts: [Attempt], before: [Outcome], after: [Outcome], caution:
   practice_score(attempts, after) >= practice_score(attempts, before)
 }
 
-fn practice_score(attempts: [Attempt], outcomes: [Outcome]) -> Int {
-  require outcomes.size == attempts.size
+fn practice_score(attempts: [Attempt], judged: [Outcome]) -> Int {
+  require judged.size == attempts.size
   claim result == range_list(0, attempts.size).sum(i => {
-    if attempts[i].source == :practice { Int(outcomes[i].points) } else { 0 }
+    if attempts[i].source == :practice { Int(judged[i].points) } else { 0 }
   })
 
   var total = 0
   for i, attempt in attempts {
-    if attempt.source == :practice { total += outcomes[i].points }
+    if attempt.source == :practice { total += judged[i].points }
   }
 
   total

@@ -130,7 +130,7 @@ test "guesses can't outvote practice over a double-click distance that's offered
   session = Session(read([events]))
   current = session.log.settings
   narrow = Settings { ..current, double_click_distance: 0 }
-  expect score(session.outcomes(narrow)) > score(session.outcomes(current))
+  expect score(outcomes(session, narrow)) > score(outcomes(session, current))
   offer = Offer { delays: [], double_click_distances: [0] }
   expect advise(session, offer) == Advice { recommended: current, harmless: current }
 }
@@ -157,6 +157,6 @@ test "a log of clicks that all work calls for no change, whatever it was recorde
   session = Session(read([text], Desk { drag_distance: own }))
   current = session.log.settings
   expect session.attempts.count(attempt => attempt.intention.gesture == :click) == wobbles.size
-  expect session.outcomes(current) == List.filled(wobbles.size, Outcome.first_time)
+  expect outcomes(session, current) == List.filled(wobbles.size, Outcome.first_time)
   expect advise(session).recommended == current
 }

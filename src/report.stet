@@ -26,8 +26,8 @@ pub spec fn lists_blocked(
   settings: Settings,
   max_rows: MaxRows?,
 ) -> Bool {
-  now = session.outcomes(session.log.settings)
-  blocked = scoring.newly_failing(now, session.outcomes(settings))
+  now = scoring.outcomes(session, session.log.settings)
+  blocked = scoring.newly_failing(now, scoring.outcomes(session, settings))
   heading = "Deliberate actions that would be blocked"
   (shown, last_line) = shorten(blocked, max_rows)
   blocked.is_empty()
@@ -38,7 +38,7 @@ pub spec fn lists_blocked(
 // if there are any.
 pub spec fn lists_put_backs(text: [u8], session: Session, settings: Settings) -> Bool {
   blocked = session.blocked_put_backs(settings)
-  now = session.outcomes(session.log.settings)
+  now = scoring.outcomes(session, session.log.settings)
   heading = "Would still be dragged, but putting it back would be blocked"
   blocked.is_empty() or text.contains("\n{heading}:\n{attempt_table(session, blocked, now)}")
 }
@@ -48,7 +48,8 @@ pub fn attempts(session: Session) -> Text {
   hand = session.hand
   limits = "A guessed click moves up to {hand.slip} px in up to {hand.hold} ms. "
     + "A guessed double-click takes up to {hand.pace} ms."
-  listing = attempt_table(session, all_positions(session), session.outcomes(session.log.settings))
+  listing =
+    attempt_table(session, all_positions(session), scoring.outcomes(session, session.log.settings))
   "{summary(session)}\n{limits}\n\n{listing}"
 }
 
@@ -69,7 +70,8 @@ pub fn replay(session: Session, settings: Settings, max_rows: MaxRows? = none) -
 // or double-click distance would join to another. Those always have to be listed.
 fn would_hide_join(session: Session, settings: Settings, max_rows: MaxRows?) -> Bool {
   spec own = session.log.settings
-  spec all_blocked = scoring.newly_failing(session.outcomes(own), session.outcomes(settings))
+  spec all_blocked =
+    scoring.newly_failing(scoring.outcomes(session, own), scoring.outcomes(session, settings))
 
   claim result
     == ((settings.double_click_delay > own.double_click_delay
@@ -81,7 +83,8 @@ fn would_hide_join(session: Session, settings: Settings, max_rows: MaxRows?) -> 
   current = session.log.settings
   is_longer = settings.double_click_delay > current.double_click_delay
     or settings.double_click_distance > current.double_click_distance
-  blocked = scoring.compare(session.outcomes(current), session.outcomes(settings)).blocked
+  blocked =
+    scoring.compare(scoring.outcomes(session, current), scoring.outcomes(session, settings)).blocked
   is_longer and blocked.size > most and session.would_double_click(settings, blocked[most..])
 }
 
@@ -120,7 +123,8 @@ fn harmless_choice(session: Session, advice: Advice) -> Text {
   harmless = advice.harmless
   if harmless == current { return "\nTo harm nothing, keep the current settings.\n" }
 
-  helped = scoring.compare(session.outcomes(current), session.outcomes(harmless)).helped
+  helped =
+    scoring.compare(scoring.outcomes(session, current), scoring.outcomes(session, harmless)).helped
   changed = changed_by([advice.recommended, harmless], current)
   "\nTo harm nothing, use {describe_settings(harmless, changed)}.\n"
     + "That helps {count_attempts(session, helped)}.\n"
@@ -173,8 +177,8 @@ fn comparison(session: Session, settings: Settings, title: Str, limits: RowLimit
   claim if limits.put_backs is none { lists_put_backs(result, session, settings) }
 
   current = session.log.settings
-  before = session.outcomes(current)
-  after = session.outcomes(settings)
+  before = scoring.outcomes(session, current)
+  after = scoring.outcomes(session, settings)
   changes = scoring.compare(before, after)
 
   var rows: List<List<Text>> = [["", "Current", title]]
@@ -206,7 +210,7 @@ fn comparison(session: Session, settings: Settings, title: Str, limits: RowLimit
 
 fn put_back_section(session: Session, settings: Settings, max_rows: MaxRows?) -> Text {
   heading = "Would still be dragged, but putting it back would be blocked"
-  now = session.outcomes(session.log.settings)
+  now = scoring.outcomes(session, session.log.settings)
   section(session, heading, session.blocked_put_backs(settings), now, max_rows)
 }
 
@@ -268,12 +272,12 @@ fn harm_rows(session: Session, settings: Settings, positions: [Int]) -> List<Lis
     result[k + 1] is [line, _, _, meant, now, spared, _]
       and line == "{session.log.presses[attempt.start].line}"
       and meant == describe_intention(session, attempt.intention)
-      and now == session.outcomes(session.log.settings)[position].words
+      and now == scoring.outcomes(session, session.log.settings)[position].words
       and spared == describe_spared(session.spared_by(settings, positions)[k])
   }
 
   column = 5
-  var rows = attempt_rows(session, positions, session.outcomes(session.log.settings))
+  var rows = attempt_rows(session, positions, scoring.outcomes(session, session.log.settings))
   rows[0].insert(column, "Spared by keeping")
   for k, names in session.spared_by(settings, positions) {
     rows[k + 1].insert(column, describe_spared(names))

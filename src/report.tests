@@ -203,8 +203,7 @@ test "a put-back that a cure leaves out is still listed if he'd still fling the 
     press(3000, 130, slip: -14, held: 900),
   ]))
   settings = Settings { ..session.log.settings, drag_distance: 14, double_click_distance: 12 }
-  expect cures.replay(session.log, session.roles, session.attempts, settings)
-    == [:drag, :double_start, :double_end, none]
+  expect cures.replay(session, settings) == [:drag, :double_start, :double_end, none]
   expect lines_called_blocked(replay(session, settings)) == [8]
   expect lines_called_blocked(replay(session, Settings { ..settings, drag_distance: 13 })) == []
 }
@@ -269,7 +268,7 @@ test "a setting doesn't spare an attempt that would still need a retry" {
     press(3450, 120),
   ]))
   settings = Settings { drag_distance: 4, double_click_delay: 400, double_click_distance: 8 }
-  expect session.outcomes(Settings { ..settings, double_click_delay: 500 }) == [:on_retry]
+  expect scoring.outcomes(session, Settings { ..settings, double_click_delay: 500 }) == [:on_retry]
   expect replay(session, settings).contains("works first time  no single setting  ")
 }
 

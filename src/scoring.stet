@@ -1,10 +1,9 @@
 // Judges each attempt under given settings, by whether the desktop would do what was meant.
-import ./attempts { Attempt, are_in_order }
+import ./attempts { Attempt }
 import ./cures
 import ./desktop { Effect, Settings, is_drag }
-import ./guess { Role }
-import ./pointer_log { PointerLog }
 import ./presses { Intention, Press }
+import ./session { Session }
 
 // A press that moves no more than this is never the drag that he was asked for.
 const max_wobble = 3
@@ -46,47 +45,40 @@ spec fn is_wobble(attempt: Attempt, presses: [Press], press: Press) -> Bool {
 
 // Says whether press i puts an icon back, and the last drag that he made before it would still be
 // one.
-pub spec fn needs_put_back(log: PointerLog, roles: [Role], effects: [Effect?], i: Int) -> Bool {
-  roles.get(i) == :put_back and i < log.presses.size == effects.size and any fling in 0..i {
-    is_drag(log.presses[fling], log.settings)
-      and effects[fling] == :drag
-      and every between in fling + 1..i { not is_drag(log.presses[between], log.settings) }
-  }
+pub spec fn needs_put_back(session: Session, effects: [Effect?], i: Int) -> Bool {
+  session.roles.get(i) == :put_back
+    and i < session.log.presses.size == effects.size
+    and any fling in 0..i {
+      is_drag(session.log.presses[fling], session.log.settings)
+        and effects[fling] == :drag
+        and every between in fling + 1..i {
+          not is_drag(session.log.presses[between], session.log.settings)
+        }
+    }
 }
 
 // Says whether press i is a put-back that he'd still need, but is replayed as no drag.
-pub spec fn fails_to_put_back(log: PointerLog, roles: [Role], effects: [Effect?], i: Int) -> Bool {
-  needs_put_back(log, roles, effects, i) and effects[i] is some(effect) and effect != :drag
+pub spec fn fails_to_put_back(session: Session, effects: [Effect?], i: Int) -> Bool {
+  needs_put_back(session, effects, i) and effects[i] is some(effect) and effect != :drag
 }
 
 // Says whether press i works and is counted. A put-back is no click, nor either half of a
 // double-click, and nothing counts once one has failed.
-spec fn counts(
-  attempt: Attempt,
-  log: PointerLog,
-  roles: [Role],
-  effects: [Effect?],
-  i: Int,
-) -> Bool {
-  presses = log.presses
+spec fn counts(attempt: Attempt, session: Session, effects: [Effect?], i: Int) -> Bool {
+  presses = session.log.presses
   0 <= i < presses.size == effects.size
     and works(attempt, i, presses[i], effects[i])
     and not is_wobble(attempt, presses, presses[i])
-    and (effects[i] == :drag or roles.get(i) != :put_back)
-    and (effects[i] != :double_start or roles.get(i + 1) != :put_back)
-    and every earlier in attempt.start..i { not fails_to_put_back(log, roles, effects, earlier) }
+    and (effects[i] == :drag or session.roles.get(i) != :put_back)
+    and (effects[i] != :double_start or session.roles.get(i + 1) != :put_back)
+    and every earlier in attempt.start..i { not fails_to_put_back(session, effects, earlier) }
 }
 
 // An attempt works if any of its presses counts, and works the first time if its first press does.
-pub spec fn verdict(
-  attempt: Attempt,
-  log: PointerLog,
-  roles: [Role],
-  effects: [Effect?],
-) -> Outcome {
-  if every i in attempt.start..attempt.end { not counts(attempt, log, roles, effects, i) } {
+pub spec fn verdict(attempt: Attempt, session: Session, effects: [Effect?]) -> Outcome {
+  if every i in attempt.start..attempt.end { not counts(attempt, session, effects, i) } {
     :failed
-  } else if counts(attempt, log, roles, effects, attempt.start) {
+  } else if counts(attempt, session, effects, attempt.start) {
     :first_time
   } else {
     :on_retry
@@ -94,11 +86,15 @@ pub spec fn verdict(
 }
 
 // Says whether he'd still drag away the icon that press i puts back.
-pub fn is_needed_put_back(log: PointerLog, roles: [Role], effects: [Effect?], i: Size) -> Bool {
-  claim if i < log.presses.size == effects.size { result == needs_put_back(log, roles, effects, i) }
+pub fn is_needed_put_back(session: Session, effects: [Effect?], i: Size) -> Bool {
+  claim if i < session.log.presses.size == effects.size {
+    result == needs_put_back(session, effects, i)
+  }
 
-  roles[i] == :put_back
-    and log.presses[..i].find_last_where(press => desktop.drags(press, log.settings)) is some(fling)
+  session.roles[i] == :put_back
+    and session.log.presses[..i].find_last_where(
+      press => desktop.drags(press, session.log.settings)
+    ) is some(fling)
     and effects[fling] == :drag
 }
 
@@ -122,19 +118,13 @@ fn least_reach(presses: [Press], attempt: Attempt) -> Int {
 }
 
 // Says whether press i of an attempt does what the attempt was for.
-fn does_what_was_meant(
-  presses: [Press],
-  roles: [Role],
-  effects: [Effect?],
-  attempt: Attempt,
-  i: Int,
-) -> Bool {
-  if roles[i] == :put_back and effects[i] != :drag { return false }
-  press = presses[i]
+fn does_what_was_meant(session: Session, effects: [Effect?], attempt: Attempt, i: Int) -> Bool {
+  if session.roles[i] == :put_back and effects[i] != :drag { return false }
+  press = session.log.presses[i]
   is_right_gesture = match attempt.intention.gesture {
     :click => effects[i] == :click and not press.slid_off()
     :double_click =>
-      effects[i] == :double_start and i + 1 < attempt.end and roles[i + 1] != :put_back
+      effects[i] == :double_start and i + 1 < attempt.end and session.roles[i + 1] != :put_back
     :drag => effects[i] == :drag
     :other_button => effects[i] == :other_button
   }
@@ -143,26 +133,24 @@ fn does_what_was_meant(
 }
 
 // What follows the press that works doesn't count, since he'd have had no reason to go on.
-fn outcome(log: PointerLog, roles: [Role], effects: [Effect?], attempt: Attempt) -> Outcome {
-  require attempt.end <= log.presses.size
-  require effects.size == log.presses.size, roles.size == log.presses.size
-  claim result == verdict(attempt, log, roles, effects)
+fn outcome(session: Session, effects: [Effect?], attempt: Attempt) -> Outcome {
+  require attempt.end <= session.log.presses.size
+  require effects.size == session.log.presses.size
+  claim result == verdict(attempt, session, effects)
 
-  presses = log.presses
+  presses = session.log.presses
   least = least_reach(presses, attempt)
   for i in attempt.start..attempt.end {
     invariant every j in attempt.start..i {
-      not fails_to_put_back(log, roles, effects, j) and not counts(attempt, log, roles, effects, j)
+      not fails_to_put_back(session, effects, j) and not counts(attempt, session, effects, j)
     }
 
     // The icon would be left where he flung it, and his later presses wouldn't have been the same.
-    if is_needed_put_back(log, roles, effects, i)
-        and effects[i] is some(effect)
-        and effect != :drag {
+    if is_needed_put_back(session, effects, i) and effects[i] is some(effect) and effect != :drag {
       return :failed
     }
 
-    if does_what_was_meant(presses, roles, effects, attempt, i) and presses[i].reach >= least {
+    if does_what_was_meant(session, effects, attempt, i) and presses[i].reach >= least {
       return if i == attempt.start { :first_time } else { :on_retry }
     }
   }
@@ -170,17 +158,27 @@ fn outcome(log: PointerLog, roles: [Role], effects: [Effect?], attempt: Attempt)
   :failed
 }
 
-pub fn outcomes(
-  log: PointerLog,
-  roles: [Role],
-  attempts: [Attempt],
-  settings: Settings,
-) -> List<Outcome> {
-  proved require are_in_order(attempts, log.presses.size), roles.size == log.presses.size
-  claim result.size == attempts.size
+pub fn outcomes(session: Session, settings: Settings) -> List<Outcome> {
+  spec replayed = cures.replay(session, settings)
 
-  effects = cures.replay(log, roles, attempts, settings)
-  attempts.map(attempt => outcome(log, roles, effects, attempt))
+  claim result.size == session.attempts.size
+  claim every k, attempt in session.attempts { result[k] == verdict(attempt, session, replayed) }
+
+  // "Now" is the verdict on the effects that "What happened" describes.
+  claim if settings == session.log.settings {
+    every k, attempt in session.attempts {
+      result[k] == verdict(attempt, session, session.effects.map(effect => some(effect)))
+    }
+  }
+
+  // Once a slip has become a good click, no retry of it can cost him anything.
+  claim every k, attempt in session.attempts {
+    if cures.begins_with_cure(session, attempt, settings) { result[k] == :first_time }
+  }
+
+  proof cures.matches_desktop(session, session.log.settings)
+  effects = cures.replay(session, settings)
+  session.attempts.map(attempt => outcome(session, effects, attempt))
 }
 
 pub fn score(outcomes: [Outcome]) -> Int {

@@ -1,11 +1,8 @@
-import ./hand
 import ./samples { press, read }
 
 fn judged(events: [Str], drag_distance: Size = 4, delay: Size = 500) -> List<Outcome> {
-  log = read(events)
-  settings = Settings { ..log.settings, drag_distance, double_click_delay: delay }
-  grouping = guess.group(log, hand.typical)
-  outcomes(log, grouping.roles, grouping.attempts, settings)
+  session = Session(read(events))
+  outcomes(session, Settings { ..session.log.settings, drag_distance, double_click_delay: delay })
 }
 
 test "a longer drag distance saves a slip, and blocks a nudge" {

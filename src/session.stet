@@ -6,7 +6,7 @@ import ./guess { Role }
 import ./hand { Hand }
 import ./log_lines { SettingName }
 import ./pointer_log { PointerLog }
-import ./scoring { Outcome, verdict }
+import ./scoring { outcomes }
 
 pub type Session {
   pub readonly log: PointerLog,
@@ -36,28 +36,6 @@ pub fn Session.new(take log: PointerLog) -> Session {
   Session { log, hand: learned, attempts, roles, effects }
 }
 
-pub fn Session.outcomes(self, settings: Settings) -> List<Outcome> {
-  spec replayed = cures.replay(@log, @roles, @attempts, settings)
-
-  claim result.size == @attempts.size
-  claim every k, attempt in @attempts { result[k] == verdict(attempt, @log, @roles, replayed) }
-
-  // "Now" is the verdict on the effects that "What happened" describes.
-  claim if settings == @log.settings {
-    every k, attempt in @attempts {
-      result[k] == verdict(attempt, @log, @roles, @effects.map(effect => some(effect)))
-    }
-  }
-
-  // Once a slip has become a good click, no retry of it can cost him anything.
-  claim every k, attempt in @attempts {
-    if cures.begins_with_cure(@log, @roles, attempt, settings) { result[k] == :first_time }
-  }
-
-  proof cures.matches_desktop(@log, @roles, @attempts, @log.settings)
-  scoring.outcomes(@log, @roles, @attempts, settings)
-}
-
 // Returns the positions of the attempts in which he'd still drag a target, but the press that put
 // it back would be no drag. Their outcomes needn't show this, since one may have failed already, or
 // have worked before he flung it. Nor need the replay, since two bounces of the drag can make a
@@ -67,18 +45,18 @@ pub fn Session.blocked_put_backs(self, settings: Settings) -> List<Int> {
   claim if settings == @log.settings { result.is_empty() }
   claim every k, attempt in @attempts {
     result.has(k) == any i in attempt.start..attempt.end {
-      scoring.needs_put_back(@log, @roles, cures.replay(@log, @roles, @attempts, settings), i)
+      scoring.needs_put_back(self, cures.replay(self, settings), i)
         and @log.presses[i].reach <= settings.drag_distance
     }
   }
 
-  replayed = cures.replay(@log, @roles, @attempts, settings)
+  replayed = cures.replay(self, settings)
   var blocked = List<Int>()
   for k, attempt in @attempts {
     invariant every done in blocked { 0 <= done < k }
 
     for i in attempt.start..attempt.end {
-      if scoring.is_needed_put_back(@log, @roles, replayed, i)
+      if scoring.is_needed_put_back(self, replayed, i)
           and not desktop.drags(@log.presses[i], settings) {
         blocked.push(k)
         break
@@ -91,7 +69,7 @@ pub fn Session.blocked_put_backs(self, settings: Settings) -> List<Int> {
 
 // Says whether this attempt has a press that would be half of a double-click.
 pub spec fn Session.has_double_click(self, position: Int, settings: Settings) -> Bool {
-  replayed = cures.replay(@log, @roles, @attempts, settings)
+  replayed = cures.replay(self, settings)
   @attempts.get(position) is some(attempt)
     and any i in attempt.start..attempt.end { replayed[i] is some(:double_start | :double_end) }
 }
@@ -100,7 +78,7 @@ pub spec fn Session.has_double_click(self, position: Int, settings: Settings) ->
 pub fn Session.would_double_click(self, settings: Settings, positions: [Int]) -> Bool {
   claim result == positions.any(position => @has_double_click(position, settings))
 
-  replayed = cures.replay(@log, @roles, @attempts, settings)
+  replayed = cures.replay(self, settings)
   positions.any(position => {
     attempt = @attempts[position]
     replayed[attempt.start..attempt.end].any(effect => effect is some(:double_start | :double_end))
@@ -115,15 +93,15 @@ pub fn Session.spared_by(self, settings: Settings, positions: [Int]) -> List<Lis
   claim result.size == positions.size
   claim every k, position in positions {
     every name in SettingName.all {
-      kept = @outcomes(settings.keeping(name, @log.settings))
+      kept = outcomes(self, settings.keeping(name, @log.settings))
       result[k].has(name)
         == (settings.get(name) != @log.settings.get(name)
-          and kept[position].points >= @outcomes(@log.settings)[position].points)
+          and kept[position].points >= outcomes(self, @log.settings)[position].points)
     }
   }
 
-  now = @outcomes(@log.settings)
-  if_kept = SettingName.all.map(name => @outcomes(settings.keeping(name, @log.settings)))
+  now = outcomes(self, @log.settings)
+  if_kept = SettingName.all.map(name => outcomes(self, settings.keeping(name, @log.settings)))
   positions.map(position => SettingName.all.filter(name => {
     settings.get(name) != @log.settings.get(name)
       and if_kept[Int(name)][position].points >= now[position].points
@@ -151,10 +129,9 @@ pub proof fn joined_clicks_fail(session: Session, k: Size, settings: Settings) {
   require session.rests_on(session.attempts[k], i - 1, settings)
   require would_join(session.log.presses[i - 1], session.log.presses[i], settings)
 
-  claim session.outcomes(settings)[k] == :failed
-  claim if cures.replay(session.log, session.roles, session.attempts, settings)[i - 1]
-      != :double_end {
-    second = session.outcomes(settings)[k + 1]
+  claim outcomes(session, settings)[k] == :failed
+  claim if cures.replay(session, settings)[i - 1] != :double_end {
+    second = outcomes(session, settings)[k + 1]
     second == :failed
       or (second == :on_retry and not session.rests_on(session.attempts[k + 1], i, settings))
   }
@@ -169,16 +146,14 @@ pub proof fn cured_click_works(session: Session, k: Size, i: Size, settings: Set
   spec attempt = session.attempts[k]
   spec presses = session.log.presses
 
-  require attempt.owns(i), cures.needs_no_retry(session.log, session.roles, attempt, i, settings)
+  require attempt.owns(i), cures.needs_no_retry(session, attempt, i, settings)
   require every later in presses[attempt.end..] { not would_join(presses[i], later, settings) }
 
-  spec replayed = cures.replay(session.log, session.roles, session.attempts, settings)
+  spec replayed = cures.replay(session, settings)
   spec is_cured = replayed[i] is some(effect) and effect != :double_end
-  spec is_stuck = any j in attempt.start..i {
-    scoring.fails_to_put_back(session.log, session.roles, replayed, j)
-  }
+  spec is_stuck = any j in attempt.start..i { scoring.fails_to_put_back(session, replayed, j) }
 
-  claim if is_cured and not is_stuck { session.outcomes(settings)[k] != :failed }
+  claim if is_cured and not is_stuck { outcomes(session, settings)[k] != :failed }
 
   // Its retries are left out, so no press remains for it to join.
   prove every j in i + 1..attempt.end {
@@ -198,15 +173,13 @@ pub proof fn cured_double_click_works(session: Session, k: Size, i: Size, settin
   require k < session.attempts.size
 
   spec attempt = session.attempts[k]
-  spec replayed = cures.replay(session.log, session.roles, session.attempts, settings)
+  spec replayed = cures.replay(session, settings)
 
-  require cures.ends_failed_pair(session.log, session.roles, attempt, i)
+  require cures.ends_failed_pair(session, attempt, i)
 
-  spec is_stuck = any j in attempt.start..i {
-    scoring.fails_to_put_back(session.log, session.roles, replayed, j)
-  }
+  spec is_stuck = any j in attempt.start..i { scoring.fails_to_put_back(session, replayed, j) }
 
-  claim if replayed[i] == :double_end and not is_stuck { session.outcomes(settings)[k] != :failed }
+  claim if replayed[i] == :double_end and not is_stuck { outcomes(session, settings)[k] != :failed }
 }
 
 // Settings help an attempt only through a press that puts nothing back, doesn't make a double-click
@@ -216,15 +189,14 @@ pub proof fn put_backs_never_help(session: Session, k: Size, settings: Settings)
 
   spec attempt = session.attempts[k]
   spec presses = session.log.presses
-  spec replayed = cures.replay(session.log, session.roles, session.attempts, settings)
-  claim if session.outcomes(settings)[k].points > session.outcomes(session.log.settings)[k].points {
+  spec replayed = cures.replay(session, settings)
+  claim if outcomes(session, settings)[k].points
+      > outcomes(session, session.log.settings)[k].points {
     any i in attempt.start..attempt.end {
       scoring.works(attempt, i, presses[i], replayed[i])
         and session.roles[i] != :put_back
         and (replayed[i] != :double_start or session.roles[i + 1] != :put_back)
-        and every j in attempt.start..i {
-          not scoring.fails_to_put_back(session.log, session.roles, replayed, j)
-        }
+        and every j in attempt.start..i { not scoring.fails_to_put_back(session, replayed, j) }
     }
   }
 }
