@@ -1,5 +1,6 @@
 // Judges each attempt under given settings, by whether the desktop would do what was meant.
 import ./attempts { Attempt }
+import ./cure_rules
 import ./cures
 import ./desktop { Effect, Settings, is_drag }
 import ./presses { Intention, Press }
@@ -161,6 +162,7 @@ fn outcome(session: Session, effects: [Effect?], attempt: Attempt) -> Outcome {
 pub fn outcomes(session: Session, settings: Settings) -> List<Outcome> {
   spec replayed = cures.replay(session, settings)
 
+  claim never panics  // The proofs that call this have to know that it returns.
   claim result.size == session.attempts.size
   claim every k, attempt in session.attempts { result[k] == verdict(attempt, session, replayed) }
 
@@ -173,7 +175,7 @@ pub fn outcomes(session: Session, settings: Settings) -> List<Outcome> {
 
   // Once a slip has become a good click, no retry of it can cost him anything.
   claim every k, attempt in session.attempts {
-    if cures.begins_with_cure(session, attempt, settings) { result[k] == :first_time }
+    if cure_rules.begins_with_cure(session, attempt, settings) { result[k] == :first_time }
   }
 
   proof cures.matches_desktop(session, session.log.settings)

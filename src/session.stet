@@ -1,5 +1,6 @@
 // A log, with all that's been worked out from it under its own settings.
 import ./attempts { Attempt, agrees_with_practice, are_in_order }
+import ./cure_rules
 import ./cures
 import ./desktop { Effect, Settings, is_still, would_join }
 import ./guess { Role }
@@ -146,7 +147,8 @@ pub proof fn cured_click_works(session: Session, k: Size, i: Size, settings: Set
   spec attempt = session.attempts[k]
   spec presses = session.log.presses
 
-  require attempt.owns(i), cures.needs_no_retry(session, attempt, i, settings)
+  require attempt.owns(i), cure_rules.is_cured_slip(session, attempt, i, settings)
+  require not cure_rules.bounces(session, attempt, i)
   require every later in presses[attempt.end..] { not would_join(presses[i], later, settings) }
 
   spec replayed = cures.replay(session, settings)
@@ -175,7 +177,8 @@ pub proof fn cured_double_click_works(session: Session, k: Size, i: Size, settin
   spec attempt = session.attempts[k]
   spec replayed = cures.replay(session, settings)
 
-  require cures.ends_failed_pair(session, attempt, i)
+  require cure_rules.ends_failed_pair(session, attempt, i)
+  require not cure_rules.bounces(session, attempt, i)
 
   spec is_stuck = any j in attempt.start..i { scoring.fails_to_put_back(session, replayed, j) }
 
