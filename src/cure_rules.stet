@@ -86,7 +86,7 @@ pub spec fn begins_with_cure(session: Session, attempt: Attempt, tried: Settings
 }
 
 // Says whether presses i and j both remain, and every press between them is left out.
-spec fn are_in_a_row(effects: [Effect?], i: Int, j: Int) -> Bool {
+pub spec fn are_in_a_row(effects: [Effect?], i: Int, j: Int) -> Bool {
   0 <= i < j < effects.size
     and effects[i] is not none
     and effects[j] is not none

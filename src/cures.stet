@@ -2,7 +2,7 @@
 // double-click that failed is *cured* if it would now work, so that he'd have stopped there.
 // cure_rules.stet states this for the claims, and a function here has its twin's name there.
 import ./attempts { Attempt }
-import ./cure_rules { begins_with_cure, has_reached, leaves_out_retries, pairs_up }
+import ./cure_rules { has_reached, leaves_out_retries, pairs_up }
 import ./desktop { Effect, Settings }
 import ./presses { is_bounce }
 import ./session { Session }
@@ -10,32 +10,10 @@ import ./session { Session }
 // Returns what the desktop makes of each press, or none for a press that's left out. This takes one
 // pass, since leaving out a retry can decide whether the next attempt's slip is cured.
 pub fn replay(session: Session, tried: Settings) -> List<Effect?> {
-  spec may_cure = not tried.is_within(session.log.settings)
-
   claim never panics  // The proofs that call this have to know that it returns.
   claim result.size == session.log.presses.size
   claim every attempt in session.attempts {
-    if begins_with_cure(session, attempt, tried) { result[attempt.start] == :click }
-  }
-
-  claim every attempt in session.attempts {
     leaves_out_retries(session, attempt, tried, result, attempt.end)
-  }
-
-  // Nothing else that he did is lost, and nothing at all unless a setting is raised.
-  claim may_cure or every effect in result { effect is not none }
-  claim every attempt in session.attempts {
-    every i in attempt.start..attempt.end {
-      if result[i] is none {
-        i > attempt.start
-          and session.log.presses[i].button == :left
-          and match attempt.intention.gesture {
-            :click => tried.drag_distance > session.log.settings.drag_distance
-            :double_click => i > attempt.start + 1
-            else => false
-          }
-      }
-    }
   }
 
   // The presses that remain follow the desktop's rules, as if the others had never been made.
@@ -53,35 +31,24 @@ pub fn replay(session: Session, tried: Settings) -> List<Effect?> {
     }
   }
 
+  presses = session.log.presses
+  attempts = session.attempts
+
   // The prover can find some of these invariants itself. They stay to show why the pairs are right.
   spec var last = -1
-  var effects = List<Effect?>.filled(session.log.presses.size, none), previous: Effect? = none
-  for at, attempt in session.attempts {
-    spec reached = session.attempts[..at].last()?.end else 0
+  var effects = List<Effect?>.filled(presses.size, none), previous: Effect? = none
+  for at, attempt in attempts {
+    spec reached = attempts[..at].last()?.end else 0
 
-    invariant every done in session.attempts[..at] { done.end <= session.attempts[at - 1].end }
-    invariant if at < session.attempts.size
-        and begins_with_cure(session, session.attempts[at], tried) {
-      previous != :double_start
-    }
-
-    invariant pairs_up(effects, session.log.presses, tried)
-    invariant has_reached(effects, session.log.presses, tried, previous, last, reached)
+    invariant every done in attempts[..at] { done.end <= attempts[at - 1].end }
+    invariant pairs_up(effects, presses, tried)
+    invariant has_reached(effects, presses, tried, previous, last, reached)
 
     var i = attempt.start, has_stopped = false
     while i < attempt.end {
-      invariant if begins_with_cure(session, attempt, tried) {
-        if i == attempt.start {
-          previous != :double_start
-        } else {
-          effects[attempt.start] == :click
-        }
-      }
-
-      invariant pairs_up(effects, session.log.presses, tried)
-      invariant has_reached(effects, session.log.presses, tried, previous, last, i)
-      invariant may_cure or every j in 0..i { effects[j] is not none }
-      invariant every done in session.attempts[..at] {
+      invariant pairs_up(effects, presses, tried)
+      invariant has_reached(effects, presses, tried, previous, last, i)
+      invariant every done in attempts[..at] {
         leaves_out_retries(session, done, tried, effects, done.end)
       }
 
@@ -90,16 +57,13 @@ pub fn replay(session: Session, tried: Settings) -> List<Effect?> {
         cure_rules.ends_cure(session, attempt, cure, tried, effects)
       }
 
-      invariant if has_stopped and i < attempt.end { session.log.presses[i].button != :left }
+      invariant if has_stopped and i < attempt.end { presses[i].button != :left }
 
       has_stopped = has_stopped or ends_cure(session, attempt, i, tried, previous)
       var next = i + 1
-      while has_stopped and next < attempt.end and session.log.presses[next].button == :left {
-        next += 1
-      }
+      while has_stopped and next < attempt.end and presses[next].button == :left { next += 1 }
 
-      previous =
-        desktop.effect(previous, session.log.presses[i], session.log.presses[next..], tried)
+      previous = desktop.effect(previous, presses[i], presses[next..], tried)
       effects[i] = previous
       spec last = i
       i = next
@@ -158,11 +122,65 @@ fn bounces(session: Session, attempt: Attempt, i: Size) -> Bool {
     and is_bounce(presses[i], next)
 }
 
-// Unless a setting is raised above the log's own, this replay is just the desktop's.
+// Unless a setting is raised above the log's own, nothing is left out, and this replay is just the
+// desktop's.
 pub proof fn matches_desktop(session: Session, tried: Settings) {
   require tried.is_within(session.log.settings)
 
+  spec effects = replay(session, tried)
+
+  claim every effect in effects { effect is not none }
   claim every i in 0..session.log.presses.size {
-    replay(session, tried)[i] == desktop.replay(session.log.presses, tried)[i]
+    effects[i] == desktop.replay(session.log.presses, tried)[i]
+  }
+
+  prove every attempt in session.attempts {
+    every i in attempt.start..attempt.end {
+      not cure_rules.ends_cure(session, attempt, i, tried, effects)
+    }
+  } by {
+    cure_needs_raised_setting(session, attempt, i, tried)
+  }
+
+  prove every i in 0..effects.size { effects[i] is not none } by {
+    prove any attempt in session.attempts { attempt.owns(i) }
+  }
+}
+
+proof fn cure_needs_raised_setting(session: Session, attempt: Attempt, i: Int, tried: Settings) {
+  require session.attempts.has(attempt), attempt.owns(i), tried.is_within(session.log.settings)
+
+  spec effects = replay(session, tried)
+
+  claim not cure_rules.ends_cure(session, attempt, i, tried, effects)
+
+  prove if i > attempt.start and effects[i] == :double_end {
+    cure_rules.are_in_a_row(effects, i - 1, i)
+  }
+}
+
+// A cured slip that begins its attempt, and has nothing to join, is a click.
+pub proof fn first_cure_is_a_click(session: Session, attempt: Attempt, tried: Settings) {
+  require session.attempts.has(attempt)
+
+  spec effects = replay(session, tried)
+  spec i = attempt.start
+
+  claim if cure_rules.begins_with_cure(session, attempt, tried) { effects[i] == :click }
+
+  if not cure_rules.begins_with_cure(session, attempt, tried) { return }
+  prove effects[0] is not none and effects[i] is not none
+  if effects[..i].find_last_where(effect => effect is not none) is some(before) {
+    prove cure_rules.are_in_a_row(effects, before, i)
+  }
+
+  prove effects[i] != :double_end
+  prove cure_rules.ends_cure(session, attempt, i, tried, effects)
+  prove every j in i + 1..attempt.end {
+    if session.log.presses[j].button == :left { effects[j] is none }
+  }
+
+  if effects[i + 1..].find_where(effect => effect is not none) is some(gap) {
+    prove cure_rules.are_in_a_row(effects, i, i + 1 + gap)
   }
 }

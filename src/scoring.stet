@@ -179,6 +179,12 @@ pub fn outcomes(session: Session, settings: Settings) -> List<Outcome> {
   }
 
   proof cures.matches_desktop(session, session.log.settings)
+  prove every attempt in session.attempts {
+    if cure_rules.begins_with_cure(session, attempt, settings) { replayed[attempt.start] == :click }
+  } by {
+    cures.first_cure_is_a_click(session, attempt, settings)
+  }
+
   effects = cures.replay(session, settings)
   session.attempts.map(attempt => outcome(session, effects, attempt))
 }
