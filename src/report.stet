@@ -4,6 +4,7 @@ import ./attempts { Attempt }
 import ./desktop { Settings }
 import ./log_lines { SettingName }
 import ./presses { Intention }
+import ./put_backs
 import ./recommend { Advice }
 import ./scoring { Outcome }
 import ./screen { TargetId }
@@ -37,7 +38,7 @@ pub spec fn lists_blocked(
 // Says whether a report has a table of all the attempts whose put-backs these settings would block,
 // if there are any.
 pub spec fn lists_put_backs(text: [u8], session: Session, settings: Settings) -> Bool {
-  blocked = session.blocked_put_backs(settings)
+  blocked = put_backs.blocked_attempts(session, settings)
   now = scoring.outcomes(session, session.log.settings)
   heading = "Would still be dragged, but putting it back would be blocked"
   blocked.is_empty() or text.contains("\n{heading}:\n{attempt_table(session, blocked, now)}")
@@ -211,7 +212,7 @@ fn comparison(session: Session, settings: Settings, title: Str, limits: RowLimit
 fn put_back_section(session: Session, settings: Settings, max_rows: MaxRows?) -> Text {
   heading = "Would still be dragged, but putting it back would be blocked"
   now = scoring.outcomes(session, session.log.settings)
-  section(session, heading, session.blocked_put_backs(settings), now, max_rows)
+  section(session, heading, put_backs.blocked_attempts(session, settings), now, max_rows)
 }
 
 fn section(

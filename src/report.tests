@@ -183,16 +183,6 @@ test "a put-back is listed across a stray, and under the settings that harm noth
   expect lines_called_blocked(printed.cut_text("To harm nothing").1 else "") == [7]
 }
 
-test "a put-back that a cure leaves out isn't blocked" {
-  session = Session(read([
-    press(0, 120, slip: 6),
-    press(1000, 120, slip: 12),
-    press(2000, 120, slip: -9, held: 900),
-  ]))
-  expect session.roles == [:first, :retry, :put_back]
-  expect session.blocked_put_backs(Settings { ..session.log.settings, drag_distance: 10 }) == []
-}
-
 test "a put-back that a cure leaves out is still listed if he'd still fling the icon" {
   // The fling bounces twice, and a longer distance makes the double-click of those two bounces.
   session = Session(read([

@@ -2,8 +2,9 @@
 import ./attempts { Attempt }
 import ./cure_rules
 import ./cures
-import ./desktop { Effect, Settings, is_drag }
+import ./desktop { Effect, Settings }
 import ./presses { Intention, Press }
+import ./put_backs
 import ./session { Session }
 
 // A press that moves no more than this is never the drag that he was asked for.
@@ -44,59 +45,37 @@ spec fn is_wobble(attempt: Attempt, presses: [Press], press: Press) -> Bool {
     })
 }
 
-// Says whether press i puts an icon back, and the last drag that he made before it would still be
-// one.
-pub spec fn needs_put_back(session: Session, effects: [Effect?], i: Int) -> Bool {
-  session.roles.get(i) == :put_back
-    and i < session.log.presses.size == effects.size
-    and any fling in 0..i {
-      is_drag(session.log.presses[fling], session.log.settings)
-        and effects[fling] == :drag
-        and every between in fling + 1..i {
-          not is_drag(session.log.presses[between], session.log.settings)
-        }
-    }
-}
-
-// Says whether press i is a put-back that he'd still need, but is replayed as no drag.
-pub spec fn fails_to_put_back(session: Session, effects: [Effect?], i: Int) -> Bool {
-  needs_put_back(session, effects, i) and effects[i] is some(effect) and effect != :drag
-}
-
 // Says whether press i works and is counted. A put-back is no click, nor either half of a
-// double-click, and nothing counts once one has failed.
-spec fn counts(attempt: Attempt, session: Session, effects: [Effect?], i: Int) -> Bool {
+// double-click, and nothing counts once one is blocked.
+spec fn counts(
+  session: Session,
+  attempt: Attempt,
+  i: Int,
+  tried: Settings,
+  effects: [Effect?],
+) -> Bool {
   presses = session.log.presses
   0 <= i < presses.size == effects.size
     and works(attempt, i, presses[i], effects[i])
     and not is_wobble(attempt, presses, presses[i])
-    and (effects[i] == :drag or session.roles.get(i) != :put_back)
-    and (effects[i] != :double_start or session.roles.get(i + 1) != :put_back)
-    and every earlier in attempt.start..i { not fails_to_put_back(session, effects, earlier) }
+    and not put_backs.would_pass_for_click(session, i, effects)
+    and not put_backs.is_stuck(session, attempt, i, tried, effects)
 }
 
 // An attempt works if any of its presses counts, and works the first time if its first press does.
-pub spec fn verdict(attempt: Attempt, session: Session, effects: [Effect?]) -> Outcome {
-  if every i in attempt.start..attempt.end { not counts(attempt, session, effects, i) } {
+spec fn verdict(
+  session: Session,
+  attempt: Attempt,
+  tried: Settings,
+  effects: [Effect?],
+) -> Outcome {
+  if every i in attempt.start..attempt.end { not counts(session, attempt, i, tried, effects) } {
     :failed
-  } else if counts(attempt, session, effects, attempt.start) {
+  } else if counts(session, attempt, attempt.start, tried, effects) {
     :first_time
   } else {
     :on_retry
   }
-}
-
-// Says whether he'd still drag away the icon that press i puts back.
-pub fn is_needed_put_back(session: Session, effects: [Effect?], i: Size) -> Bool {
-  claim if i < session.log.presses.size == effects.size {
-    result == needs_put_back(session, effects, i)
-  }
-
-  session.roles[i] == :put_back
-    and session.log.presses[..i].find_last_where(
-      press => desktop.drags(press, session.log.settings)
-    ) is some(fling)
-    and effects[fling] == :drag
 }
 
 // Returns how far a press has to move to be what the attempt meant. Only a drag that he was asked
@@ -118,75 +97,74 @@ fn least_reach(presses: [Press], attempt: Attempt) -> Int {
   least
 }
 
-// Says whether press i of an attempt does what the attempt was for.
-fn does_what_was_meant(session: Session, effects: [Effect?], attempt: Attempt, i: Int) -> Bool {
-  if session.roles[i] == :put_back and effects[i] != :drag { return false }
-  press = session.log.presses[i]
+// Says whether `press`, which is at position i, does what the attempt was for.
+fn does_what_was_meant(attempt: Attempt, i: Int, press: Press, effect: Effect?) -> Bool {
   is_right_gesture = match attempt.intention.gesture {
-    :click => effects[i] == :click and not press.slid_off()
-    :double_click =>
-      effects[i] == :double_start and i + 1 < attempt.end and session.roles[i + 1] != :put_back
-    :drag => effects[i] == :drag
-    :other_button => effects[i] == :other_button
+    :click => effect == :click and not press.slid_off()
+    :double_click => effect == :double_start and i + 1 < attempt.end
+    :drag => effect == :drag
+    :other_button => effect == :other_button
   }
 
   is_right_gesture and press.goes_where_meant(attempt.intention)
 }
 
 // What follows the press that works doesn't count, since he'd have had no reason to go on.
-fn outcome(session: Session, effects: [Effect?], attempt: Attempt) -> Outcome {
-  require attempt.end <= session.log.presses.size
-  require effects.size == session.log.presses.size
-  claim result == verdict(attempt, session, effects)
+fn outcome(session: Session, attempt: Attempt, tried: Settings, effects: [Effect?]) -> Outcome {
+  require attempt.end <= session.log.presses.size == effects.size
+  claim result == verdict(session, attempt, tried, effects)
 
   presses = session.log.presses
   least = least_reach(presses, attempt)
   for i in attempt.start..attempt.end {
     invariant every j in attempt.start..i {
-      not fails_to_put_back(session, effects, j) and not counts(attempt, session, effects, j)
+      not put_backs.would_be_blocked(session, j, tried, effects)
+        and not counts(session, attempt, j, tried, effects)
+    }
+
+    if does_what_was_meant(attempt, i, presses[i], effects[i])
+        and presses[i].reach >= least
+        and not put_backs.passes_for_click(session, i, effects) {
+      return if i == attempt.start { :first_time } else { :on_retry }
     }
 
     // The icon would be left where he flung it, and his later presses wouldn't have been the same.
-    if is_needed_put_back(session, effects, i) and effects[i] is some(effect) and effect != :drag {
-      return :failed
-    }
-
-    if does_what_was_meant(session, effects, attempt, i) and presses[i].reach >= least {
-      return if i == attempt.start { :first_time } else { :on_retry }
-    }
+    if put_backs.is_blocked(session, i, tried, effects) { return :failed }
   }
 
   :failed
 }
 
-pub fn outcomes(session: Session, settings: Settings) -> List<Outcome> {
-  spec replayed = cures.replay(session, settings)
+pub fn outcomes(session: Session, tried: Settings) -> List<Outcome> {
+  spec replayed = cures.replay(session, tried)
 
   claim never panics  // The proofs that call this have to know that it returns.
   claim result.size == session.attempts.size
-  claim every k, attempt in session.attempts { result[k] == verdict(attempt, session, replayed) }
+  claim every k, attempt in session.attempts {
+    result[k] == verdict(session, attempt, tried, replayed)
+  }
 
   // "Now" is the verdict on the effects that "What happened" describes.
-  claim if settings == session.log.settings {
+  claim if tried == session.log.settings {
     every k, attempt in session.attempts {
-      result[k] == verdict(attempt, session, session.effects.map(effect => some(effect)))
+      result[k] == verdict(session, attempt, tried, session.effects.map(effect => some(effect)))
     }
   }
 
   // Once a slip has become a good click, no retry of it can cost him anything.
   claim every k, attempt in session.attempts {
-    if cure_rules.begins_with_cure(session, attempt, settings) { result[k] == :first_time }
+    if cure_rules.begins_with_cure(session, attempt, tried) { result[k] == :first_time }
   }
 
   proof cures.matches_desktop(session, session.log.settings)
   prove every attempt in session.attempts {
-    if cure_rules.begins_with_cure(session, attempt, settings) { replayed[attempt.start] == :click }
+    if cure_rules.begins_with_cure(session, attempt, tried) { replayed[attempt.start] == :click }
   } by {
-    cures.first_cure_is_a_click(session, attempt, settings)
+    cures.first_cure_is_a_click(session, attempt, tried)
   }
 
-  effects = cures.replay(session, settings)
-  session.attempts.map(attempt => outcome(session, effects, attempt))
+  effects = cures.replay(session, tried)
+  session.attempts.map(attempt => outcome(session, attempt, tried, effects))
 }
 
 pub fn score(outcomes: [Outcome]) -> Int {

@@ -1,6 +1,6 @@
 import ./samples { press, read }
 
-fn judged(events: [Str], drag_distance: Size = 4, delay: Size = 500) -> List<Outcome> {
+pub fn judged(events: [Str], drag_distance: Size = 4, delay: Size = 500) -> List<Outcome> {
   session = Session(read(events))
   outcomes(session, Settings { ..session.log.settings, drag_distance, double_click_delay: delay })
 }
@@ -40,20 +40,6 @@ test "a gesture has to begin and end in the right place" {
   expect judged(["0 ask drag photo bin", press(0, 320, slip: 100), press(900, 320, slip: 200)])
     == [:on_retry]
   expect judged([press(0, 120, slip: 50, button: "right")]) == [:first_time]
-}
-
-test "a press that puts an icon back isn't either half of the double-click that he meant" {
-  fling = "0 ask double-click mail\n{press(0, 120, slip: 18)}\n{press(600, 125, slip: -14)}"
-  expect judged([fling], drag_distance: 18, delay: 600) == [:failed]
-  expect judged([fling, press(1100, 120)], drag_distance: 18) == [:failed]
-}
-
-test "a put-back that fails spoils the presses after it, and not those before" {
-  fling = "{press(1000, 120, slip: 30)}\n{press(2000, 130, slip: -20, held: 900)}"
-  retried = "0 ask click mail\n{fling}\n{press(4000, 120)}"
-  expect judged([retried], drag_distance: each(19, 30)) == [:on_retry]
-  expect judged([retried], drag_distance: each(20, 29)) == [:failed]
-  expect judged(["0 ask click mail", press(0, 120), fling], drag_distance: 20) == [:first_time]
 }
 
 test "each pair of outcomes goes in the right list" {

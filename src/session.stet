@@ -7,6 +7,7 @@ import ./guess { Role }
 import ./hand { Hand }
 import ./log_lines { SettingName }
 import ./pointer_log { PointerLog }
+import ./put_backs
 import ./scoring { outcomes }
 
 pub type Session {
@@ -35,37 +36,6 @@ pub fn Session.new(take log: PointerLog) -> Session {
   effects = desktop.replay(log.presses, log.settings)
   guess.Grouping { attempts, roles } = guess.group(log, learned)
   Session { log, hand: learned, attempts, roles, effects }
-}
-
-// Returns the positions of the attempts in which he'd still drag a target, but the press that put
-// it back would be no drag. Their outcomes needn't show this, since one may have failed already, or
-// have worked before he flung it. Nor need the replay, since two bounces of the drag can make a
-// cured double-click, which leaves the put-back out.
-pub fn Session.blocked_put_backs(self, settings: Settings) -> List<Int> {
-  claim every k in result { 0 <= k < @attempts.size }
-  claim if settings == @log.settings { result.is_empty() }
-  claim every k, attempt in @attempts {
-    result.has(k) == any i in attempt.start..attempt.end {
-      scoring.needs_put_back(self, cures.replay(self, settings), i)
-        and @log.presses[i].reach <= settings.drag_distance
-    }
-  }
-
-  replayed = cures.replay(self, settings)
-  var blocked = List<Int>()
-  for k, attempt in @attempts {
-    invariant every done in blocked { 0 <= done < k }
-
-    for i in attempt.start..attempt.end {
-      if scoring.is_needed_put_back(self, replayed, i)
-          and not desktop.drags(@log.presses[i], settings) {
-        blocked.push(k)
-        break
-      }
-    }
-  }
-
-  blocked
 }
 
 // Says whether this attempt has a press that would be half of a double-click.
@@ -153,7 +123,7 @@ pub proof fn cured_click_works(session: Session, k: Size, i: Size, settings: Set
 
   spec replayed = cures.replay(session, settings)
   spec is_cured = replayed[i] is some(effect) and effect != :double_end
-  spec is_stuck = any j in attempt.start..i { scoring.fails_to_put_back(session, replayed, j) }
+  spec is_stuck = put_backs.is_stuck(session, attempt, i, settings, replayed)
 
   claim if is_cured and not is_stuck { outcomes(session, settings)[k] != :failed }
 
@@ -180,26 +150,7 @@ pub proof fn cured_double_click_works(session: Session, k: Size, i: Size, settin
   require cure_rules.ends_failed_pair(session, attempt, i)
   require not cure_rules.bounces(session, attempt, i)
 
-  spec is_stuck = any j in attempt.start..i { scoring.fails_to_put_back(session, replayed, j) }
+  spec is_stuck = put_backs.is_stuck(session, attempt, i, settings, replayed)
 
   claim if replayed[i] == :double_end and not is_stuck { outcomes(session, settings)[k] != :failed }
-}
-
-// Settings help an attempt only through a press that puts nothing back, doesn't make a double-click
-// with one that does, and doesn't come after one that would fail to.
-pub proof fn put_backs_never_help(session: Session, k: Size, settings: Settings) {
-  require k < session.attempts.size
-
-  spec attempt = session.attempts[k]
-  spec presses = session.log.presses
-  spec replayed = cures.replay(session, settings)
-  claim if outcomes(session, settings)[k].points
-      > outcomes(session, session.log.settings)[k].points {
-    any i in attempt.start..attempt.end {
-      scoring.works(attempt, i, presses[i], replayed[i])
-        and session.roles[i] != :put_back
-        and (replayed[i] != :double_start or session.roles[i + 1] != :put_back)
-        and every j in attempt.start..i { not scoring.fails_to_put_back(session, replayed, j) }
-    }
-  }
 }
