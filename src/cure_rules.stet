@@ -1,13 +1,17 @@
-// Says what a replay with cures has to come to. Only claims use this. A function here with the same
-// name as one in cures.stet is its twin. They're written separately, so one slip can't change both.
+// Says what a replay with cures has to come to, and proves what follows from that. Only claims use
+// this. A function here with the same name as one in cures.stet is its twin. They're written
+// separately, so that one mistake can't change both.
 import ./attempts { Attempt }
+import ./cures
 import ./desktop { Effect, Settings, would_join }
 import ./presses { Press }
+import ./put_backs
+import ./scoring { outcomes }
 import ./session { Session }
 
 // Says whether press i is a slip that the tried settings turn into the click that the attempt
 // meant, unless it finishes a double-click.
-pub spec fn is_cured_slip(session: Session, attempt: Attempt, i: Int, tried: Settings) -> Bool {
+spec fn is_cured_slip(session: Session, attempt: Attempt, i: Int, tried: Settings) -> Bool {
   slip = session.log.presses.get(i) else return false
   attempt.intention.gesture == :click
     and session.roles.get(i) != :put_back
@@ -18,7 +22,7 @@ pub spec fn is_cured_slip(session: Session, attempt: Attempt, i: Int, tried: Set
 }
 
 // Says whether presses i - 1 and i were a failed try at the double-click that the attempt meant.
-pub spec fn ends_failed_pair(session: Session, attempt: Attempt, i: Int) -> Bool {
+spec fn ends_failed_pair(session: Session, attempt: Attempt, i: Int) -> Bool {
   own = session.log.settings
   first = session.log.presses.get(i - 1) else return false
   second = session.log.presses.get(i) else return false
@@ -33,7 +37,7 @@ pub spec fn ends_failed_pair(session: Session, attempt: Attempt, i: Int) -> Bool
 }
 
 // Says whether the attempt's next left press after press i is a bounce.
-pub spec fn bounces(session: Session, attempt: Attempt, i: Int) -> Bool {
+spec fn bounces(session: Session, attempt: Attempt, i: Int) -> Bool {
   presses = session.log.presses
   0 <= i < attempt.end <= presses.size
     and presses[i + 1..attempt.end].first_where(press => press.button == :left) is some(next)
@@ -86,7 +90,7 @@ pub spec fn begins_with_cure(session: Session, attempt: Attempt, tried: Settings
 }
 
 // Says whether presses i and j both remain, and every press between them is left out.
-pub spec fn are_in_a_row(effects: [Effect?], i: Int, j: Int) -> Bool {
+spec fn are_in_a_row(effects: [Effect?], i: Int, j: Int) -> Bool {
   0 <= i < j < effects.size
     and effects[i] is not none
     and effects[j] is not none
@@ -126,4 +130,110 @@ pub spec fn has_reached(
         and previous == effects[last]
         and (previous == :double_start) == (joins_next and previous != :double_end)
     }
+}
+
+// Unless a setting is raised above the log's own, nothing is left out, and this replay is just the
+// desktop's.
+pub proof fn matches_desktop(session: Session, tried: Settings) {
+  require tried.is_within(session.log.settings)
+
+  spec effects = cures.replay(session, tried)
+
+  claim every effect in effects { effect is not none }
+  claim every i in 0..session.log.presses.size {
+    effects[i] == desktop.replay(session.log.presses, tried)[i]
+  }
+
+  prove every attempt in session.attempts {
+    every i in attempt.start..attempt.end { not ends_cure(session, attempt, i, tried, effects) }
+  } by {
+    cure_needs_raised_setting(session, attempt, i, tried)
+  }
+
+  prove every i in 0..effects.size { effects[i] is not none } by {
+    prove any attempt in session.attempts { attempt.owns(i) }
+  }
+}
+
+proof fn cure_needs_raised_setting(session: Session, attempt: Attempt, i: Int, tried: Settings) {
+  require session.attempts.has(attempt), attempt.owns(i), tried.is_within(session.log.settings)
+
+  spec effects = cures.replay(session, tried)
+
+  claim not ends_cure(session, attempt, i, tried, effects)
+
+  prove if i > attempt.start and effects[i] == :double_end { are_in_a_row(effects, i - 1, i) }
+}
+
+// A cured slip that begins its attempt, and has nothing to join, is a click.
+pub proof fn first_cure_is_a_click(session: Session, attempt: Attempt, tried: Settings) {
+  require session.attempts.has(attempt)
+
+  spec effects = cures.replay(session, tried)
+  spec i = attempt.start
+
+  claim if begins_with_cure(session, attempt, tried) { effects[i] == :click }
+
+  if not begins_with_cure(session, attempt, tried) { return }
+  prove effects[0] is not none and effects[i] is not none
+  if effects[..i].find_last_where(effect => effect is not none) is some(before) {
+    prove are_in_a_row(effects, before, i)
+  }
+
+  prove effects[i] != :double_end
+  prove ends_cure(session, attempt, i, tried, effects)
+  prove every j in i + 1..attempt.end {
+    if session.log.presses[j].button == :left { effects[j] is none }
+  }
+
+  if effects[i + 1..].find_where(effect => effect is not none) is some(gap) {
+    prove are_in_a_row(effects, i, i + 1 + gap)
+  }
+}
+
+// A click that's cured at any of its presses works, whatever he pressed after that, unless the
+// cured press could join one from a later attempt, or he'd have failed to put an icon back before
+// it.
+pub proof fn cured_click_works(session: Session, k: Size, i: Size, tried: Settings) {
+  require k < session.attempts.size
+
+  spec attempt = session.attempts[k]
+  spec presses = session.log.presses
+
+  require attempt.owns(i), is_cured_slip(session, attempt, i, tried)
+  require not bounces(session, attempt, i)
+  require every later in presses[attempt.end..] { not would_join(presses[i], later, tried) }
+
+  spec effects = cures.replay(session, tried)
+  spec is_cured = effects[i] is some(effect) and effect != :double_end
+  spec is_stuck = put_backs.is_stuck(session, attempt, i, tried, effects)
+
+  claim if is_cured and not is_stuck { outcomes(session, tried)[k] != :failed }
+
+  // Its retries are left out, so no press remains for it to join.
+  prove every j in i + 1..attempt.end {
+    if is_cured and presses[j].button == :left { effects[j] is none }
+  }
+
+  prove every j in i + 1..presses.size {
+    if effects[i] == :double_start { effects[j] is none }
+  }
+
+  prove if is_cured { effects[i] == :click }
+}
+
+// A cured double-click works, whatever he pressed after it, unless he'd have failed to put an icon
+// back before it.
+pub proof fn cured_double_click_works(session: Session, k: Size, i: Size, tried: Settings) {
+  require k < session.attempts.size
+
+  spec attempt = session.attempts[k]
+  spec effects = cures.replay(session, tried)
+
+  require ends_failed_pair(session, attempt, i)
+  require not bounces(session, attempt, i)
+
+  spec is_stuck = put_backs.is_stuck(session, attempt, i, tried, effects)
+
+  claim if effects[i] == :double_end and not is_stuck { outcomes(session, tried)[k] != :failed }
 }

@@ -1,6 +1,7 @@
 // Replays a log without the retries that other settings would have spared him. A click or
 // double-click that failed is *cured* if it would now work, so that he'd have stopped there.
-// cure_rules.stet states this for the claims, and a function here has its twin's name there.
+//
+// cure_rules.stet says the same for the claims, under the same names, and has the proofs.
 import ./attempts { Attempt }
 import ./cure_rules { has_reached, leaves_out_retries, pairs_up }
 import ./desktop { Effect, Settings }
@@ -120,67 +121,4 @@ fn bounces(session: Session, attempt: Attempt, i: Size) -> Bool {
   presses = session.log.presses
   presses[i + 1..attempt.end].first_where(press => press.button == :left) is some(next)
     and is_bounce(presses[i], next)
-}
-
-// Unless a setting is raised above the log's own, nothing is left out, and this replay is just the
-// desktop's.
-pub proof fn matches_desktop(session: Session, tried: Settings) {
-  require tried.is_within(session.log.settings)
-
-  spec effects = replay(session, tried)
-
-  claim every effect in effects { effect is not none }
-  claim every i in 0..session.log.presses.size {
-    effects[i] == desktop.replay(session.log.presses, tried)[i]
-  }
-
-  prove every attempt in session.attempts {
-    every i in attempt.start..attempt.end {
-      not cure_rules.ends_cure(session, attempt, i, tried, effects)
-    }
-  } by {
-    cure_needs_raised_setting(session, attempt, i, tried)
-  }
-
-  prove every i in 0..effects.size { effects[i] is not none } by {
-    prove any attempt in session.attempts { attempt.owns(i) }
-  }
-}
-
-proof fn cure_needs_raised_setting(session: Session, attempt: Attempt, i: Int, tried: Settings) {
-  require session.attempts.has(attempt), attempt.owns(i), tried.is_within(session.log.settings)
-
-  spec effects = replay(session, tried)
-
-  claim not cure_rules.ends_cure(session, attempt, i, tried, effects)
-
-  prove if i > attempt.start and effects[i] == :double_end {
-    cure_rules.are_in_a_row(effects, i - 1, i)
-  }
-}
-
-// A cured slip that begins its attempt, and has nothing to join, is a click.
-pub proof fn first_cure_is_a_click(session: Session, attempt: Attempt, tried: Settings) {
-  require session.attempts.has(attempt)
-
-  spec effects = replay(session, tried)
-  spec i = attempt.start
-
-  claim if cure_rules.begins_with_cure(session, attempt, tried) { effects[i] == :click }
-
-  if not cure_rules.begins_with_cure(session, attempt, tried) { return }
-  prove effects[0] is not none and effects[i] is not none
-  if effects[..i].find_last_where(effect => effect is not none) is some(before) {
-    prove cure_rules.are_in_a_row(effects, before, i)
-  }
-
-  prove effects[i] != :double_end
-  prove cure_rules.ends_cure(session, attempt, i, tried, effects)
-  prove every j in i + 1..attempt.end {
-    if session.log.presses[j].button == :left { effects[j] is none }
-  }
-
-  if effects[i + 1..].find_where(effect => effect is not none) is some(gap) {
-    prove cure_rules.are_in_a_row(effects, i, i + 1 + gap)
-  }
 }

@@ -2,6 +2,7 @@
 import unicode
 import ./attempts { Attempt }
 import ./desktop { Settings }
+import ./joined_clicks
 import ./log_lines { SettingName }
 import ./presses { Intention }
 import ./put_backs
@@ -78,7 +79,9 @@ fn would_hide_join(session: Session, settings: Settings, max_rows: MaxRows?) -> 
     == ((settings.double_click_delay > own.double_click_delay
         or settings.double_click_distance > own.double_click_distance)
       and max_rows is some(shown)
-      and any k in shown..all_blocked.size { session.has_double_click(all_blocked[k], settings) })
+      and any k in shown..all_blocked.size {
+        joined_clicks.has_double_click(session, all_blocked[k], settings)
+      })
 
   most = max_rows else return false
   current = session.log.settings
@@ -86,7 +89,9 @@ fn would_hide_join(session: Session, settings: Settings, max_rows: MaxRows?) -> 
     or settings.double_click_distance > current.double_click_distance
   blocked =
     scoring.compare(scoring.outcomes(session, current), scoring.outcomes(session, settings)).blocked
-  is_longer and blocked.size > most and session.would_double_click(settings, blocked[most..])
+  is_longer
+    and blocked.size > most
+    and joined_clicks.would_double_click(session, settings, blocked[most..])
 }
 
 // Whatever either suggestion would block is listed in full, so `max_rows` is for the other lists.
@@ -274,13 +279,13 @@ fn harm_rows(session: Session, settings: Settings, positions: [Int]) -> List<Lis
       and line == "{session.log.presses[attempt.start].line}"
       and meant == describe_intention(session, attempt.intention)
       and now == scoring.outcomes(session, session.log.settings)[position].words
-      and spared == describe_spared(session.spared_by(settings, positions)[k])
+      and spared == describe_spared(scoring.spared_by(session, settings, positions)[k])
   }
 
   column = 5
   var rows = attempt_rows(session, positions, scoring.outcomes(session, session.log.settings))
   rows[0].insert(column, "Spared by keeping")
-  for k, names in session.spared_by(settings, positions) {
+  for k, names in scoring.spared_by(session, settings, positions) {
     rows[k + 1].insert(column, describe_spared(names))
   }
 
