@@ -5,6 +5,10 @@ import ./screen { Point, Target, TargetId }
 // A button that goes down again this soon after it came up wasn't pressed on purpose.
 const bounce_ms = 50
 
+// After a longer pause or a wider excursion than these, he's moved on to something else.
+const retry_window_ms = 2000
+const retry_roam = 100
+
 pub data Intention {
   gesture: Gesture,
   target: TargetId?,       // This is none for a place outside every outline.
@@ -56,3 +60,12 @@ pub fn Press.goes_where_meant(self, intention: Intention) -> Bool {
 }
 
 pub fn is_bounce(earlier: Press, later: Press) -> Bool { later.down_at - earlier.up_at < bounce_ms }
+
+// Says whether two left presses are close enough, in time and place, to be parts of one attempt.
+pub fn could_follow_up(earlier: Press, later: Press) -> Bool {
+  earlier.button == :left
+    and later.button == :left
+    and earlier.task == later.task
+    and later.down_at - earlier.up_at <= retry_window_ms
+    and later.approach.roam <= retry_roam
+}

@@ -1,9 +1,10 @@
 // A log, with all that's been worked out from it under its own settings.
 import ./attempts { Attempt, agrees_with_practice, are_in_order }
 import ./desktop { Effect }
-import ./guess { Role }
+import ./guess
 import ./hand { Hand }
 import ./pointer_log { PointerLog }
+import ./roles { Role }
 
 pub type Session {
   pub readonly log: PointerLog,
