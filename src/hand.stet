@@ -6,9 +6,11 @@ import ./presses { Press }
 // A press that ends within this many pixels of where it began hasn't taken anything anywhere.
 const still_distance = 3
 
+// A press within the first two limits is taken for a click. So are some that pass one of them, as
+// `meant_to_stay` says.
 pub data Hand {
-  slip: Int,  // A click may move this many pixels,
-  hold: Int,  // and last this many milliseconds.
+  slip: Int,  // A slip moves up to this many pixels, though a click that worked may move farther.
+  hold: Int,  // A press is brief if it lasts up to this many milliseconds.
   pace: Int,  // The presses of a double-click may start this many milliseconds apart.
 }
 

@@ -1,5 +1,5 @@
 // What other settings do to a *put-back*, which is a drag that returns an icon to where a *fling*,
-// an accidental drag, took it from. The guesses say which presses those are, by `Role.put_back`.
+// an accidental drag, took it from. roles.stet guesses which presses those are.
 //
 // - A put-back is *blocked* if he'd still fling the icon, but the put-back would be no drag. Its
 //   attempt is then listed, and no later press of that attempt works.
