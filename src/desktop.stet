@@ -16,19 +16,16 @@ pub fn Settings.get(self, name: SettingName) -> Size {
   }
 }
 
-// Returns these settings, but with one of them back at its value in `current`.
-pub fn Settings.keeping(self, name: SettingName, current: Settings) -> Settings {
+// Returns these settings, but with one of them back at its value in `own`.
+pub fn Settings.keeping(self, name: SettingName, own: Settings) -> Settings {
   claim every other in SettingName.all {
-    result.get(other) == if other == name { current.get(other) } else { @get(other) }
+    result.get(other) == if other == name { own.get(other) } else { @get(other) }
   }
 
   match name {
-    :drag_distance => Settings { ..self, drag_distance: current.drag_distance }
-    :double_click_delay => Settings { ..self, double_click_delay: current.double_click_delay }
-    :double_click_distance => Settings {
-      ..self,
-      double_click_distance: current.double_click_distance,
-    }
+    :drag_distance => Settings { ..self, drag_distance: own.drag_distance }
+    :double_click_delay => Settings { ..self, double_click_delay: own.double_click_delay }
+    :double_click_distance => Settings { ..self, double_click_distance: own.double_click_distance }
   }
 }
 

@@ -58,17 +58,17 @@ fn read_values(name: SettingName, option: Text?) -> List<Size>? {
   offers.parse_values(name, try option)
 }
 
-fn Trial.applied_to(self, current: Settings) -> Settings {
+fn Trial.applied_to(self, own: Settings) -> Settings {
   claim if @drag_distance is none
       and @double_click_delay is none
       and @double_click_distance is none {
-    result == current
+    result == own
   }
 
   Settings {
-    drag_distance: @drag_distance else current.drag_distance,
-    double_click_delay: @double_click_delay else current.double_click_delay,
-    double_click_distance: @double_click_distance else current.double_click_distance,
+    drag_distance: @drag_distance else own.drag_distance,
+    double_click_delay: @double_click_delay else own.double_click_delay,
+    double_click_distance: @double_click_distance else own.double_click_distance,
   }
 }
 

@@ -416,7 +416,7 @@ fn described(settings: Settings, other: Settings, own: Desktop) -> Text {
 
 fn expect_advice(desktop: Desktop, pushes: [Push], offer: Offer = Offer {}) {
   (session, recording) = record(desktop, pushes)
-  current = session.log.settings
+  own = session.log.settings
   advice = recommend.advise(session, offer)
 
   drags = [desktop.distance] + (offer.drag_distances else distances)
@@ -440,10 +440,10 @@ fn expect_advice(desktop: Desktop, pushes: [Push], offer: Offer = Offer {}) {
 
   printed = report.recommendation(session, advice)
   expect printed.contains(
-    if advice.recommended == current {
+    if advice.recommended == own {
       "\nKeep the current settings.\n"
     } else {
-      "\nChange to {described(advice.recommended, current, desktop)}.\n"
+      "\nChange to {described(advice.recommended, own, desktop)}.\n"
     }
   )
 
@@ -460,7 +460,7 @@ fn expect_advice(desktop: Desktop, pushes: [Push], offer: Offer = Offer {}) {
   helped = harmless.filter(each => each.after > each.before)
   second_choice = if all.all(each => each.after >= each.before) {
     ""
-  } else if advice.harmless == current {
+  } else if advice.harmless == own {
     "keep the current settings.\n"
   } else {
     "use {described(advice.harmless, advice.recommended, desktop)}.\nThat helps {counted(helped)}.\n"

@@ -22,31 +22,31 @@ pub data Advice {
 type Caution = may_harm | harms_nothing
 
 // Says whether the search should try these settings. The numbers are README.md's.
-spec fn is_in_range(settings: Settings, current: Settings, offer: Offer) -> Bool {
+spec fn is_in_range(settings: Settings, own: Settings, offer: Offer) -> Bool {
   drag = settings.drag_distance
   delay = settings.double_click_delay
   apart = settings.double_click_distance
   is_usual_delay = 200 <= delay <= 2000 and delay % 50 == 0
-  is_usual_apart = apart > current.double_click_distance and apart is 8 | 12 | 16 | 24 | 32
-  is_tried(drag, current.drag_distance, offer.drag_distances, 1 <= drag <= 100)
-    and is_tried(delay, current.double_click_delay, offer.delays, is_usual_delay)
-    and is_tried(apart, current.double_click_distance, offer.double_click_distances, is_usual_apart)
+  is_usual_apart = apart > own.double_click_distance and apart is 8 | 12 | 16 | 24 | 32
+  is_tried(drag, own.drag_distance, offer.drag_distances, 1 <= drag <= 100)
+    and is_tried(delay, own.double_click_delay, offer.delays, is_usual_delay)
+    and is_tried(apart, own.double_click_distance, offer.double_click_distances, is_usual_apart)
 }
 
-spec fn is_tried(value: Size, current: Size, offered: List<Size>?, is_default: Bool) -> Bool {
-  value == current or if offered is some(values) { values.has(value) } else { is_default }
+spec fn is_tried(value: Size, own: Size, offered: List<Size>?, is_default: Bool) -> Bool {
+  value == own or if offered is some(values) { values.has(value) } else { is_default }
 }
 
-spec fn size_of_change(settings: Settings, current: Settings) -> Int {
-  50 * (settings.drag_distance - current.drag_distance).abs()
-    + (settings.double_click_delay - current.double_click_delay).abs()
-    + 50 * (settings.double_click_distance - current.double_click_distance).abs()
+spec fn size_of_change(settings: Settings, own: Settings) -> Int {
+  50 * (settings.drag_distance - own.drag_distance).abs()
+    + (settings.double_click_delay - own.double_click_delay).abs()
+    + 50 * (settings.double_click_distance - own.double_click_distance).abs()
 }
 
 // Says whether one choice is a smaller change than another, or else has the smaller values.
-spec fn wins_tie(one: Settings, other: Settings, current: Settings) -> Bool {
-  if size_of_change(one, current) != size_of_change(other, current) {
-    size_of_change(one, current) < size_of_change(other, current)
+spec fn wins_tie(one: Settings, other: Settings, own: Settings) -> Bool {
+  if size_of_change(one, own) != size_of_change(other, own) {
+    size_of_change(one, own) < size_of_change(other, own)
   } else if one.drag_distance != other.drag_distance {
     one.drag_distance < other.drag_distance
   } else if one.double_click_delay != other.double_click_delay {
@@ -90,25 +90,24 @@ pub fn advise(session: Session, offer: Offer = Offer {}) -> Advice {
   claim every i in 0..session.attempts.size { harmless[i].points >= now[i].points }
 
   // Each suggestion is in the range, and nothing there that it could have been is better.
-  spec current = session.log.settings
-  claim is_in_range(result.recommended, current, offer)
-    and is_in_range(result.harmless, current, offer)
+  spec own = session.log.settings
+  claim is_in_range(result.recommended, own, offer) and is_in_range(result.harmless, own, offer)
   claim every other: Settings {
-    if is_in_range(other, current, offer)
+    if is_in_range(other, own, offer)
         and is_allowed(session.attempts, now, outcomes(session, other), :may_harm) {
       not beats(
         outcomes(session, other),
         recommended,
         now,
-        wins_tie(other, result.recommended, current),
+        wins_tie(other, result.recommended, own),
       )
     }
   }
 
   claim every other: Settings {
-    if is_in_range(other, current, offer)
+    if is_in_range(other, own, offer)
         and is_allowed(session.attempts, now, outcomes(session, other), :harms_nothing) {
-      not beats(outcomes(session, other), harmless, now, wins_tie(other, result.harmless, current))
+      not beats(outcomes(session, other), harmless, now, wins_tie(other, result.harmless, own))
     }
   }
 
@@ -121,29 +120,29 @@ pub fn advise(session: Session, offer: Offer = Offer {}) -> Advice {
 
 // Returns the settings to try, with the smallest changes first, and then the smallest values. A
 // pixel counts as one step of delay.
-fn candidates(current: Settings, offer: Offer) -> List<Settings> {
-  claim every settings in result { is_in_range(settings, current, offer) }
+fn candidates(own: Settings, offer: Offer) -> List<Settings> {
+  claim every settings in result { is_in_range(settings, own, offer) }
   claim every settings: Settings {
-    if is_in_range(settings, current, offer) { result.has(settings) }
+    if is_in_range(settings, own, offer) { result.has(settings) }
   }
 
   claim every j in 0..result.size {
-    every i in 0..j { not wins_tie(result[j], result[i], current) }
+    every i in 0..j { not wins_tie(result[j], result[i], own) }
   }
 
   var drags = offer.drag_distances else default_drag_distances()
   var delays = offer.delays else default_delays()
   var distances = offer.double_click_distances
-    else double_click_distances.filter(distance => distance > current.double_click_distance)
-  drags.push_unique(current.drag_distance)
-  delays.push_unique(current.double_click_delay)
-  distances.push_unique(current.double_click_distance)
+    else double_click_distances.filter(distance => distance > own.double_click_distance)
+  drags.push_unique(own.drag_distance)
+  delays.push_unique(own.double_click_delay)
+  distances.push_unique(own.double_click_distance)
 
   var all = combinations(drags, delays, distances)
   all.sort_by(settings => {
-    pixels = (settings.drag_distance - current.drag_distance).abs()
-      + (settings.double_click_distance - current.double_click_distance).abs()
-    change = pixels * delay_step + (settings.double_click_delay - current.double_click_delay).abs()
+    pixels = (settings.drag_distance - own.drag_distance).abs()
+      + (settings.double_click_distance - own.double_click_distance).abs()
+    change = pixels * delay_step + (settings.double_click_delay - own.double_click_delay).abs()
     (change, settings.drag_distance, settings.double_click_delay, settings.double_click_distance)
   })
 
@@ -208,19 +207,14 @@ fn best(session: Session, choices: [Settings], caution: Caution) -> Settings {
   }
 
   // Given the smallest changes first, it also breaks ties as it should.
-  spec current = session.log.settings
+  spec own = session.log.settings
   spec are_sorted = every j in 0..choices.size {
-    every i in 0..j { not wins_tie(choices[j], choices[i], current) }
+    every i in 0..j { not wins_tie(choices[j], choices[i], own) }
   }
 
   claim every other in choices {
     if is_allowed(session.attempts, now, outcomes(session, other), caution) {
-      not beats(
-        outcomes(session, other),
-        then,
-        now,
-        are_sorted and wins_tie(other, result, current),
-      )
+      not beats(outcomes(session, other), then, now, are_sorted and wins_tie(other, result, own))
     }
   }
 
@@ -237,14 +231,14 @@ fn best(session: Session, choices: [Settings], caution: Caution) -> Settings {
     }
 
     invariant chosen_harm == harmed(before, outcomes(session, chosen))
-    invariant chosen == current or choices[..at].has(chosen)
+    invariant chosen == own or choices[..at].has(chosen)
     invariant every other in choices[..at] {
       if is_allowed(session.attempts, before, outcomes(session, other), caution) {
         not beats(
           outcomes(session, other),
           outcomes(session, chosen),
           before,
-          are_sorted and wins_tie(other, chosen, current),
+          are_sorted and wins_tie(other, chosen, own),
         )
       }
     }

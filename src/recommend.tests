@@ -128,11 +128,11 @@ test "guesses can't outvote practice over a double-click distance that's offered
 
   // A distance of 0 would stop each bounce from spoiling its click.
   session = Session(read([events]))
-  current = session.log.settings
-  narrow = Settings { ..current, double_click_distance: 0 }
-  expect score(outcomes(session, narrow)) > score(outcomes(session, current))
+  own = session.log.settings
+  narrow = Settings { ..own, double_click_distance: 0 }
+  expect score(outcomes(session, narrow)) > score(outcomes(session, own))
   offer = Offer { delays: [], double_click_distances: [0] }
-  expect advise(session, offer) == Advice { recommended: current, harmless: current }
+  expect advise(session, offer) == Advice { recommended: own, harmless: own }
 }
 
 // A brief press on a large window or beside it, which moves some part of the log's drag distance.
@@ -142,21 +142,21 @@ type BriefMillis = Int where 0 <= it <= 600
 type DragDistance = Int where 0 <= it <= 150
 
 test "a log of clicks that all work calls for no change, whatever it was recorded under" (
-  own: DragDistance,
+  drag_distance: DragDistance,
   wobbles: List<Wobble>,
 ) {
   var text = "0 target window 0 0 900 900"
   for i, Wobble { percent, held, is_on_window, comes_back } in wobbles {
     time = 5000 * i
     x = if is_on_window { 450 } else { 2000 }
-    far = x + own * percent / 100
+    far = x + drag_distance * percent / 100
     text.add("\n{time} down left {x} 450\n{time} move {far} 450")
     text.add("\n{time + held} up left {if comes_back { x } else { far }} 450")
   }
 
-  session = Session(read([text], Desk { drag_distance: own }))
-  current = session.log.settings
+  session = Session(read([text], Desk { drag_distance }))
+  own = session.log.settings
   expect session.attempts.count(attempt => attempt.intention.gesture == :click) == wobbles.size
-  expect outcomes(session, current) == List.filled(wobbles.size, Outcome.first_time)
-  expect advise(session).recommended == current
+  expect outcomes(session, own) == List.filled(wobbles.size, Outcome.first_time)
+  expect advise(session).recommended == own
 }

@@ -84,11 +84,11 @@ fn would_hide_join(session: Session, settings: Settings, max_rows: MaxRows?) -> 
       })
 
   most = max_rows else return false
-  current = session.log.settings
-  is_longer = settings.double_click_delay > current.double_click_delay
-    or settings.double_click_distance > current.double_click_distance
+  own = session.log.settings
+  is_longer = settings.double_click_delay > own.double_click_delay
+    or settings.double_click_distance > own.double_click_distance
   blocked =
-    scoring.compare(scoring.outcomes(session, current), scoring.outcomes(session, settings)).blocked
+    scoring.compare(scoring.outcomes(session, own), scoring.outcomes(session, settings)).blocked
   is_longer
     and blocked.size > most
     and joined_clicks.would_double_click(session, settings, blocked[most..])
@@ -125,20 +125,20 @@ pub fn recommendation(session: Session, advice: Advice, max_rows: MaxRows? = non
 fn harmless_choice(session: Session, advice: Advice) -> Text {
   claim lists_put_backs(result, session, advice.harmless)
 
-  current = session.log.settings
+  own = session.log.settings
   harmless = advice.harmless
-  if harmless == current { return "\nTo harm nothing, keep the current settings.\n" }
+  if harmless == own { return "\nTo harm nothing, keep the current settings.\n" }
 
   helped =
-    scoring.compare(scoring.outcomes(session, current), scoring.outcomes(session, harmless)).helped
-  changed = changed_by([advice.recommended, harmless], current)
+    scoring.compare(scoring.outcomes(session, own), scoring.outcomes(session, harmless)).helped
+  changed = changed_by([advice.recommended, harmless], own)
   "\nTo harm nothing, use {describe_settings(harmless, changed)}.\n"
     + "That helps {count_attempts(session, helped)}.\n"
     + put_back_section(session, harmless, none)
 }
 
-fn changed_by(suggestions: [Settings], current: Settings) -> List<SettingName> {
-  SettingName.all.filter(name => suggestions.any(each => each.get(name) != current.get(name)))
+fn changed_by(suggestions: [Settings], own: Settings) -> List<SettingName> {
+  SettingName.all.filter(name => suggestions.any(each => each.get(name) != own.get(name)))
 }
 
 fn describe_settings(settings: Settings, names: [SettingName]) -> Text {
@@ -182,14 +182,14 @@ fn comparison(session: Session, settings: Settings, title: Str, limits: RowLimit
   claim lists_blocked(result, session, settings, limits.blocked)
   claim if limits.put_backs is none { lists_put_backs(result, session, settings) }
 
-  current = session.log.settings
-  before = scoring.outcomes(session, current)
+  own = session.log.settings
+  before = scoring.outcomes(session, own)
   after = scoring.outcomes(session, settings)
   changes = scoring.compare(before, after)
 
   var rows: List<List<Text>> = [["", "Current", title]]
   for name in SettingName.all {
-    rows.push([name.label, describe_value(current, name), describe_value(settings, name)])
+    rows.push([name.label, describe_value(own, name), describe_value(settings, name)])
   }
 
   for outcome in Outcome.all {

@@ -177,8 +177,8 @@ test "a put-back is listed across a stray, and under the settings that harm noth
     "100 up left 140 120",
     press(1000, 120, slip: -14, held: 900),
   ]))
-  current = session.log.settings
-  advice = Advice { recommended: current, harmless: Settings { ..current, drag_distance: 14 } }
+  own = session.log.settings
+  advice = Advice { recommended: own, harmless: Settings { ..own, drag_distance: 14 } }
   printed = recommendation(session, advice)
   expect lines_called_blocked(printed.cut_text("To harm nothing").1 else "") == [7]
 }
@@ -234,9 +234,9 @@ test "every report begins by pointing out just the tasks that run on" (stretches
   }
 
   session = Session(read([events]))
-  current = session.log.settings
-  advice = Advice { recommended: current, harmless: current }
-  for printed in [attempts(session), replay(session, current), recommendation(session, advice)] {
+  own = session.log.settings
+  advice = Advice { recommended: own, harmless: own }
+  for printed in [attempts(session), replay(session, own), recommendation(session, advice)] {
     expect printed.lines()[1..].first_items(warnings.size).join("\n") == warnings.join("\n")
     expect printed.count("The task on line") == warnings.size
   }
@@ -264,9 +264,9 @@ test "a setting doesn't spare an attempt that would still need a retry" {
 
 test "the advice names what it changes, and the harmless advice what either one changes" {
   session = Session(read([press(0, 120)]))
-  current = session.log.settings
-  recommended = Settings { ..current, drag_distance: 9, double_click_distance: 12 }
-  harmless = Settings { ..current, double_click_delay: 600 }
+  own = session.log.settings
+  recommended = Settings { ..own, drag_distance: 9, double_click_distance: 12 }
+  harmless = Settings { ..own, double_click_delay: 600 }
   lines = recommendation(session, Advice { recommended, harmless }).lines().map(line => "{line}")
   expect lines.has("Change to a drag distance of 9 px and a double-click distance of 12 px.")
   expect lines.has(
