@@ -25,24 +25,23 @@ data RowLimits { blocked: MaxRows?, put_backs: MaxRows?, others: MaxRows? }
 pub spec fn lists_blocked(
   text: [u8],
   session: Session,
-  settings: Settings,
+  tried: Settings,
   max_rows: MaxRows?,
 ) -> Bool {
   now = scoring.outcomes(session, session.log.settings)
-  blocked = scoring.newly_failing(now, scoring.outcomes(session, settings))
+  blocked = scoring.newly_failing(now, scoring.outcomes(session, tried))
   heading = "Deliberate actions that would be blocked"
   (shown, last_line) = shorten(blocked, max_rows)
   blocked.is_empty()
-    or text.contains("\n{heading}:\n{harm_table(session, settings, shown)}{last_line}")
+    or text.contains("\n{heading}:\n{attempt_table(session, shown, tried)}{last_line}")
 }
 
 // Says whether a report has a table of all the attempts whose put-backs these settings would block,
 // if there are any.
-pub spec fn lists_put_backs(text: [u8], session: Session, settings: Settings) -> Bool {
-  blocked = put_backs.blocked_attempts(session, settings)
-  now = scoring.outcomes(session, session.log.settings)
+pub spec fn lists_put_backs(text: [u8], session: Session, tried: Settings) -> Bool {
+  blocked = put_backs.blocked_attempts(session, tried)
   heading = "Would still be dragged, but putting it back would be blocked"
-  blocked.is_empty() or text.contains("\n{heading}:\n{attempt_table(session, blocked, now)}")
+  blocked.is_empty() or text.contains("\n{heading}:\n{attempt_table(session, blocked, none)}")
 }
 
 // Lists every attempt, as it went under the log's own settings.
@@ -50,48 +49,47 @@ pub fn attempts(session: Session) -> Text {
   hand = session.hand
   limits = "A guessed click moves up to {hand.slip} px in up to {hand.hold} ms. "
     + "A guessed double-click takes up to {hand.pace} ms."
-  listing =
-    attempt_table(session, all_positions(session), scoring.outcomes(session, session.log.settings))
+  listing = attempt_table(session, all_positions(session), none)
   "{summary(session)}\n{limits}\n\n{listing}"
 }
 
 // Says what other settings would do to the recorded attempts.
-pub fn replay(session: Session, settings: Settings, max_rows: MaxRows? = none) -> Text {
-  claim if would_hide_join(session, settings, max_rows) {
-    lists_blocked(result, session, settings, none)
+pub fn replay(session: Session, tried: Settings, max_rows: MaxRows? = none) -> Text {
+  claim if would_hide_join(session, tried, max_rows) {
+    lists_blocked(result, session, tried, none)
   } else {
-    lists_blocked(result, session, settings, max_rows)
+    lists_blocked(result, session, tried, max_rows)
   }
 
-  blocked = if would_hide_join(session, settings, max_rows) { none } else { max_rows }
+  blocked = if would_hide_join(session, tried, max_rows) { none } else { max_rows }
   limits = RowLimits { blocked, put_backs: max_rows, others: max_rows }
-  "{summary(session)}\n\n{comparison(session, settings, "Tried", limits)}"
+  "{summary(session)}\n\n{comparison(session, tried, "Tried", limits)}"
 }
 
 // Says whether shortening the list of blocked actions could leave out a click that a longer delay
 // or double-click distance would join to another. Those always have to be listed.
-fn would_hide_join(session: Session, settings: Settings, max_rows: MaxRows?) -> Bool {
+fn would_hide_join(session: Session, tried: Settings, max_rows: MaxRows?) -> Bool {
   spec own = session.log.settings
   spec all_blocked =
-    scoring.newly_failing(scoring.outcomes(session, own), scoring.outcomes(session, settings))
+    scoring.newly_failing(scoring.outcomes(session, own), scoring.outcomes(session, tried))
 
   claim result
-    == ((settings.double_click_delay > own.double_click_delay
-        or settings.double_click_distance > own.double_click_distance)
+    == ((tried.double_click_delay > own.double_click_delay
+        or tried.double_click_distance > own.double_click_distance)
       and max_rows is some(shown)
       and any k in shown..all_blocked.size {
-        joined_clicks.has_double_click(session, all_blocked[k], settings)
+        joined_clicks.has_double_click(session, all_blocked[k], tried)
       })
 
   most = max_rows else return false
   own = session.log.settings
-  is_longer = settings.double_click_delay > own.double_click_delay
-    or settings.double_click_distance > own.double_click_distance
+  is_longer = tried.double_click_delay > own.double_click_delay
+    or tried.double_click_distance > own.double_click_distance
   blocked =
-    scoring.compare(scoring.outcomes(session, own), scoring.outcomes(session, settings)).blocked
+    scoring.compare(scoring.outcomes(session, own), scoring.outcomes(session, tried)).blocked
   is_longer
     and blocked.size > most
-    and joined_clicks.would_double_click(session, settings, blocked[most..])
+    and joined_clicks.would_double_click(session, tried, blocked[most..])
 }
 
 // Whatever either suggestion would block is listed in full, so `max_rows` is for the other lists.
@@ -178,18 +176,18 @@ fn count_attempts(session: Session, positions: [Int]) -> Text {
   "{total} ({known.with_commas()} from practice, {(positions.size - known).with_commas()} guessed)"
 }
 
-fn comparison(session: Session, settings: Settings, title: Str, limits: RowLimits) -> Text {
-  claim lists_blocked(result, session, settings, limits.blocked)
-  claim if limits.put_backs is none { lists_put_backs(result, session, settings) }
+fn comparison(session: Session, tried: Settings, title: Str, limits: RowLimits) -> Text {
+  claim lists_blocked(result, session, tried, limits.blocked)
+  claim if limits.put_backs is none { lists_put_backs(result, session, tried) }
 
   own = session.log.settings
   before = scoring.outcomes(session, own)
-  after = scoring.outcomes(session, settings)
+  after = scoring.outcomes(session, tried)
   changes = scoring.compare(before, after)
 
   var rows: List<List<Text>> = [["", "Current", title]]
   for name in SettingName.all {
-    rows.push([name.label, describe_value(own, name), describe_value(settings, name)])
+    rows.push([name.label, describe_value(own, name), describe_value(tried, name)])
   }
 
   for outcome in Outcome.all {
@@ -207,41 +205,32 @@ fn comparison(session: Session, settings: Settings, title: Str, limits: RowLimit
   text.add("Harms {count_attempts(session, changes.blocked + changes.slowed)}.\n")
 
   heading = "Deliberate actions that would be blocked"
-  text.add(harm_section(session, heading, settings, changes.blocked, limits.blocked))
-  text.add(put_back_section(session, settings, limits.put_backs))
-  text.add(harm_section(session, "Would now need a retry", settings, changes.slowed, limits.others))
-  text.add(section(session, "Still wouldn't work", changes.still_failing, before, limits.others))
+  text.add(section(session, heading, changes.blocked, limits.blocked, harmed_by: tried))
+  text.add(put_back_section(session, tried, limits.put_backs))
+  text.add(
+    section(session, "Would now need a retry", changes.slowed, limits.others, harmed_by: tried)
+  )
+  text.add(section(session, "Still wouldn't work", changes.still_failing, limits.others))
   text
 }
 
-fn put_back_section(session: Session, settings: Settings, max_rows: MaxRows?) -> Text {
+fn put_back_section(session: Session, tried: Settings, max_rows: MaxRows?) -> Text {
   heading = "Would still be dragged, but putting it back would be blocked"
-  now = scoring.outcomes(session, session.log.settings)
-  section(session, heading, put_backs.blocked_attempts(session, settings), now, max_rows)
+  section(session, heading, put_backs.blocked_attempts(session, tried), max_rows)
 }
 
+// Returns a list of the attempts at these positions, or nothing if there are none. If they're
+// `harmed_by` some settings, it also says what would spare each.
 fn section(
   session: Session,
   heading: Str,
   positions: [Int],
-  outcomes: [Outcome],
   max_rows: MaxRows?,
+  harmed_by: Settings? = none,
 ) -> Text {
   if positions.is_empty() { return "" }
   (shown, last_line) = shorten(positions, max_rows)
-  "\n{heading}:\n{attempt_table(session, shown, outcomes)}{last_line}"
-}
-
-fn harm_section(
-  session: Session,
-  heading: Str,
-  settings: Settings,
-  positions: [Int],
-  max_rows: MaxRows?,
-) -> Text {
-  if positions.is_empty() { return "" }
-  (shown, last_line) = shorten(positions, max_rows)
-  "\n{heading}:\n{harm_table(session, settings, shown)}{last_line}"
+  "\n{heading}:\n{attempt_table(session, shown, harmed_by)}{last_line}"
 }
 
 // Returns the attempts that a list shows, and the line that counts the rest, if there are any.
@@ -262,31 +251,59 @@ fn shorten(positions: [Int], max_rows: MaxRows?) -> ([Int], Text) {
   }
 }
 
-fn harm_table(session: Session, settings: Settings, positions: [Int]) -> Text {
-  claim result == unicode.format_table(harm_rows(session, settings, positions), [:right, :right])
+fn attempt_table(session: Session, positions: [Int], harmed_by: Settings?) -> Text {
+  // `lists_blocked` and `lists_put_backs` call this, so they'd still hold if it lost a row. This
+  // claim repeats the body to tie them to the claims about the rows.
+  claim result
+    == unicode.format_table(attempt_rows(session, positions, harmed_by), [:right, :right])
 
-  unicode.format_table(harm_rows(session, settings, positions), [:right, :right])
+  unicode.format_table(attempt_rows(session, positions, harmed_by), [:right, :right])
 }
 
-// Returns the rows of attempts that these settings harm, which also say what would spare each.
-fn harm_rows(session: Session, settings: Settings, positions: [Int]) -> List<List<Text>> {
+fn attempt_rows(session: Session, positions: [Int], harmed_by: Settings?) -> List<List<Text>> {
   require every position in positions { 0 <= position < session.attempts.size }
 
+  // Below the headings, each attempt has a row with its first line, its intention and its outcome.
   claim result.size == positions.size + 1
   claim every k, position in positions {
     attempt = session.attempts[position]
-    result[k + 1] is [line, _, _, meant, now, spared, _]
+    result[k + 1] is [line, _, _, meant, now, ..]
       and line == "{session.log.presses[attempt.start].line}"
       and meant == describe_intention(session, attempt.intention)
       and now == scoring.outcomes(session, session.log.settings)[position].words
-      and spared == describe_spared(scoring.spared_by(session, settings, positions)[k])
   }
 
-  column = 5
-  var rows = attempt_rows(session, positions, scoring.outcomes(session, session.log.settings))
-  rows[0].insert(column, "Spared by keeping")
-  for k, names in scoring.spared_by(session, settings, positions) {
-    rows[k + 1].insert(column, describe_spared(names))
+  // Just the rows of harmed attempts have one more cell, which says what would spare them.
+  claim every k in 0..positions.size {
+    if harmed_by is some(tried) {
+      result[k + 1] is [_, _, _, _, _, spared, _]
+        and spared == describe_spared(scoring.spared_by(session, tried, positions)[k])
+    } else {
+      result[k + 1].size == 6
+    }
+  }
+
+  var headings: List<Text> = ["Line", "Time", "Source", "Meant", "Now"]
+  if harmed_by is not none { headings.push("Spared by keeping") }
+  headings.push("What happened")
+
+  outcomes = scoring.outcomes(session, session.log.settings)
+  sparing = harmed_by.map(tried => scoring.spared_by(session, tried, positions))
+  var rows: List<List<Text>> = [headings]
+  for k, position in positions {
+    attempt = session.attempts[position]
+    first = session.log.presses[attempt.start]
+    var row: List<Text> = [
+      "{first.line}",
+      clock_time(first.down_at - session.log.started_at),
+      "{attempt.source}",
+      describe_intention(session, attempt.intention),
+      outcomes[position].words,
+    ]
+
+    if sparing is some(names) { row.push(describe_spared(names[k])) }
+    row.push(describe_presses(session, attempt))
+    rows.push(row)
   }
 
   rows
@@ -294,40 +311,6 @@ fn harm_rows(session: Session, settings: Settings, positions: [Int]) -> List<Lis
 
 fn describe_spared(names: [SettingName]) -> Text {
   if names.is_empty() { "no single setting" } else { names.map(name => name.label).join(" or ") }
-}
-
-fn attempt_table(session: Session, positions: [Int], outcomes: [Outcome]) -> Text {
-  claim result == unicode.format_table(attempt_rows(session, positions, outcomes), [:right, :right])
-
-  unicode.format_table(attempt_rows(session, positions, outcomes), [:right, :right])
-}
-
-fn attempt_rows(session: Session, positions: [Int], outcomes: [Outcome]) -> List<List<Text>> {
-  // Below the headings, each attempt has a row with its first line, its intention and its outcome.
-  claim result.size == positions.size + 1
-  claim every k, position in positions {
-    attempt = session.attempts[position]
-    result[k + 1] is [line, _, _, meant, now, _]
-      and line == "{session.log.presses[attempt.start].line}"
-      and meant == describe_intention(session, attempt.intention)
-      and now == outcomes[position].words
-  }
-
-  var rows: List<List<Text>> = [["Line", "Time", "Source", "Meant", "Now", "What happened"]]
-  for position in positions {
-    attempt = session.attempts[position]
-    first = session.log.presses[attempt.start]
-    rows.push([
-      "{first.line}",
-      clock_time(first.down_at - session.log.started_at),
-      "{attempt.source}",
-      describe_intention(session, attempt.intention),
-      outcomes[position].words,
-      describe_presses(session, attempt),
-    ])
-  }
-
-  rows
 }
 
 fn clock_time(ms: Int) -> Text {
