@@ -1,6 +1,7 @@
 // Puts a session into words for the helper.
 import unicode
 import ./attempts { Attempt }
+import ./baseline { Baseline }
 import ./desktop { Settings }
 import ./joined_clicks
 import ./log_lines { SettingName }
@@ -24,24 +25,23 @@ data RowLimits { blocked: MaxRows?, put_backs: MaxRows?, others: MaxRows? }
 // are any. If there are more than `max_rows`, it has the first ones, and then counts the rest.
 pub spec fn lists_blocked(
   text: [u8],
-  session: Session,
+  baseline: Baseline,
   tried: Settings,
   max_rows: MaxRows?,
 ) -> Bool {
-  now = scoring.outcomes(session, session.log.settings)
-  blocked = scoring.newly_failing(now, scoring.outcomes(session, tried))
+  blocked = scoring.newly_failing(baseline.now, scoring.outcomes(baseline.session, tried))
   heading = "Deliberate actions that would be blocked"
   (shown, last_line) = shorten(blocked, max_rows)
   blocked.is_empty()
-    or text.contains("\n{heading}:\n{attempt_table(session, shown, tried)}{last_line}")
+    or text.contains("\n{heading}:\n{attempt_table(baseline, shown, tried)}{last_line}")
 }
 
 // Says whether a report has a table of all the attempts whose put-backs these settings would block,
 // if there are any.
-pub spec fn lists_put_backs(text: [u8], session: Session, tried: Settings) -> Bool {
-  blocked = put_backs.blocked_attempts(session, tried)
+pub spec fn lists_put_backs(text: [u8], baseline: Baseline, tried: Settings) -> Bool {
+  blocked = put_backs.blocked_attempts(baseline.session, tried)
   heading = "Would still be dragged, but putting it back would be blocked"
-  blocked.is_empty() or text.contains("\n{heading}:\n{attempt_table(session, blocked, none)}")
+  blocked.is_empty() or text.contains("\n{heading}:\n{attempt_table(baseline, blocked, none)}")
 }
 
 // Lists every attempt, as it went under the log's own settings.
@@ -49,54 +49,57 @@ pub fn attempts(session: Session) -> Text {
   hand = session.hand
   limits = "A guessed click moves up to {hand.slip} px in up to {hand.hold} ms. "
     + "A guessed double-click takes up to {hand.pace} ms."
-  listing = attempt_table(session, all_positions(session), none)
+  listing = attempt_table(Baseline(session), all_positions(session), none)
   "{summary(session)}\n{limits}\n\n{listing}"
 }
 
 // Says what other settings would do to the recorded attempts.
 pub fn replay(session: Session, tried: Settings, max_rows: MaxRows? = none) -> Text {
-  claim if would_hide_join(session, tried, max_rows) {
-    lists_blocked(result, session, tried, none)
+  spec baseline = Baseline(session)
+
+  claim if would_hide_join(baseline, tried, max_rows) {
+    lists_blocked(result, baseline, tried, none)
   } else {
-    lists_blocked(result, session, tried, max_rows)
+    lists_blocked(result, baseline, tried, max_rows)
   }
 
-  blocked = if would_hide_join(session, tried, max_rows) { none } else { max_rows }
+  baseline = Baseline(session)
+  blocked = if would_hide_join(baseline, tried, max_rows) { none } else { max_rows }
   limits = RowLimits { blocked, put_backs: max_rows, others: max_rows }
-  "{summary(session)}\n\n{comparison(session, tried, "Tried", limits)}"
+  "{summary(session)}\n\n{comparison(baseline, tried, "Tried", limits)}"
 }
 
 // Says whether shortening the list of blocked actions could leave out a click that a longer delay
 // or double-click distance would join to another. Those always have to be listed.
-fn would_hide_join(session: Session, tried: Settings, max_rows: MaxRows?) -> Bool {
-  spec own = session.log.settings
-  spec all_blocked =
-    scoring.newly_failing(scoring.outcomes(session, own), scoring.outcomes(session, tried))
+fn would_hide_join(baseline: Baseline, tried: Settings, max_rows: MaxRows?) -> Bool {
+  spec own = baseline.session.log.settings
+  spec all_blocked = scoring.newly_failing(baseline.now, scoring.outcomes(baseline.session, tried))
 
   claim result
     == ((tried.double_click_delay > own.double_click_delay
         or tried.double_click_distance > own.double_click_distance)
       and max_rows is some(shown)
       and any k in shown..all_blocked.size {
-        joined_clicks.has_double_click(session, all_blocked[k], tried)
+        joined_clicks.has_double_click(baseline.session, all_blocked[k], tried)
       })
 
   most = max_rows else return false
-  own = session.log.settings
+  own = baseline.session.log.settings
   is_longer = tried.double_click_delay > own.double_click_delay
     or tried.double_click_distance > own.double_click_distance
-  blocked =
-    scoring.compare(scoring.outcomes(session, own), scoring.outcomes(session, tried)).blocked
+  blocked = baseline.changes(tried).blocked
   is_longer
     and blocked.size > most
-    and joined_clicks.would_double_click(session, tried, blocked[most..])
+    and joined_clicks.would_double_click(baseline.session, tried, blocked[most..])
 }
 
 // Whatever either suggestion would block is listed in full, so `max_rows` is for the other lists.
 pub fn recommendation(session: Session, advice: Advice, max_rows: MaxRows? = none) -> Text {
-  claim lists_blocked(result, session, advice.recommended, none)
-  claim lists_put_backs(result, session, advice.recommended)
-  claim lists_put_backs(result, session, advice.harmless)
+  spec baseline = Baseline(session)
+
+  claim lists_blocked(result, baseline, advice.recommended, none)
+  claim lists_put_backs(result, baseline, advice.recommended)
+  claim lists_put_backs(result, baseline, advice.harmless)
 
   if session.attempts.is_empty() {
     return "The log has no presses, so keep the current settings.\n"
@@ -114,25 +117,26 @@ pub fn recommendation(session: Session, advice: Advice, max_rows: MaxRows? = non
     text.add("\nChange to {describe_settings(advice.recommended, changed)}.\n\n")
   }
 
+  baseline = Baseline(session)
   limits = RowLimits { blocked: none, put_backs: none, others: max_rows }
-  text.add(comparison(session, advice.recommended, "Recommended", limits))
-  if advice.harmless != advice.recommended { text.add(harmless_choice(session, advice)) }
+  text.add(comparison(baseline, advice.recommended, "Recommended", limits))
+  if advice.harmless != advice.recommended { text.add(harmless_choice(baseline, advice)) }
   text
 }
 
-fn harmless_choice(session: Session, advice: Advice) -> Text {
-  claim lists_put_backs(result, session, advice.harmless)
+fn harmless_choice(baseline: Baseline, advice: Advice) -> Text {
+  claim lists_put_backs(result, baseline, advice.harmless)
 
+  session = baseline.session
   own = session.log.settings
   harmless = advice.harmless
   if harmless == own { return "\nTo harm nothing, keep the current settings.\n" }
 
-  helped =
-    scoring.compare(scoring.outcomes(session, own), scoring.outcomes(session, harmless)).helped
+  helped = baseline.changes(harmless).helped
   changed = changed_by([advice.recommended, harmless], own)
   "\nTo harm nothing, use {describe_settings(harmless, changed)}.\n"
     + "That helps {count_attempts(session, helped)}.\n"
-    + put_back_section(session, harmless, none)
+    + put_back_section(baseline, harmless, none)
 }
 
 fn changed_by(suggestions: [Settings], own: Settings) -> List<SettingName> {
@@ -176,12 +180,13 @@ fn count_attempts(session: Session, positions: [Int]) -> Text {
   "{total} ({known.with_commas()} from practice, {(positions.size - known).with_commas()} guessed)"
 }
 
-fn comparison(session: Session, tried: Settings, title: Str, limits: RowLimits) -> Text {
-  claim lists_blocked(result, session, tried, limits.blocked)
-  claim if limits.put_backs is none { lists_put_backs(result, session, tried) }
+fn comparison(baseline: Baseline, tried: Settings, title: Str, limits: RowLimits) -> Text {
+  claim lists_blocked(result, baseline, tried, limits.blocked)
+  claim if limits.put_backs is none { lists_put_backs(result, baseline, tried) }
 
+  session = baseline.session
   own = session.log.settings
-  before = scoring.outcomes(session, own)
+  before = baseline.now
   after = scoring.outcomes(session, tried)
   changes = scoring.compare(before, after)
 
@@ -205,24 +210,24 @@ fn comparison(session: Session, tried: Settings, title: Str, limits: RowLimits) 
   text.add("Harms {count_attempts(session, changes.blocked + changes.slowed)}.\n")
 
   heading = "Deliberate actions that would be blocked"
-  text.add(section(session, heading, changes.blocked, limits.blocked, harmed_by: tried))
-  text.add(put_back_section(session, tried, limits.put_backs))
+  text.add(section(baseline, heading, changes.blocked, limits.blocked, harmed_by: tried))
+  text.add(put_back_section(baseline, tried, limits.put_backs))
   text.add(
-    section(session, "Would now need a retry", changes.slowed, limits.others, harmed_by: tried)
+    section(baseline, "Would now need a retry", changes.slowed, limits.others, harmed_by: tried)
   )
-  text.add(section(session, "Still wouldn't work", changes.still_failing, limits.others))
+  text.add(section(baseline, "Still wouldn't work", changes.still_failing, limits.others))
   text
 }
 
-fn put_back_section(session: Session, tried: Settings, max_rows: MaxRows?) -> Text {
+fn put_back_section(baseline: Baseline, tried: Settings, max_rows: MaxRows?) -> Text {
   heading = "Would still be dragged, but putting it back would be blocked"
-  section(session, heading, put_backs.blocked_attempts(session, tried), max_rows)
+  section(baseline, heading, put_backs.blocked_attempts(baseline.session, tried), max_rows)
 }
 
 // Returns a list of the attempts at these positions, or nothing if there are none. If they're
 // `harmed_by` some settings, it also says what would spare each.
 fn section(
-  session: Session,
+  baseline: Baseline,
   heading: Str,
   positions: [Int],
   max_rows: MaxRows?,
@@ -230,7 +235,7 @@ fn section(
 ) -> Text {
   if positions.is_empty() { return "" }
   (shown, last_line) = shorten(positions, max_rows)
-  "\n{heading}:\n{attempt_table(session, shown, harmed_by)}{last_line}"
+  "\n{heading}:\n{attempt_table(baseline, shown, harmed_by)}{last_line}"
 }
 
 // Returns the attempts that a list shows, and the line that counts the rest, if there are any.
@@ -251,17 +256,18 @@ fn shorten(positions: [Int], max_rows: MaxRows?) -> ([Int], Text) {
   }
 }
 
-fn attempt_table(session: Session, positions: [Int], harmed_by: Settings?) -> Text {
+fn attempt_table(baseline: Baseline, positions: [Int], harmed_by: Settings?) -> Text {
   // `lists_blocked` and `lists_put_backs` call this, so they'd still hold if it lost a row. This
   // claim repeats the body to tie them to the claims about the rows.
   claim result
-    == unicode.format_table(attempt_rows(session, positions, harmed_by), [:right, :right])
+    == unicode.format_table(attempt_rows(baseline, positions, harmed_by), [:right, :right])
 
-  unicode.format_table(attempt_rows(session, positions, harmed_by), [:right, :right])
+  unicode.format_table(attempt_rows(baseline, positions, harmed_by), [:right, :right])
 }
 
-fn attempt_rows(session: Session, positions: [Int], harmed_by: Settings?) -> List<List<Text>> {
-  require every position in positions { 0 <= position < session.attempts.size }
+fn attempt_rows(baseline: Baseline, positions: [Int], harmed_by: Settings?) -> List<List<Text>> {
+  require every position in positions { 0 <= position < baseline.session.attempts.size }
+  spec session = baseline.session
 
   // Below the headings, each attempt has a row with its first line, its intention and its outcome.
   claim result.size == positions.size + 1
@@ -270,14 +276,14 @@ fn attempt_rows(session: Session, positions: [Int], harmed_by: Settings?) -> Lis
     result[k + 1] is [line, _, _, meant, now, ..]
       and line == "{session.log.presses[attempt.start].line}"
       and meant == describe_intention(session, attempt.intention)
-      and now == scoring.outcomes(session, session.log.settings)[position].words
+      and now == baseline.now[position].words
   }
 
   // Just the rows of harmed attempts have one more cell, which says what would spare them.
   claim every k in 0..positions.size {
     if harmed_by is some(tried) {
       result[k + 1] is [_, _, _, _, _, spared, _]
-        and spared == describe_spared(scoring.spared_by(session, tried, positions)[k])
+        and spared == describe_spared(baseline.spared_by(tried, positions)[k])
     } else {
       result[k + 1].size == 6
     }
@@ -287,8 +293,8 @@ fn attempt_rows(session: Session, positions: [Int], harmed_by: Settings?) -> Lis
   if harmed_by is not none { headings.push("Spared by keeping") }
   headings.push("What happened")
 
-  outcomes = scoring.outcomes(session, session.log.settings)
-  sparing = harmed_by.map(tried => scoring.spared_by(session, tried, positions))
+  session = baseline.session
+  sparing = harmed_by.map(tried => baseline.spared_by(tried, positions))
   var rows: List<List<Text>> = [headings]
   for k, position in positions {
     attempt = session.attempts[position]
@@ -298,7 +304,7 @@ fn attempt_rows(session: Session, positions: [Int], harmed_by: Settings?) -> Lis
       clock_time(first.down_at - session.log.started_at),
       "{attempt.source}",
       describe_intention(session, attempt.intention),
-      outcomes[position].words,
+      baseline.now[position].words,
     ]
 
     if sparing is some(names) { row.push(describe_spared(names[k])) }

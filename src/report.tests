@@ -164,7 +164,7 @@ test "a put-back in practice is listed just when he'd need it and couldn't, what
 
   session = Session(read([events]))
   settings = Settings { ..session.log.settings, drag_distance: distance }
-  listing = put_back_section(session, settings, none).trim()
+  listing = put_back_section(Baseline(session), settings, none).trim()
   expect lines_called_blocked(listing) == stopped
   expect replay(session, settings).contains(listing)
   expect attempts(session).count("put it back") == accidents.size

@@ -3,7 +3,6 @@ import ./attempts { Attempt }
 import ./cure_rules
 import ./cures
 import ./desktop { Effect, Settings }
-import ./log_lines { SettingName }
 import ./presses { Intention, Press }
 import ./put_backs
 import ./session { Session }
@@ -225,28 +224,4 @@ pub fn compare(before: [Outcome], after: [Outcome]) -> Changes {
   }
 
   changes
-}
-
-// Returns, for each of the attempts at these positions, the changed settings that would spare it if
-// just that one were kept at the log's own value.
-pub fn spared_by(session: Session, tried: Settings, positions: [Int]) -> List<List<SettingName>> {
-  require every position in positions { 0 <= position < session.attempts.size }
-
-  claim result.size == positions.size
-  claim every k, position in positions {
-    every name in SettingName.all {
-      kept = outcomes(session, tried.keeping(name, session.log.settings))
-      result[k].has(name)
-        == (tried.get(name) != session.log.settings.get(name)
-          and kept[position].points >= outcomes(session, session.log.settings)[position].points)
-    }
-  }
-
-  now = outcomes(session, session.log.settings)
-  if_kept =
-    SettingName.all.map(name => outcomes(session, tried.keeping(name, session.log.settings)))
-  positions.map(position => SettingName.all.filter(name => {
-    tried.get(name) != session.log.settings.get(name)
-      and if_kept[Int(name)][position].points >= now[position].points
-  }))
 }
