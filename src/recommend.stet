@@ -1,6 +1,7 @@
 // Searches for the settings under which the recorded attempts go best.
 import ./attempts { Attempt }
 import ./desktop { Settings }
+import ./log_lines { SettingName }
 import ./offers { Offer }
 import ./scoring { Outcome, outcomes, score }
 import ./session { Session }
@@ -10,7 +11,6 @@ import ./session { Session }
 const max_drag_distance = 100
 const min_delay = 200
 const max_delay = 2000
-const delay_step = 50
 const double_click_distances: List<Size> = [8, 12, 16, 24, 32]
 
 pub data Advice {
@@ -138,6 +138,7 @@ fn candidates(own: Settings, offer: Offer) -> List<Settings> {
   delays.push_unique(own.double_click_delay)
   distances.push_unique(own.double_click_distance)
 
+  delay_step = SettingName.double_click_delay.step
   var all = combinations(drags, delays, distances)
   all.sort_by(settings => {
     pixels = (settings.drag_distance - own.drag_distance).abs()
@@ -180,11 +181,12 @@ fn default_drag_distances() -> List<Size> {
 
 fn default_delays() -> List<Size> {
   claim every ms: Size {
-    result.has(ms) == (min_delay <= ms <= max_delay and ms % delay_step == 0)
+    result.has(ms)
+      == (min_delay <= ms <= max_delay and ms % SettingName.double_click_delay.step == 0)
   }
 
   var delays = List<Size>()
-  for delay in min_delay..=max_delay by delay_step { delays.push(delay) }
+  for delay in min_delay..=max_delay by SettingName.double_click_delay.step { delays.push(delay) }
 
   delays
 }
@@ -198,15 +200,10 @@ fn best(session: Session, choices: [Settings], caution: Caution) -> Settings {
   // It only asks for a change if that's better.
   claim result == session.log.settings or (choices.has(result) and score(then) > score(now))
 
-  // It keeps the rules, and no choice that keeps them scores more.
+  // It keeps the rules.
   claim is_allowed(session.attempts, now, then, caution)
-  claim every settings in choices {
-    if is_allowed(session.attempts, now, outcomes(session, settings), caution) {
-      score(outcomes(session, settings)) <= score(then)
-    }
-  }
 
-  // Given the smallest changes first, it also breaks ties as it should.
+  // No choice that keeps them beats it, or wins a tie with it if the smallest changes come first.
   spec own = session.log.settings
   spec are_sorted = every j in 0..choices.size {
     every i in 0..j { not wins_tie(choices[j], choices[i], own) }
@@ -224,12 +221,6 @@ fn best(session: Session, choices: [Settings], caution: Caution) -> Settings {
     invariant chosen_score == score(outcomes(session, chosen))
     invariant (chosen == session.log.settings and chosen_harm == 0)
       or (choices.has(chosen) and chosen_score > score(before))
-    invariant every tried in choices[..at] {
-      if is_allowed(session.attempts, before, outcomes(session, tried), caution) {
-        score(outcomes(session, tried)) <= chosen_score
-      }
-    }
-
     invariant chosen_harm == harmed(before, outcomes(session, chosen))
     invariant chosen == own or choices[..at].has(chosen)
     invariant every other in choices[..at] {

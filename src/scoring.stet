@@ -194,9 +194,6 @@ pub fn compare(before: [Outcome], after: [Outcome]) -> Changes {
   require before.size == after.size
 
   claim result.blocked == newly_failing(before, after)
-  claim every i in 0..before.size {
-    result.blocked.has(i) == (before[i] != :failed and after[i] == :failed)
-  }
 
   // No attempt is left not working, or made any worse, without being listed.
   claim every i in 0..before.size {
