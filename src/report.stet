@@ -299,17 +299,16 @@ fn attempt_rows(baseline: Baseline, positions: [Int], harmed_by: Settings?) -> L
   for k, position in positions {
     attempt = session.attempts[position]
     first = session.log.presses[attempt.start]
-    var row: List<Text> = [
-      "{first.line}",
-      clock_time(first.down_at - session.log.started_at),
-      "{attempt.source}",
-      describe_intention(session, attempt.intention),
-      baseline.now[position].words,
-    ]
-
-    if sparing is some(names) { row.push(describe_spared(names[k])) }
-    row.push(describe_presses(session, attempt))
-    rows.push(row)
+    line = "{first.line}"
+    time = clock_time(first.down_at - session.log.started_at)
+    source = "{attempt.source}"
+    meant = describe_intention(session, attempt.intention)
+    now = baseline.now[position].words
+    happened = describe_presses(session, attempt)
+    rows.push(match sparing {
+      some(names) => [line, time, source, meant, now, describe_spared(names[k]), happened]
+      none => [line, time, source, meant, now, happened]
+    })
   }
 
   rows
