@@ -98,7 +98,8 @@ fn least_reach(presses: [Press], attempt: Attempt) -> Int {
 }
 
 // Says whether `press`, which is at position i, does what the attempt was for.
-fn does_what_was_meant(attempt: Attempt, i: Int, press: Press, effect: Effect?) -> Bool {
+fn does_what_was_meant(attempt: Attempt, i: Int, press: Press, replayed: Effect?) -> Bool {
+  effect = replayed else return false
   is_right_gesture = match attempt.intention.gesture {
     :click => effect == :click and not press.slid_off()
     :double_click => effect == :double_start and i + 1 < attempt.end
