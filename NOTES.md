@@ -20,7 +20,7 @@ Outside practice, what he meant, and so what's deliberate, is what's guessed.
 9. Settings are never said to help an attempt through a press that puts an icon back, or through any
    press after one that would fail to.
 10. Neither suggestion has a value that wasn't offered, other than the log's own, and no allowed
-    combination of the offered values beats it. Rules 3 and 4 hold whatever is offered.
+    combination of the offered values beats it.
 11. Keeping a setting spares an attempt exactly when its row says so.
 12. `--rows` never changes which settings are suggested, or any score or count. In each list, the
     rows shown and the number left out add up to the rows that it has without `--rows`.
@@ -28,28 +28,23 @@ Outside practice, what he meant, and so what's deliberate, is what's guessed.
 
 ## Other rules
 
-Reading and replaying:
+### Reading and replaying
 
 - A distance is the larger of the horizontal and the vertical one.
 - A press moves as far as it ever gets from where it went down. So one that passes the drag distance
   is a drag, even if it comes back.
-- A click that's released outside its target's outline doesn't work.
+- A click that's released outside its target's outline doesn't work. A double-click may come up
+  outside it.
 - A third quick click starts afresh. A press of another button keeps two clicks apart.
 - The whole log is replayed in order, so a long delay can join clicks from two attempts.
 - Presses after the one that works don't count against an attempt. Unless a cure leaves them out,
   they're still replayed, and can make a double-click with the press before or after them.
-- A cured slip can still make a double-click with the next press that remains, if that's a bounce
-  or belongs to the next attempt.
-- A put-back that would be no drag is still replayed, and can spoil a click by joining it. A slip
-  after a put-back that fails doesn't work, but is still cured, so its retries are left out.
-- A put-back that a cure leaves out is still listed if he'd still need it and it would be no drag.
-  That happens when two bounces of a fling make a cured double-click while the fling is still a drag.
-- A double-click after a put-back that fails can be cured in the same way. One that's cured may come
-  up outside its target, as any double-click may.
-- A slip on the background can be cured wherever it comes up, since the background has no outline.
 - A drop counts only on the topmost target there, so not on one that lies inside the destination.
 - With a destination, any drag that ends on it counts, even a wobble of an icon that was there
   already.
+- In `ask drag NAME` with no destination, a press can be the drag only if it moves more than 3 px,
+  and at least half as far as the farthest-moving left press that goes down on NAME in that task. It
+  must pass the drag distance too. "What happened" still says what the desktop made of a wobble.
 - The settings don't affect the right and middle buttons.
 - A button may come up before it has ever gone down, which is ignored, or still be down when the log
   ends, which ends its press. Any other unmatched `down` or `up` refuses the log.
@@ -60,18 +55,47 @@ Reading and replaying:
   `move` line ends a rest even if it repeats the position.
 - A report's times count from the log's first timed line.
 
-Advising and reporting:
+### Cures
+
+- In an attempt at a click, a press that was a drag is cured if it now is no drag, goes down on the
+  intended target and comes up inside it, and neither finishes a double-click nor puts an icon back.
+  On the background it may come up anywhere, since the background has no outline.
+- In an attempt at a double-click, two presses are cured if they now make the double-click that was
+  meant, neither puts an icon back, and under the log's own settings one was a drag, or they were
+  too slow or too far apart.
+- A cure leaves the attempt's later left presses out of that replay. But he can't help a bounce, so
+  it leaves nothing out if the attempt's next left press goes down less than 50 ms after the cured
+  press, or the second of the two, came up.
+- A cured slip can still make a double-click with the next press that remains, if that's a bounce
+  or belongs to the next attempt.
+
+### Put-backs
+
+- A put-back that would be no drag doesn't count as a click, or as either half of a double-click.
+  It's still replayed, and can spoil a click by joining it.
+- It's blocked if he'd also still drag the icon away. No later press of the attempt then works,
+  though an earlier one still counts. A later slip or double-click is still cured, so its retries
+  are left out.
+- A blocked put-back is listed even if a cure leaves it out. That happens when two bounces of the
+  accidental drag make a cured double-click, while that drag is still one.
+
+### Advising and reporting
 
 - A shorter delay may be advised just to keep a click apart from its bounce, even if the log has no
   double-click to judge that delay by.
-- In choosing the smallest change, 1 px of either distance counts as much as 50 ms. A remaining tie
-  goes to the smaller drag distance, then the shorter delay, then the smaller double-click distance.
+- In choosing the smallest change, 1 px of either distance counts as much as 50 ms.
+- `LOW-HIGH` is LOW and every step after it that doesn't pass HIGH, so a delay of `230-350` is 230,
+  280 and 330 ms. An offered value may be 0, or below the log's own.
 - The log's own value counts toward an option's 100 values only if the option gives it too.
 - Both ends of a range have to be values that `replay` accepts, even a HIGH that no step lands on. A
   number may begin with `+`, as for `replay`. `keep` stands alone, and VALUES has no spaces.
 - If an option is given twice, the last one counts, in `recommend` as in `replay`.
 - A wrong option is reported before the log is read.
-- The N of `--rows` may begin with `+`, and has to fit in a signed 64-bit integer.
+- The N of `--rows` is 1 or more, may begin with `+`, and has to fit in a signed 64-bit integer. A
+  longer list of attempts shows its first N rows, and then a line such as "And 2 more."
+- `replay` shortens the blocked actions and put-backs too. But it shows every blocked action if a
+  longer delay or double-click distance is tried, and one that it would leave out would be part of a
+  double-click.
 - "Change to" names just the settings that change. "To harm nothing, use" names each one that either
   suggestion changes.
 - Keeping a setting spares an attempt only if it then loses no points. So one that worked the first
@@ -79,7 +103,7 @@ Advising and reporting:
 - "Clicked after 300 ms" adds "and 7 px away" if that press went down farther than the log's own
   double-click distance from where the left press before it went down.
 
-Guessing:
+### Guessing
 
 - Guesses are made once, under the log's own settings.
 - A press is meant as a click if it moves at most the slip limit, and either lasts at most the hold
@@ -109,9 +133,8 @@ Guessing:
   that comes any later is taken to be meant, so it can pass for half of a double-click.
 - A click within the slip limit of the target that he presses next is a miss, unless it's on a
   neighboring target. A bounce, or the second half of a double-click, is a miss only if the press
-  before it is.
-- A click can be a miss of the target that he goes on to press only if no `target` line for it comes
-  between that click's `down` line and that press's, even one that leaves it where it was.
+  before it is. No click is a miss if a `target` line for what he goes on to press comes between its
+  `down` line and that press's, even one that leaves the target where it was.
 - A brief drag is an accident if the next press drags the same target more than halfway back. That
   press is its put-back, unless it's a bounce or is meant as a click, so a quick one within the slip
   limit is a slip. A put-back is never an accident itself.

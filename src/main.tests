@@ -1,12 +1,22 @@
 // Runs the real main on the example, and on input and output that go wrong. The tests that run it
 // for one rule or another are in cases/.
 import server/scenarios { CommandResult, run_command, start_command }
-import ./cases/tool { home, morning, with_tool }
+import ./cases/tool { expect_output, home, morning, with_tool }
 import ./samples { press }
 
 const morning_attempts: Str = embed "../test/morning-attempts.txt"
 const morning_replay: Str = embed "../test/morning-replay.txt"
 const morning_recommend: Str = embed "../test/morning-recommend.txt"
+const readme: Str = embed "../README.md"
+
+fn in_readme(before: Str, after: Str) -> Text {
+  rest = readme.cut_text(before).1 else panic("README.md has an example")
+  rest.cut_text(after).0
+}
+
+test "the example in README.md runs as shown" with scenarios {
+  expect_output("recommend -", in_readme("<<'END'\n", "END\n"), in_readme("```text\n", "```"))
+}
 
 test "recommend gives the example's settings, and lists the drag that they block" with scenarios {
   with_tool(() => {

@@ -1,6 +1,6 @@
 // Compares the whole path from a log's text to the report with a slow, plain model. The model is
-// written from README.md. All that it takes from the program is what was guessed outside practice,
-// and which presses put an icon back.
+// written from README.md and NOTES.md. All that it takes from the program is what was guessed
+// outside practice, and which presses put an icon back.
 import unicode
 import ./desktop { Settings }
 import ./offers { Offer }
