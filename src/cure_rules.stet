@@ -155,14 +155,13 @@ pub proof fn matches_desktop(session: Session, tried: Settings) {
   }
 }
 
+// No press is cured unless a setting is raised above the log's own.
 proof fn cure_needs_raised_setting(session: Session, attempt: Attempt, i: Int, tried: Settings) {
   require session.attempts.has(attempt), attempt.owns(i), tried.is_within(session.log.settings)
 
   spec effects = cures.replay(session, tried)
 
   claim not ends_cure(session, attempt, i, tried, effects)
-
-  prove if i > attempt.start and effects[i] == :double_end { are_in_a_row(effects, i - 1, i) }
 }
 
 // A cured slip that begins its attempt, and has nothing to join, is a click.

@@ -76,8 +76,6 @@ pub fn blocked_attempts(session: Session, tried: Settings) -> List<Int> {
   effects = cures.replay(session, tried)
   var blocked = List<Int>()
   for k, attempt in session.attempts {
-    invariant every done in blocked { 0 <= done < k }
-
     for i in attempt.start..attempt.end {
       if is_blocked(session, i, tried, effects) {
         blocked.push(k)
