@@ -44,15 +44,16 @@ spec fn bounces(session: Session, attempt: Attempt, i: Int) -> Bool {
     and next.down_at - presses[i].up_at < 50
 }
 
-// Says whether press i now finishes the click or double-click that had failed, so that he'd stop.
+// Says whether press i, with this effect, finishes the click or double-click that had failed, so
+// that he'd stop.
 pub spec fn ends_cure(
   session: Session,
   attempt: Attempt,
   i: Int,
   tried: Settings,
-  effects: [Effect?],
+  effect: Effect?,
 ) -> Bool {
-  is_cured = if 0 <= i < effects.size and effects[i] == :double_end {
+  is_cured = if effect == :double_end {
     ends_failed_pair(session, attempt, i)
   } else {
     is_cured_slip(session, attempt, i, tried)
@@ -72,8 +73,9 @@ pub spec fn leaves_out_retries(
 ) -> Bool {
   end <= session.log.presses.size and end <= effects.size and every i in attempt.start..end {
     (effects[i] is none)
-      == (session.log.presses[i].button == :left
-        and any cure in attempt.start..i { ends_cure(session, attempt, cure, tried, effects) })
+      == (session.log.presses[i].button == :left and any cure in attempt.start..i {
+        ends_cure(session, attempt, cure, tried, effects[cure])
+      })
   }
 }
 
@@ -145,7 +147,7 @@ pub proof fn matches_desktop(session: Session, tried: Settings) {
   }
 
   prove every attempt in session.attempts {
-    every i in attempt.start..attempt.end { not ends_cure(session, attempt, i, tried, effects) }
+    every i in attempt.start..attempt.end { not ends_cure(session, attempt, i, tried, effects[i]) }
   } by {
     cure_needs_raised_setting(session, attempt, i, tried)
   }
@@ -161,7 +163,7 @@ proof fn cure_needs_raised_setting(session: Session, attempt: Attempt, i: Int, t
 
   spec effects = cures.replay(session, tried)
 
-  claim not ends_cure(session, attempt, i, tried, effects)
+  claim not ends_cure(session, attempt, i, tried, effects[i])
 }
 
 // A cured slip that begins its attempt, and has nothing to join, is a click.
@@ -180,7 +182,7 @@ pub proof fn first_cure_is_a_click(session: Session, attempt: Attempt, tried: Se
   }
 
   prove effects[i] != :double_end
-  prove ends_cure(session, attempt, i, tried, effects)
+  prove ends_cure(session, attempt, i, tried, effects[i])
   prove every j in i + 1..attempt.end {
     if session.log.presses[j].button == :left { effects[j] is none }
   }

@@ -56,7 +56,7 @@ pub fn replay(session: Session, tried: Settings) -> List<Effect?> {
       invariant leaves_out_retries(session, attempt, tried, effects, i)
       invariant if i < attempt.end {
         has_stopped == any cure in attempt.start..i {
-          cure_rules.ends_cure(session, attempt, cure, tried, effects)
+          cure_rules.ends_cure(session, attempt, cure, tried, effects[cure])
         }
       }
 
@@ -64,10 +64,9 @@ pub fn replay(session: Session, tried: Settings) -> List<Effect?> {
 
       // After the attempt's last press there's no retry to leave out, so save looking for a cure.
       var next = i + 1
-      if next < attempt.end {
-        has_stopped = has_stopped or ends_cure(session, attempt, i, tried, previous)
-        while has_stopped and next < attempt.end and presses[next].button == :left { next += 1 }
-      }
+      has_stopped =
+        has_stopped or (next < attempt.end and ends_cure(session, attempt, i, tried, previous))
+      while has_stopped and next < attempt.end and presses[next].button == :left { next += 1 }
 
       previous = desktop.effect(previous, presses[i], presses[next..], tried)
       effects[i] = previous
